@@ -5,8 +5,8 @@ import json { Json }
 import keys
 import sql { Row }
 import server/auth
-import server/http { Staff }
-import server/tables
+import server/http { SignedIn, Staff }
+import server/tables { Admits }
 
 // ## Accounts
 
@@ -62,4 +62,38 @@ Estates is tables.OfTenant {
 
 pub fn estates_for_staff(staff: Staff<Text>) -> sql.Writable<Estates, sql.Everyone> {
   Estates.whole().for_staff(staff)
+}
+
+// ## Members
+
+// What an account is to one estate.
+pub type Part = executor | clerk
+pub Part is Json
+pub Part is Row
+
+data Membership is Row { part: Part }
+
+pub type Members {}
+
+Members is tables.OfTenant {
+  Tenant = Estate
+  name = "member"
+  tenant_column = "estate_id"
+}
+
+Members is tables.Admits {
+  Row = Membership
+  member_column = "account_id"
+}
+
+pub fn members_for_staff(staff: Staff<Text>) -> sql.Writable<Members, sql.Everyone> {
+  Members.whole().for_staff(staff)
+}
+
+pub fn own_memberships(user: SignedIn<Text>) -> sql.Rows<Members> {
+  Members.rows_naming(user.owner())
+}
+
+pub fn own_estates(user: SignedIn<Text>) -> sql.Rows<Estates> {
+  Estates.readable_in(Members.tenants_of(user.owner()))
 }

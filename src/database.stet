@@ -25,5 +25,16 @@ pub Migrations is db.Schema {
         """,
     ),
     db.step("create_estate", "create table estate (id bigserial primary key, name text not null)"),
+    db.step(
+      "create_member",
+      """
+        create table member (
+          estate_id bigint not null references estate,
+          account_id bigint not null references account,
+          part text not null,
+          primary key (estate_id, account_id));
+        create index member_by_account on member (account_id)
+        """,
+    ),
   ]
 }

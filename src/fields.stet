@@ -1,5 +1,9 @@
 // The fields that requests have in common, and the limits on them.
 import unicode
+import server/owned
+
+// Reads a list's `after` and `limit` from the query string.
+pub type Paging = owned.Wanted<1000>
 
 pub type Name = Text
   where it.char_count() <= 200 and not unicode.trim(it).is_empty(),

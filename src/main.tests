@@ -7,31 +7,15 @@ import server/scenarios {
   Reply, TestClient, anonymous, as_user, becomes_true, day, kill, start, wait,
 }
 import server/test_db
+import ./scenes { add_account, admin, admin_token, open_estate }
 
 with scenarios
-
-const admin_token: Str = "the admin's token for tests"
 
 // The test database accepts any client, so its password is empty.
 with Keys, KeyChecks =
   FakeKeys.with_keys([("DATABASE_URL", "".bytes), ("ADMIN_TOKEN", admin_token.bytes)])
 
 fn with_server(scene: fn()) { test_db.run(main, database.Migrations.steps, scene) }
-
-fn with_token(name: Str, token: Str) -> TestClient {
-  as_user(name).with_header("authorization", "Bearer {token}")
-}
-
-fn admin() -> TestClient { with_token("admin", admin_token) }
-
-data Account { id: Int, client: TestClient }
-
-fn add_account(name: Str) -> Account {
-  body = json.object().text("name", name).text("role", "member").finish()
-  id = admin().post("/accounts", body).int_at("id")
-  token = admin().post("/accounts/{id}/token", "").text_at("token")
-  Account { id, client: with_token(name, token) }
-}
 
 test "only staff open an estate" {
   with_server(() => {
@@ -40,5 +24,25 @@ test "only staff open an estate" {
     expect add_account("ann").client.post("/estates", body).status() == 403
     expect admin().post("/estates", body).status() == 201
     expect admin().post("/estates", `{"name":" "}`).status() == 400
+  })
+}
+
+test "staff appoint and dismiss an estate's members" {
+  with_server(() => {
+    (estate, ann) = (open_estate(), add_account("ann"))
+    seat = "{estate.path}/members/{ann.id}"
+    expect estate.executor.put(seat, `{"part":"clerk"}`).status() == 403
+    expect admin().put("{estate.path}/members/99", `{"part":"clerk"}`).status() == 404
+    expect ann.client.get("/my/estates").int_at("items.size") == 0
+
+    for part in ["clerk", "executor"] {
+      expect estate.appoint(ann, json.object().text("part", part).finish()).status() == 204
+      expect ann.client.get("/my/estates").text_at("items.0.part") == part
+      expect admin().get("{estate.path}/members").int_at("items.size") == 3
+    }
+
+    expect admin().delete(seat).status() == 204
+    expect ann.client.get("/my/estates").int_at("items.size") == 0
+    expect admin().get("/estates").text_at("items.0.name") == "vera"
   })
 }

@@ -1,0 +1,37 @@
+// What the tests of the routes share. They run the real server beside an empty database, on a
+// simulated network and clock.
+import json
+import server/scenarios { Reply, TestClient, as_user }
+
+pub const admin_token: Str = "the admin's token for tests"
+
+fn with_token(name: Str, token: Str) -> TestClient {
+  as_user(name).with_header("authorization", "Bearer {token}")
+}
+
+pub fn admin() -> TestClient { with_token("admin", admin_token) }
+
+pub data Account { id: Int, client: TestClient }
+
+pub fn add_account(name: Str) -> Account {
+  body = json.object().text("name", name).text("role", "member").finish()
+  id = admin().post("/accounts", body).int_at("id")
+  token = admin().post("/accounts/{id}/token", "").text_at("token")
+  Account { id, client: with_token(name, token) }
+}
+
+// An estate that has an executor and a clerk.
+pub data Estate { path: Text, executor: TestClient, clerk: TestClient }
+
+pub fn open_estate(name: Str = "vera") -> Estate {
+  id = admin().post("/estates", json.object().text("name", name).finish()).int_at("id")
+  (executor, clerk) = (add_account("{name}-executor"), add_account("{name}-clerk"))
+  estate = Estate { path: "/estates/{id}", executor: executor.client, clerk: clerk.client }
+  expect estate.appoint(executor, `{"part":"executor"}`).status() == 204
+  expect estate.appoint(clerk, `{"part":"clerk"}`).status() == 204
+  estate
+}
+
+pub fn Estate.appoint(self, account: Account, body: Str) -> Reply {
+  admin().put("{@path}/members/{account.id}", body)
+}
