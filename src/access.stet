@@ -1,12 +1,17 @@
 // Who is calling, and which rows they may reach. A statement takes each table from one of these
 // functions, and the library adds the owner's condition, so a handler can't forget it.
 
+import error
 import json { Json }
 import keys
 import sql { Row }
 import server/auth
+import server/db { Tx }
 import server/http { SignedIn, Staff }
+import server/owned
+import server/row_ids
 import server/tables { Admits }
+import server/verbs
 
 // ## Accounts
 
@@ -96,4 +101,67 @@ pub fn own_memberships(user: SignedIn<Text>) -> sql.Rows<Members> {
 
 pub fn own_estates(user: SignedIn<Text>) -> sql.Rows<Estates> {
   Estates.readable_in(Members.tenants_of(user.owner()))
+}
+
+// ## Callers within an estate
+// Whoever has no part in the path's estate gets 404, and whoever has the wrong part gets 403.
+
+data InEstate { estate_id: Int }
+
+// In a change, this also locks the estate until the commit.
+fn admit_as(
+  parts: [Part],
+  by: SignedIn<Text>,
+  given: InEstate,
+  edit tx: Tx,
+) -> owned.TenantOf<Estate> {
+  (estate, membership) = Members.admit_in(edit tx, by.owner(), "{given.estate_id}")
+  if not parts.has(membership.part) { fail error.forbidden() }
+  estate
+}
+
+// The executor or a clerk. Either may read all of the estate's records.
+pub check Steward { estate: owned.TenantOf<Estate> }
+
+pub Steward is verbs.Caller<Text> {
+  checks = ["member"]
+  fn admit(take by: SignedIn<Text>, given: InEstate, edit tx: Tx) -> Steward {
+    Steward { estate: admit_as([:executor, :clerk], by, given, edit tx) }
+  }
+}
+
+pub check Executor { estate: owned.TenantOf<Estate> }
+
+pub Executor is verbs.Caller<Text> {
+  checks = ["member", "executor"]
+  fn admit(take by: SignedIn<Text>, given: InEstate, edit tx: Tx) -> Executor {
+    Executor { estate: admit_as([:executor], by, given, edit tx) }
+  }
+}
+
+// ## Wines
+
+pub type Wines {}
+
+Wines is tables.OfTenant {
+  Tenant = Estate
+  name = "wine"
+  tenant_column = "estate_id"
+}
+
+pub Wines is row_ids.Table {
+  Key = Int
+  fn column() -> row_ids.Column { Wines.whole().ids_in("id") }
+}
+
+pub fn Steward.wines(self) -> sql.Rows<Wines> { Wines.readable(@estate) }
+pub fn Executor.wines(self) -> sql.Writable<Wines> { Wines.writable(@estate) }
+
+// These two return statements and not rows, so that a clerk can't write a valuation.
+pub fn Steward.add_wine(self, name: Str) -> sql.Statement<sql.Returning<Int>> {
+  "insert into {Wines.writable(@estate)} (name) values ({name}) returning id"
+}
+
+pub fn Steward.rename_wine(self, id: Int, name: Str) -> sql.Statement {
+  "update {Wines.writable(@estate)} set name = {name} where id = {id}"
 }

@@ -36,5 +36,17 @@ pub Migrations is db.Schema {
         create index member_by_account on member (account_id)
         """,
     ),
+    db.step(
+      "create_wine",
+      """
+        create table wine (
+          id bigserial primary key,
+          estate_id bigint not null references estate,
+          name text not null,
+          value_cents bigint check (value_cents >= 0),
+          unique (estate_id, id));
+        create unique index wine_is_listed_once on wine (estate_id, lower(name))
+        """,
+    ),
   ]
 }

@@ -1,21 +1,8 @@
-// These tests run the real server beside an empty database, on a simulated network and clock.
 import json
-import keys { FakeKeys }
-import tasks
-import server/db { Schema }
-import server/scenarios {
-  Reply, TestClient, anonymous, as_user, becomes_true, day, kill, start, wait,
-}
-import server/test_db
-import ./scenes { add_account, admin, admin_token, open_estate }
+import server/scenarios { anonymous }
+import ./scenes { add_account, admin, open_estate, with_server }
 
-with scenarios
-
-// The test database accepts any client, so its password is empty.
-with Keys, KeyChecks =
-  FakeKeys.with_keys([("DATABASE_URL", "".bytes), ("ADMIN_TOKEN", admin_token.bytes)])
-
-fn with_server(scene: fn()) { test_db.run(main, database.Migrations.steps, scene) }
+with scenarios, Keys, KeyChecks = scenes.fake_keys()
 
 test "only staff open an estate" {
   with_server(() => {

@@ -1,9 +1,21 @@
 // What the tests of the routes share. They run the real server beside an empty database, on a
 // simulated network and clock.
 import json
+import keys { FakeKeys }
+import server/db { Schema }
 import server/scenarios { Reply, TestClient, as_user }
+import server/test_db
+import ./database
+import ./main
 
-pub const admin_token: Str = "the admin's token for tests"
+const admin_token: Str = "the admin's token for tests"
+
+// The test database accepts any client, so its password is empty.
+pub fn fake_keys() -> FakeKeys {
+  FakeKeys.with_keys([("DATABASE_URL", "".bytes), ("ADMIN_TOKEN", admin_token.bytes)])
+}
+
+pub fn with_server(scene: fn()) { test_db.run(main.main, database.Migrations.steps, scene) }
 
 fn with_token(name: Str, token: Str) -> TestClient {
   as_user(name).with_header("authorization", "Bearer {token}")
@@ -34,4 +46,8 @@ pub fn open_estate(name: Str = "vera") -> Estate {
 
 pub fn Estate.appoint(self, account: Account, body: Str) -> Reply {
   admin().put("{@path}/members/{account.id}", body)
+}
+
+pub fn Estate.add_wine(self, name: Str) -> Int {
+  @clerk.post("{@path}/wines", json.object().text("name", name).finish()).int_at("id")
 }
