@@ -1,0 +1,61 @@
+// Works out how the gifts of one wine shrink when there aren't enough bottles.
+import ./shares
+
+// A demand with a lower `shrink_order` shrinks first, and those with the same shrink in proportion.
+pub data Demand { bottles: Size, shrink_order: Int }
+
+// Returns how many of the `stock` each demand gets.
+pub fn abate(stock: Size, demands: [Demand]) -> List<Int> {
+  claim result.size == demands.size
+  claim every i in 0..demands.size { 0 <= result[i] <= demands[i].bottles }
+
+  // No more is cut than has to be.
+  claim result.sum() == min(stock, demands.sum(demand => demand.bottles))
+
+  // A demand only loses a bottle once all that come before it have lost everything.
+  claim keeps_order(demands, result)
+
+  var kept: List<Int> = demands.map(demand => demand.bottles)
+  while kept.sum() > stock {
+    invariant kept.size == demands.size
+    invariant every i in 0..demands.size { 0 <= kept[i] <= demands[i].bottles }
+    invariant kept.sum() >= min(stock, demands.sum(demand => demand.bottles))
+    invariant keeps_order(demands, kept)
+
+    order = next_to_shrink(demands, kept) else panic("some demand has a bottle")
+    tier =
+      List.filled_by(kept.size, i => if demands[i].shrink_order == order { kept[i] } else { 0 })
+    excess = kept.sum() - stock
+    left = shares.apportion(max(tier.sum() - excess, 0), tier)
+    kept = List.filled_by(kept.size, i => kept[i] - tier[i] + left[i])
+  }
+
+  kept
+}
+
+spec fn keeps_order(demands: [Demand], kept: [Int]) -> Bool {
+  kept.size == demands.size and every i in 0..demands.size {
+    every j in 0..demands.size {
+      if kept[i] < demands[i].bottles and demands[j].shrink_order < demands[i].shrink_order {
+        kept[j] == 0
+      }
+    }
+  }
+}
+
+// Returns the lowest order among the demands that still have bottles.
+fn next_to_shrink(demands: [Demand], kept: [Int]) -> Int? {
+  require kept.size == demands.size
+  claim every i in 0..kept.size {
+    if kept[i] > 0 { result is some(order) and order <= demands[i].shrink_order }
+  }
+
+  var lowest: Int? = none
+  for i, demand in demands {
+    if kept[i] == 0 { continue }
+    if lowest is some(order) and order <= demand.shrink_order { continue }
+    lowest = demand.shrink_order
+  }
+
+  lowest
+}

@@ -1,0 +1,30 @@
+// Splits a whole number of bottles or cents in proportion, with none left over.
+
+type Whole = Decimal(0)
+
+// Each part is rounded down, and the odd units go to the parts that lost most by that, or to the
+// earlier of two that lost the same.
+pub fn apportion(total: Int, weights: [Int]) -> List<Int> {
+  require total >= 0, weights.all(weight => weight >= 0), weights.sum() > 0
+  claim result.size == weights.size and result.sum() == total
+
+  // Each part is less than one unit from its exact share.
+  claim every i in 0..weights.size {
+    (result[i] - 1) * weights.sum() < total * weights[i] < (result[i] + 1) * weights.sum()
+  }
+
+  claim every i in 0..weights.size { result[i] >= 0 and (weights[i] > 0 or result[i] == 0) }
+  claim if total <= weights.sum() {
+    every i in 0..weights.size { result[i] <= weights[i] }
+  }
+
+  parts = Whole.units(total).split_by_weights(weights) else panic("a weight is positive")
+  parts.map(part => part.units)
+}
+
+test apportion {
+  100, [1, 1, 1] => [34, 33, 33]
+  1, [1, 11]     => [0, 1]
+  7, [0, 2, 0]   => [0, 7, 0]
+  0, [3, 4]      => [0, 0]
+}
