@@ -1,0 +1,70 @@
+// Chooses which bottles of one wine go to its gifts.
+import ./lots { Lot, Taker, copies, free, taken_by }
+
+pub data Pick { heir: Size, bottles: Size }
+
+// Whole cases go first, from the largest down. What's still needed comes from the loose bottles,
+// and then from the largest cases, so that few are opened.
+pub fn pick(edit stock: List<Lot>, take picks: List<Pick>) {
+  proved require total(picks) <= free(stock)
+  claim free(stock) == free(old stock) - total(old picks)
+  claim every heir: Int {
+    taken_by(stock, heir) == taken_by(old stock, heir) + wanted(old picks, heir)
+  }
+
+  claim every bottle: Int { copies(stock, bottle) == copies(old stock, bottle) }
+
+  stock.sort_by(lot => (lot.is_case(), -lot.free()))
+  for edit lot in stock {
+    invariant is_moved(old stock, old picks, stock, picks)
+
+    if lot.is_case() and closest_fit(picks, lot.free()) is some(at) {
+      fill(edit picks[at], edit lot)
+    }
+  }
+
+  for i in 0..stock.size {
+    invariant is_moved(old stock, old picks, stock, picks)
+    invariant total(picks) == 0 or every j in 0..i { stock[j].free() == 0 }
+
+    for at in 0..picks.size {
+      invariant is_moved(old stock, old picks, stock, picks)
+      invariant total(picks) == 0 or every j in 0..i { stock[j].free() == 0 }
+      invariant stock[i].free() == 0 or total(picks[..at]) == 0
+
+      fill(edit picks[at], edit stock[i])
+    }
+  }
+
+  prove total(picks) == 0
+  prove every each in picks { each.bottles == 0 }
+  prove every heir: Int { wanted(picks, heir) == 0 }
+}
+
+pub spec fn total(picks: [Pick]) -> Int { picks.sum(each => each.bottles) }
+
+pub spec fn wanted(picks: [Pick], heir: Int) -> Int {
+  picks.sum(each => if each.heir == heir { each.bottles } else { 0 })
+}
+
+// Whatever the picks no longer want has been allotted to their heirs, and nothing else has changed.
+spec fn is_moved(old_stock: [Lot], old_picks: [Pick], stock: [Lot], picks: [Pick]) -> Bool {
+  free(stock) - total(picks) == free(old_stock) - total(old_picks)
+    and every heir: Int {
+      taken_by(stock, heir) + wanted(picks, heir)
+        == taken_by(old_stock, heir) + wanted(old_picks, heir)
+    }
+    and every bottle: Int { copies(stock, bottle) == copies(old_stock, bottle) }
+}
+
+// Finds the smallest pick that has room for a whole case.
+fn closest_fit(picks: [Pick], case_size: Int) -> Int? {
+  at = try picks.find_min_by(each => (each.bottles < case_size, each.bottles))
+  if picks[at].bottles >= case_size { at } else { none }
+}
+
+fn fill(edit pick: Pick, edit lot: Lot) {
+  count = min(pick.bottles, lot.free())
+  lot.allot(Taker { heir: pick.heir, basis: :gift }, count)
+  pick.bottles -= count
+}

@@ -1,0 +1,25 @@
+// Returns how many bottles each gift gets from each lot: the loose bottles, and then each case.
+fn picked(loose: Int, cases: [Int], gifts: [Size]) -> List<List<Int>> {
+  var stock = List.filled_by(cases.size, i => Lot(1, 100, i, List.filled(cases[i], 0)))
+  stock.push(Lot(1, 100, none, List.filled(loose, 0)))
+  pick(edit stock, List.filled_by(gifts.size, heir => Pick { heir, bottles: gifts[heir] }))
+  stock.sort_by(lot => lot.case_number else -1)
+  List.filled_by(gifts.size, heir => {
+    stock.map(lot => lot.bottles_for(Taker { heir, basis: :gift }).size)
+  })
+}
+
+test picked {
+  // A whole case is used before loose bottles, and loose bottles before a case is opened.
+  6, [6], [6]             => [[0, 6]]
+  4, [6], [3]             => [[3, 0]]
+  2, [6, 12], [14]        => [[2, 0, 12]]
+  0, [11, 12], [12]       => [[0, 0, 12]]
+
+  // One gift doesn't spoil a case that suits another.
+  0, [6, 12], [3, 6]      => [[0, 0, 3], [0, 6, 0]]
+  0, [12, 7, 7], [14, 12] => [[0, 0, 7, 7], [0, 12, 0, 0]]
+
+  // Two small gifts open one case between them.
+  0, [6, 12], [5, 5]      => [[0, 0, 5], [0, 0, 5]]
+}
