@@ -33,7 +33,7 @@ pub fn abate(stock: Size, demands: [Demand]) -> List<Int> {
   kept
 }
 
-spec fn keeps_order(demands: [Demand], kept: [Int]) -> Bool {
+pub spec fn keeps_order(demands: [Demand], kept: [Int]) -> Bool {
   kept.size == demands.size and every i in 0..demands.size {
     every j in 0..demands.size {
       if kept[i] < demands[i].bottles and demands[j].shrink_order < demands[i].shrink_order {

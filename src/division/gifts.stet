@@ -1,0 +1,71 @@
+// Fills the specific gifts of one wine.
+import ./abatement { Demand, keeps_order }
+import ./lots { Lot, copies, free, taken_by }
+import ./picking { Pick }
+
+// What one heir was promised of a wine, and how much of it they've collected. Either may be 0.
+pub data Stake { heir: Size, gift: Demand, collected: Size }
+
+pub data Filling {
+  awarded: Size,  // The gift after any shrinking. The heir is entitled to this many bottles' value.
+  reserved: Size,  // The held bottles that are set aside for it.
+}
+
+// Returns a filling for each stake, and allots the bottles that those reserve.
+pub fn fill(edit stock: List<Lot>, stakes: [Stake]) -> List<Filling> {
+  claim result.size == stakes.size
+  claim every bottle: Int { copies(stock, bottle) == copies(old stock, bottle) }
+
+  // No bottle is left for the remainder while a gift lacks one.
+  claim if free(stock) > 0 {
+    every stake in stakes {
+      stake.collected + taken_by(stock, stake.heir) >= stake.gift.bottles
+    }
+  }
+
+  // Nobody is given a bottle of their gift twice, or more than they were promised.
+  claim every i in 0..stakes.size {
+    result[i].awarded <= stakes[i].gift.bottles
+      and result[i].reserved <= max(result[i].awarded - stakes[i].collected, 0)
+  }
+
+  claim free(stock) == free(old stock) - result.sum(filling => filling.reserved)
+
+  // Gifts shrink in order, and only by as much as the wine is short.
+  claim keeps_order(stakes.map(stake => stake.gift), result.map(filling => filling.awarded))
+  claim result.sum(filling => filling.awarded) == min(
+    free(old stock) + stakes.sum(stake => stake.collected),
+    stakes.sum(stake => stake.gift.bottles),
+  )
+
+  // Collected bottles count as stock, so that a handover can't change what anyone is awarded.
+  held = stock.sum(lot => lot.free())
+  pool = held + stakes.sum(stake => stake.collected)
+  awarded = abatement.abate(pool, stakes.map(stake => stake.gift))
+
+  // The held bottles only fall short of this if someone has collected more than their award.
+  outstanding = List.filled_by(stakes.size, i => {
+    Demand { ..stakes[i].gift, bottles: max(awarded[i] - stakes[i].collected, 0) }
+  })
+
+  reserved = abatement.abate(held, outstanding)
+
+  picks = List.filled_by(stakes.size, i => Pick { heir: stakes[i].heir, bottles: reserved[i] })
+  prove every i in 0..stakes.size { picking.wanted(picks, stakes[i].heir) >= reserved[i] }
+  picking.pick(edit stock, picks)
+
+  // If a bottle is left, neither the reservations nor the awards can have been cut.
+  prove if free(stock) > 0 {
+    every i in 0..stakes.size { reserved[i] == outstanding[i].bottles }
+  }
+
+  prove awarded.sum()
+    <= outstanding.sum(demand => demand.bottles) + stakes.sum(stake => stake.collected)
+  prove if free(stock) > 0 {
+    every i in 0..stakes.size { awarded[i] == stakes[i].gift.bottles }
+  }
+
+  prove every heir: Int { taken_by(old stock, heir) >= 0 }
+
+  List.filled_by(stakes.size, i => Filling { awarded: awarded[i], reserved: reserved[i] })
+}
