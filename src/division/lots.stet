@@ -67,3 +67,9 @@ pub spec fn taken_by(lots: [Lot], heir: Int) -> Int { lots.sum(lot => lot.taken_
 pub spec fn copies(lots: [Lot], bottle: Int) -> Int {
   lots.sum(lot => lot.bottles.count(each => each == bottle))
 }
+
+pub spec fn free_value(lots: [Lot]) -> Int { lots.sum(lot => lot.value * lot.free()) }
+
+pub spec fn value_taken_by(lots: [Lot], heir: Int) -> Int {
+  lots.sum(lot => lot.value * lot.taken_by(heir))
+}

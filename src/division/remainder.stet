@@ -1,0 +1,99 @@
+// Allots the bottles that the gifts have left.
+import ./lots { Lot, Taker, copies, free_value, value_taken_by }
+
+// `owed` is the value that each heir should still get. What's left of it afterward is paid in cash.
+//
+// The most valuable cases and bottles go first, each to whoever is owed most, so that the cheap
+// ones are left to close the gaps.
+pub fn divide(edit stock: List<Lot>, edit owed: List<Int>, shares: [Int]) {
+  proved require owed.size == shares.size > 0 and owed.sum() == free_value(stock)
+  claim every lot in stock { lot.free() == 0 }
+  claim every bottle: Int { copies(stock, bottle) == copies(old stock, bottle) }
+  claim owed.sum() == 0
+  claim is_charged(old stock, old owed, stock, owed)
+  claim spares_the_paid(old owed, owed)
+
+  stock.sort_by(lot => -piece_value(lot))
+  for i in 0..stock.size {
+    invariant every j in 0..i { stock[j].free() == 0 }
+    invariant every bottle: Int { copies(stock, bottle) == copies(old stock, bottle) }
+    invariant owed.sum() == free_value(stock)
+    invariant is_charged(old stock, old owed, stock, owed)
+    invariant spares_the_paid(old owed, owed)
+
+    prove every lot in stock { lot.value * lot.free() >= 0 }
+    divide_lot(edit stock[i], edit owed, shares)
+  }
+}
+
+// What each heir is owed has gone down by exactly the value that they've been allotted.
+pub spec fn is_charged(old_stock: [Lot], old_owed: [Int], stock: [Lot], owed: [Int]) -> Bool {
+  owed.size == old_owed.size and every heir in 0..owed.size {
+    owed[heir] + value_taken_by(stock, heir) == old_owed[heir] + value_taken_by(old_stock, heir)
+  }
+}
+
+// Whoever already had their entitlement has been allotted nothing more that they'd have to pay for.
+pub spec fn spares_the_paid(old_owed: [Int], owed: [Int]) -> Bool {
+  owed.size == old_owed.size and every heir in 0..owed.size {
+    if old_owed[heir] <= 0 { owed[heir] == old_owed[heir] }
+  }
+}
+
+// The value of what's handed out at once: all that's free of a case, or one loose bottle.
+fn piece_value(lot: Lot) -> Int {
+  if lot.is_case() { lot.value * lot.free() } else { lot.value }
+}
+
+fn divide_lot(edit lot: Lot, edit owed: List<Int>, shares: [Int]) {
+  proved require owed.size == shares.size > 0 and owed.sum() >= lot.value * lot.free()
+  claim lot.free() == 0 and lot.bottles == old lot.bottles and lot.value == old lot.value
+  claim owed.sum() == (old owed).sum() - lot.value * (old lot).free()
+  claim is_charged([old lot], old owed, [lot], owed)
+  claim spares_the_paid(old owed, owed)
+
+  while lot.free() > 0 {
+    invariant lot.bottles == old lot.bottles and lot.value == old lot.value
+    invariant owed.sum() - lot.value * lot.free() == (old owed).sum() - lot.value * (old lot).free()
+    invariant is_charged([old lot], old owed, [lot], owed)
+    invariant spares_the_paid(old owed, owed)
+
+    heir = most_owed(owed, shares)
+    count = portion(lot, owed[heir])
+    lot.allot(Taker { heir, basis: :remainder }, count)
+    owed[heir] -= lot.value * count
+  }
+}
+
+// A tie goes to the larger share, and then to the earlier heir.
+fn most_owed(owed: [Int], shares: [Int]) -> Size {
+  proved require owed.size == shares.size > 0
+  claim result < owed.size and every amount in owed { amount <= owed[result] }
+
+  var best = 0
+  for heir in 1..owed.size {
+    invariant 0 <= best < owed.size and every other in 0..heir { owed[other] <= owed[best] }
+
+    if (owed[heir], shares[heir]) > (owed[best], shares[best]) { best = heir }
+  }
+
+  best
+}
+
+// Returns how many of a lot's free bottles go to an heir who is owed this much.
+fn portion(lot: Lot, owed: Int) -> Int {
+  proved require lot.free() > 0
+  claim 1 <= result <= lot.free()
+
+  // A case that the heir can afford is never split.
+  claim if lot.is_case() and lot.value * lot.free() <= owed { result == lot.free() }
+
+  // Keeping bottles together never costs an heir more than a quarter of their value in cash.
+  claim if result > 1 {
+    4 * (lot.value * result - max(owed, 0)) <= lot.value * result
+  }
+
+  if not lot.is_case() { return 1 }
+  if 4 * max(owed, 0) >= 3 * lot.value * lot.free() { return lot.free() }
+  max(owed / lot.value, 1)
+}
