@@ -1,0 +1,139 @@
+// Divides a cellar among its heirs: first the gifts, then the remainder, and last the cash.
+import ./gifts { Filling, Stake }
+import ./lots { BottleValue, Lot, copies, free_value, value_taken_by }
+import ./remainder
+import ./shares
+
+pub data Wine { id: Int, value: BottleValue, stakes: List<Stake>, stock: List<Lot> }
+
+// What became of one heir's stake in one wine.
+pub data Outcome { wine_id: Int, value: BottleValue, stake: Stake, filling: Filling }
+
+// An heir's account, in cents. They're entitled to `gifts + remainder`, and get that as
+// `collected + allotted + payment`. If the payment is negative, it's they who pay.
+pub data Account { gifts: Int, remainder: Int, collected: Int, allotted: Int, payment: Int }
+
+pub data Proposal { accounts: List<Account>, outcomes: List<Outcome>, stock: List<Lot> }
+
+// `weights` has each heir's share of the remainder, and the result has an account for each.
+pub fn propose(weights: [Int], wines: [Wine]) -> Proposal {
+  require weights.all(weight => weight >= 0), weights.sum() > 0
+  claim result.accounts.size == weights.size
+  claim result.accounts.sum(account => account.payment) == 0
+
+  // Every held bottle has a taker, and none is dropped or repeated.
+  claim every lot in result.stock { lot.free() == 0 }
+  claim every bottle: Int {
+    copies(result.stock, bottle) == wines.sum(wine => copies(wine.stock, bottle))
+  }
+
+  // Each heir ends up with exactly their entitlement.
+  claim every account in result.accounts {
+    account.collected + account.allotted + account.payment == account.gifts + account.remainder
+  }
+
+  // The accounts agree with the bottles.
+  claim every heir, account in result.accounts {
+    account.allotted == value_taken_by(result.stock, heir)
+      and account.collected == value_of(result.outcomes, heir, outcome => outcome.stake.collected)
+      and account.gifts == value_of(result.outcomes, heir, outcome => outcome.filling.awarded)
+  }
+
+  heirs = weights.size
+  var (outcomes, stock) = fill_gifts(wines)
+  gift_values = tally(outcomes, heirs, outcome => outcome.filling.awarded)
+  collected = tally(outcomes, heirs, outcome => outcome.stake.collected)
+  reserved = tally_allotted(stock, heirs)
+
+  // Collected bottles are still part of what's divided.
+  whole = collected.sum() + reserved.sum() + stock.sum(lot => lot.value * lot.free())
+  remainders = shares.apportion(whole - gift_values.sum(), weights)
+
+  var owed = List.filled_by(heirs, heir => {
+    gift_values[heir] + remainders[heir] - collected[heir] - reserved[heir]
+  })
+
+  remainder.divide(edit stock, edit owed, weights)
+
+  allotted = tally_allotted(stock, heirs)
+  accounts = List.filled_by(heirs, heir => {
+    Account {
+      gifts: gift_values[heir],
+      remainder: remainders[heir],
+      collected: collected[heir],
+      allotted: allotted[heir],
+      payment: owed[heir],
+    }
+  })
+
+  Proposal { accounts, outcomes, stock }
+}
+
+// Returns the outcome of every stake, and all of the lots, with the gifts' bottles allotted.
+fn fill_gifts(wines: [Wine]) -> (List<Outcome>, List<Lot>) {
+  claim every bottle: Int {
+    copies(result.1, bottle) == wines.sum(wine => copies(wine.stock, bottle))
+  }
+
+  var outcomes = List<Outcome>(), all_stock = List<Lot>()
+  for at, wine in wines {
+    invariant every bottle: Int {
+      copies(all_stock, bottle) == wines[..at].sum(each => copies(each.stock, bottle))
+    }
+
+    var stock = wine.stock
+    for i, filling in gifts.fill(edit stock, wine.stakes) {
+      outcomes.push(Outcome { wine_id: wine.id, value: wine.value, stake: wine.stakes[i], filling })
+    }
+
+    all_stock.append(stock)
+  }
+
+  (outcomes, all_stock)
+}
+
+spec fn value_of(outcomes: [Outcome], heir: Int, bottles: fn(Outcome) -> Int) -> Int {
+  outcomes.sum(outcome => if outcome.stake.heir == heir {
+    outcome.value * bottles(outcome)
+  } else {
+    0
+  })
+}
+
+fn tally(outcomes: [Outcome], heirs: Size, bottles: fn(Outcome) -> Int) -> List<Int> {
+  claim result.size == heirs
+    and every heir in 0..heirs { result[heir] == value_of(outcomes, heir, bottles) }
+
+  var values = List.filled(heirs, 0)
+  for at, outcome in outcomes {
+    invariant values.size == heirs
+      and every heir in 0..heirs { values[heir] == value_of(outcomes[..at], heir, bottles) }
+
+    values[outcome.stake.heir] += outcome.value * bottles(outcome)
+  }
+
+  values
+}
+
+fn tally_allotted(stock: [Lot], heirs: Size) -> List<Int> {
+  claim result.size == heirs
+    and every heir in 0..heirs { result[heir] == value_taken_by(stock, heir) }
+
+  var values = List.filled(heirs, 0)
+  for at, lot in stock {
+    invariant values.size == heirs
+      and every heir in 0..heirs { values[heir] == value_taken_by(stock[..at], heir) }
+
+    for i, taker in lot.takers {
+      invariant values.size == heirs and every heir in 0..heirs {
+        values[heir]
+          == value_taken_by(stock[..at], heir)
+            + lot.value * lot.takers[..i].count(each => each.heir == heir)
+      }
+
+      values[taker.heir] += lot.value
+    }
+  }
+
+  values
+}

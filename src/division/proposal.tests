@@ -1,0 +1,80 @@
+import ./abatement { Demand }
+
+type Few = Int where 0 <= it <= 14
+type Order = Int where 1 <= it <= 3
+data SampleStake { promised: Few, order: Order, collected: Few }
+data SampleWine { value: BottleValue, loose: Few, cases: [Few; 3], stakes: [SampleStake; 3] }
+type Sample = List<SampleWine> where it.size <= 5
+
+fn cellar(sample: [SampleWine]) -> List<Wine> {
+  List.filled_by(sample.size, id => {
+    wine = sample[id]
+    var stock = List.filled_by(3, i => Lot(id, wine.value, i, List.filled(wine.cases[i], 0)))
+    stock.push(Lot(id, wine.value, none, List.filled(wine.loose, 0)))
+    stakes = List.filled_by(3, heir => {
+      SampleStake { promised, order, collected } = wine.stakes[heir]
+      Stake { heir, gift: Demand { bottles: promised, shrink_order: order }, collected }
+    })
+
+    Wine { id, value: wine.value, stakes, stock }
+  })
+}
+
+fn entitlements(proposal: Proposal) -> List<(Int, Int)> {
+  proposal.accounts.map(account => (account.gifts, account.remainder))
+}
+
+// A plain version, from the spec's words. The gifts take what they can, and the rest is remainder.
+test "gifts come first, and the remainder goes by shares" (sample: Sample, shares_of: [Few; 3]) {
+  weights: List<Int> = [shares_of[0], shares_of[1], shares_of[2] + 1]
+  proposal = propose(weights, cellar(sample))
+
+  var gift_value = 0, remainder_value = 0
+  for id, wine in sample {
+    bottles = wine.loose + wine.cases.sum() + wine.stakes.sum(stake => stake.collected)
+    given = min(bottles, wine.stakes.sum(stake => stake.promised))
+    gift_value += given * wine.value
+    remainder_value += (bottles - given) * wine.value
+
+    takers = proposal.stock.filter(lot => lot.wine_id == id).flat_map(lot => copy lot.takers)
+    if takers.all(taker => taker.basis is :gift) { continue }
+    for heir, stake in wine.stakes {
+      reserved = takers.count(taker => taker.heir == heir and taker.basis is :gift)
+      expect reserved == max(stake.promised - stake.collected, 0)
+    }
+  }
+
+  expect proposal.accounts.sum(account => account.gifts) == gift_value
+  for heir, account in proposal.accounts {
+    expect (account.remainder * weights.sum() - remainder_value * weights[heir]).abs()
+      < weights.sum()
+    expect account.collected == sample.sum(wine => wine.stakes[heir].collected * wine.value)
+  }
+}
+
+test "handovers change nobody's entitlement" (sample: Sample) {
+  var untouched = cellar(sample)
+  for edit wine in untouched {
+    for edit stake in wine.stakes {
+      wine.stock.push(Lot(wine.id, wine.value, none, List.filled(stake.collected, 0)))
+      stake.collected = 0
+    }
+  }
+
+  expect entitlements(propose([3, 0, 1], cellar(sample)))
+    == entitlements(propose([3, 0, 1], untouched))
+}
+
+test "an heir who took another's gift pays for it" {
+  stakes: List<Stake> = [
+    Stake { heir: 0, gift: Demand { bottles: 6, shrink_order: 1 }, collected: 0 },
+    Stake { heir: 1, gift: Demand { bottles: 0, shrink_order: 1 }, collected: 4 },
+  ]
+  wine = Wine { id: 1, value: 100, stakes, stock: [Lot(1, 100, none, [1, 2])] }
+  expect propose([0, 1], [wine]).accounts == [
+    Account { gifts: 600, remainder: 0, collected: 0, allotted: 200, payment: 400 },
+    Account { gifts: 0, remainder: 0, collected: 400, allotted: 0, payment: -400 },
+  ]
+}
+
+expect propose([1, 1], []).accounts.all(account => account.payment == 0)
