@@ -72,11 +72,11 @@ pub fn estates_for_staff(staff: Staff<Text>) -> sql.Writable<Estates, sql.Everyo
 // ## Members
 
 // What an account is to one estate.
-pub type Part = executor | clerk
+pub type Part = executor | clerk | heir
 pub Part is Json
 pub Part is Row
 
-data Membership is Row { part: Part }
+data Membership is Row { part: Part, heir_id: Int? }
 
 pub type Members {}
 
@@ -165,3 +165,21 @@ pub fn Steward.add_wine(self, name: Str) -> sql.Statement<sql.Returning<Int>> {
 pub fn Steward.rename_wine(self, id: Int, name: Str) -> sql.Statement {
   "update {Wines.writable(@estate)} set name = {name} where id = {id}"
 }
+
+// ## Heirs
+
+pub type Heirs {}
+
+Heirs is tables.OfTenant {
+  Tenant = Estate
+  name = "heir"
+  tenant_column = "estate_id"
+}
+
+pub Heirs is row_ids.Table {
+  Key = Int
+  fn column() -> row_ids.Column { Heirs.whole().ids_in("id") }
+}
+
+pub fn Steward.heirs(self) -> sql.Rows<Heirs> { Heirs.readable(@estate) }
+pub fn Executor.heirs(self) -> sql.Writable<Heirs> { Heirs.writable(@estate) }

@@ -48,5 +48,20 @@ pub Migrations is db.Schema {
         create unique index wine_is_listed_once on wine (estate_id, lower(name))
         """,
     ),
+    db.step(
+      "create_heir",
+      """
+        create table heir (
+          id bigserial primary key,
+          estate_id bigint not null references estate,
+          name text not null,
+          share bigint not null check (share >= 0),
+          unique (estate_id, id));
+        alter table member
+          add heir_id bigint,
+          add foreign key (estate_id, heir_id) references heir (estate_id, id),
+          add constraint heir_is_named check ((part = 'heir') = (heir_id is not null))
+        """,
+    ),
   ]
 }

@@ -36,25 +36,31 @@ fn list_estates(staff: Staff<Text>, paging: Paging) -> Page<Estate> {
   db.page<Estate>(access.estates_for_staff(staff), "id", paging.page())
 }
 
-data Member is Json, Row { account_id: Int, part: Part }
+data Member is Json, Row { account_id: Int, part: Part, heir_id: Int? }
 
 fn list_members(staff: Staff<Text>, estate_id: Int, paging: Paging) -> Page<Member> {
   members = access.members_for_staff(staff).where("estate_id = {estate_id}")
   db.page<Member>(members, "account_id", paging.page())
 }
 
-data Appointment is Json { part: Part }
+// An heir needn't have an account. One who does is appointed with the id that the executor gave
+// them.
+data Appointment is Json { part: Part, heir_id: Int? }
 
 // An account has one part in an estate, so this replaces any that it had.
 fn appoint(staff: Staff<Text>, edit tx: Tx, estate_id: Int, account_id: Int, new: Appointment) {
+  error.check(
+    (new.part is :heir) == (new.heir_id is not none),
+    "send heir_id for an heir, and only then",
+  )
   _ = error.found(tx.find<Estate>(access.estates_for_staff(staff), estate_id))
   _ = error.found(
     tx.one<Int>("select id from {access.accounts_for_staff(staff)} where id = {account_id}")
   )
   tx.execute("""
-    insert into {access.members_for_staff(staff)} (estate_id, account_id, part)
-    values ({estate_id}, {account_id}, {new.part})
-    on conflict (estate_id, account_id) do update set part = excluded.part
+    insert into {access.members_for_staff(staff)} (estate_id, account_id, part, heir_id)
+    values ({estate_id}, {account_id}, {new.part}, {new.heir_id})
+    on conflict (estate_id, account_id) do update set part = excluded.part, heir_id = excluded.heir_id
     """)
 }
 
@@ -65,11 +71,11 @@ fn dismiss(staff: Staff<Text>, edit tx: Tx, estate_id: Int, account_id: Int) {
     """)
 }
 
-data OwnEstate is Json, Row { id: Int, name: Text, part: Part }
+data OwnEstate is Json, Row { id: Int, name: Text, part: Part, heir_id: Int? }
 
 fn list_own_estates(user: SignedIn<Text>, paging: Paging) -> Page<OwnEstate> {
   rows: sql.Rows<OwnEstate> = """
-    select estate.id, estate.name, member.part
+    select estate.id, estate.name, member.part, member.heir_id
     from {access.own_estates(user)} join {access.own_memberships(user)} on member.estate_id = estate.id
     """
   db.page<OwnEstate>(rows, "id", paging.page())

@@ -10,10 +10,8 @@ pub type Name = Text
   where it.char_count() <= 200 and not unicode.trim(it).is_empty(),
     "must have 1 to 200 characters, and not be blank"
 
-// What one bottle is worth, in cents.
-pub type BottleValue = Int where 0 <= it <= 1_000_000_000
-
 // Each estate has these quotas, since a proposal works on the whole cellar at once.
+pub const max_heirs = 100
 pub const max_wines = 20_000
 
 pub fn check_quota(wanted: Int, quota: Int, things: Literal) {

@@ -12,12 +12,14 @@ import ./access { Role }
 import ./accounts
 import ./database
 import ./estates
+import ./heirs
 import ./wines
 
 fn add_routes(edit router: http.Router<Text>) {
   accounts.add_routes(edit router)
   estates.add_routes(edit router)
   wines.add_routes(edit router)
+  heirs.add_routes(edit router)
   router.health("/healthz", () => true)
 }
 

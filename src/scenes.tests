@@ -51,3 +51,14 @@ pub fn Estate.appoint(self, account: Account, body: Str) -> Reply {
 pub fn Estate.add_wine(self, name: Str) -> Int {
   @clerk.post("{@path}/wines", json.object().text("name", name).finish()).int_at("id")
 }
+
+pub data Heir { id: Int, client: TestClient }
+
+// Adds an heir who has an account.
+pub fn Estate.add_heir(self, name: Str, share: Int) -> Heir {
+  body = json.object().text("name", name).int("share", share).finish()
+  (id, account) = (@executor.post("{@path}/heirs", body).int_at("id"), add_account(name))
+  appointment = json.object().text("part", "heir").int("heir_id", id).finish()
+  expect @appoint(account, appointment).status() == 204
+  Heir { id, client: account.client }
+}

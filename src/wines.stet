@@ -7,7 +7,8 @@ import server/row
 import server/row_ids { Id }
 import server/verbs { Verbs }
 import ./access { Executor, Steward, Wines }
-import ./fields { BottleValue, Name, Paging }
+import ./division/lots { BottleValue }
+import ./fields { Name, Paging }
 
 pub fn add_routes(edit router: http.Router<Text>) {
   router.change("POST /estates/:estate_id/wines", add_wine)
