@@ -139,6 +139,18 @@ pub Executor is verbs.Caller<Text> {
   }
 }
 
+pub check Clerk { estate: owned.TenantOf<Estate>, pub readonly account_id: Int }
+
+pub Clerk is verbs.Caller<Text> {
+  checks = ["member", "clerk"]
+  fn admit(take by: SignedIn<Text>, given: InEstate, edit tx: Tx) -> Clerk {
+    account_id = by.id.to_int() else panic("sign_in gives an account's id")
+    Clerk { estate: admit_as([:clerk], by, given, edit tx), account_id }
+  }
+}
+
+pub fn Clerk.steward(self) -> Steward { Steward { estate: @estate } }
+
 // ## Wines
 
 pub type Wines {}
@@ -183,3 +195,26 @@ pub Heirs is row_ids.Table {
 
 pub fn Steward.heirs(self) -> sql.Rows<Heirs> { Heirs.readable(@estate) }
 pub fn Executor.heirs(self) -> sql.Writable<Heirs> { Heirs.writable(@estate) }
+
+// ## Bottles and their movements
+
+pub type Bottles {}
+
+Bottles is tables.OfTenant {
+  Tenant = Estate
+  name = "bottle"
+  tenant_column = "estate_id"
+  fixed = ["number", "wine_id", "case_number"]
+}
+
+pub type Movements {}
+
+Movements is tables.OfTenant {
+  Tenant = Estate
+  name = "movement"
+  tenant_column = "estate_id"
+}
+
+pub fn Clerk.bottles(self) -> sql.Writable<Bottles> { Bottles.writable(@estate) }
+pub fn Clerk.movements(self) -> sql.Writable<Movements> { Movements.writable(@estate) }
+pub fn Clerk.counters(self) -> sql.Writable<Estates> { Estates.writable(@estate) }

@@ -63,5 +63,32 @@ pub Migrations is db.Schema {
           add constraint heir_is_named check ((part = 'heir') = (heir_id is not null))
         """,
     ),
+    db.step(
+      "create_bottle",
+      """
+        alter table estate
+          add last_bottle bigint not null default 0,
+          add last_case bigint not null default 0;
+        create table movement (
+          id bigserial primary key,
+          estate_id bigint not null references estate,
+          kind text not null check (kind in ('found', 'sold', 'lost', 'handed_over')),
+          bottles bigint[] not null,
+          wine_id bigint check ((kind = 'found') = (wine_id is not null)),
+          note text not null,
+          recorded_by bigint not null,
+          recorded_at timestamptz not null default now(),
+          unique (estate_id, id),
+          foreign key (estate_id, wine_id) references wine (estate_id, id));
+        create table bottle (
+          estate_id bigint not null references estate,
+          number bigint not null,
+          wine_id bigint not null,
+          case_number bigint,
+          primary key (estate_id, number),
+          foreign key (estate_id, wine_id) references wine (estate_id, id));
+        create index bottle_by_wine on bottle (estate_id, wine_id, number)
+        """,
+    ),
   ]
 }

@@ -10,8 +10,13 @@ pub type Name = Text
   where it.char_count() <= 200 and not unicode.trim(it).is_empty(),
     "must have 1 to 200 characters, and not be blank"
 
+pub type Note = Text where it.char_count() <= 1000
+
+pub const max_bottles_moved = 10_000  // In one movement.
+
 // Each estate has these quotas, since a proposal works on the whole cellar at once.
 pub const max_heirs = 100
+pub const max_bottles = 200_000
 pub const max_wines = 20_000
 
 pub fn check_quota(wanted: Int, quota: Int, things: Literal) {

@@ -12,6 +12,7 @@ import ./access { Role }
 import ./accounts
 import ./database
 import ./estates
+import ./finds
 import ./heirs
 import ./wines
 
@@ -20,6 +21,7 @@ fn add_routes(edit router: http.Router<Text>) {
   estates.add_routes(edit router)
   wines.add_routes(edit router)
   heirs.add_routes(edit router)
+  finds.add_routes(edit router)
   router.health("/healthz", () => true)
 }
 
@@ -33,7 +35,7 @@ pub fn main() {
     fail config.invalid("ADMIN_TOKEN", "it's under 16 bytes, so it could be guessed")
   }
 
-  http_config = http.Config { max_body: 65_536, staff_role: Int(Role.staff) }
+  http_config = http.Config { max_body: 262_144, staff_role: Int(Role.staff) }
 
   // Check the settings first, since a migration can't be undone.
   http_config.validate(host)

@@ -62,3 +62,8 @@ pub fn Estate.add_heir(self, name: Str, share: Int) -> Heir {
   expect @appoint(account, appointment).status() == 204
   Heir { id, client: account.client }
 }
+
+pub fn Estate.find(self, wine_id: Int, cases: [Int], loose: Int = 0) -> Reply {
+  body = json.object().int("wine_id", wine_id).put("cases", cases).int("loose", loose).finish()
+  @clerk.post("{@path}/finds", body)
+}
