@@ -215,6 +215,12 @@ Movements is tables.OfTenant {
   tenant_column = "estate_id"
 }
 
+pub Movements is row_ids.Table {
+  Key = Int
+  fn column() -> row_ids.Column { Movements.whole().ids_in("id") }
+}
+
+pub fn Steward.movements(self) -> sql.Rows<Movements> { Movements.readable(@estate) }
 pub fn Clerk.bottles(self) -> sql.Writable<Bottles> { Bottles.writable(@estate) }
 pub fn Clerk.movements(self) -> sql.Writable<Movements> { Movements.writable(@estate) }
 pub fn Clerk.counters(self) -> sql.Writable<Estates> { Estates.writable(@estate) }

@@ -1,5 +1,6 @@
 // The tables. `stet test` checks every statement in the program against them.
 import server/db
+import server/db_rules
 import server/idempotency_sql
 
 pub type Migrations {}
@@ -88,6 +89,33 @@ pub Migrations is db.Schema {
           primary key (estate_id, number),
           foreign key (estate_id, wine_id) references wine (estate_id, id));
         create index bottle_by_wine on bottle (estate_id, wine_id, number)
+        """,
+    ),
+    // A bottle is held if `left_by` is null, and otherwise its state is that movement's kind. So it
+    // has exactly one state, and the rules below keep that in step with the journal.
+    db.step(
+      "add_departures",
+      """
+        alter table movement
+          add heir_id bigint,
+          add proceeds_cents bigint,
+          add foreign key (estate_id, heir_id) references heir (estate_id, id),
+          add constraint handover_has_heir check ((kind = 'handed_over') = (heir_id is not null)),
+          add constraint sale_has_proceeds check ((kind = 'sold') = (proceeds_cents is not null));
+        alter table bottle
+          add left_by bigint,
+          add foreign key (estate_id, left_by) references movement (estate_id, id);
+        create index bottle_by_departure on bottle (estate_id, left_by) where left_by is not null
+        """,
+    ),
+    db_rules.on_update("bottle_leaves_once", "bottle", "old.left_by is null"),
+    db_rules.on_delete("bottle_stays_on_record", "bottle", "false"),
+    db_rules.always(
+      "departure_has_its_bottles",
+      "movement",
+      """
+        (select count(*) from bottle where estate_id = movement.estate_id and left_by = movement.id)
+          = case when kind = 'found' then 0 else cardinality(bottles) end
         """,
     ),
   ]

@@ -14,6 +14,7 @@ import ./database
 import ./estates
 import ./finds
 import ./heirs
+import ./movements
 import ./wines
 
 fn add_routes(edit router: http.Router<Text>) {
@@ -22,6 +23,7 @@ fn add_routes(edit router: http.Router<Text>) {
   wines.add_routes(edit router)
   heirs.add_routes(edit router)
   finds.add_routes(edit router)
+  movements.add_routes(edit router)
   router.health("/healthz", () => true)
 }
 

@@ -67,3 +67,17 @@ pub fn Estate.find(self, wine_id: Int, cases: [Int], loose: Int = 0) -> Reply {
   body = json.object().int("wine_id", wine_id).put("cases", cases).int("loose", loose).finish()
   @clerk.post("{@path}/finds", body)
 }
+
+pub fn Estate.sell(self, bottles: [Int]) -> Reply {
+  body = json.object().put("bottles", bottles).int("proceeds_cents", 5000).finish()
+  @clerk.post("{@path}/sales", body)
+}
+
+pub fn Estate.lose(self, bottles: [Int]) -> Reply {
+  @clerk.post("{@path}/losses", json.object().put("bottles", bottles).finish())
+}
+
+pub fn Estate.hand_over(self, heir_id: Int, bottles: [Int]) -> Reply {
+  body = json.object().put("bottles", bottles).int("heir_id", heir_id).finish()
+  @clerk.post("{@path}/handovers", body)
+}

@@ -1,0 +1,96 @@
+// Clerks record the bottles that leave the cellar. These and the finds are the estate's journal.
+import error
+import json { Json }
+import sql { Row }
+import server/db { Page, Tx }
+import server/http { Created }
+import server/row
+import server/row_ids { Id }
+import server/verbs { Verbs }
+import ./access { Clerk, Movements, Steward }
+import ./fields { Note, Paging, max_bottles_moved }
+
+pub fn add_routes(edit router: http.Router<Text>) {
+  router.change("POST /estates/:estate_id/sales", record_sale)
+  router.change("POST /estates/:estate_id/losses", record_loss)
+  router.change("POST /estates/:estate_id/handovers", record_handover)
+  router.query("GET /estates/:estate_id/movements", list_movements)
+}
+
+type Kind = found | sold | lost | handed_over
+Kind is Json
+Kind is Row
+
+data Movement is Json, Row {
+  id: Id<Movements>,
+  kind: Kind,
+  bottles: List<Int>,
+  wine_id: Int?,
+  heir_id: Int?,
+  proceeds_cents: Int?,
+  note: Text,
+  recorded_by: Int,
+  recorded_at: Moment,
+}
+
+fn list_movements(steward: Steward, edit tx: Tx, paging: Paging) -> Page<Movement> {
+  tx.page<Movement>(steward.movements(), "id", paging.page())
+}
+
+type Numbers = List<Int> where 1 <= it.size <= max_bottles_moved
+type Proceeds = Int where 0 <= it <= 10_000_000_000_000
+
+data NewSale is Json { bottles: Numbers, proceeds_cents: Proceeds, note: Note = "" }
+data NewLoss is Json { bottles: Numbers, note: Note = "" }
+data NewHandover is Json { bottles: Numbers, heir_id: Int, note: Note = "" }
+
+data Departure { kind: Kind, note: Text, heir_id: Int? = none, proceeds_cents: Int? = none }
+
+fn record_sale(clerk: Clerk, edit tx: Tx, new: NewSale) -> Created<Movement> {
+  sale = Departure { kind: :sold, note: new.note, proceeds_cents: new.proceeds_cents }
+  Created(take_out(clerk, edit tx, new.bottles, sale))
+}
+
+fn record_loss(clerk: Clerk, edit tx: Tx, new: NewLoss) -> Created<Movement> {
+  Created(take_out(clerk, edit tx, new.bottles, Departure { kind: :lost, note: new.note }))
+}
+
+// The bottles needn't be on the heir's list. The next proposal charges the heir for whatever they
+// took.
+fn record_handover(clerk: Clerk, edit tx: Tx, new: NewHandover) -> Created<Movement> {
+  heir = tx.one<Int>("select id from {clerk.steward().heirs()} where id = {new.heir_id}")
+  if heir is none { fail error.not_found("the estate has no such heir") }
+
+  handover = Departure { kind: :handed_over, note: new.note, heir_id: new.heir_id }
+  Created(take_out(clerk, edit tx, new.bottles, handover))
+}
+
+// All of the bottles leave, or none does.
+fn take_out(clerk: Clerk, edit tx: Tx, numbers: [Int], departure: Departure) -> Movement {
+  error.check(Set.of(numbers).size == numbers.size, "a bottle is listed twice")
+  require_held(clerk, edit tx, numbers)
+
+  Departure { kind, note, heir_id, proceeds_cents } = departure
+  movement = row.required(tx.execute_one<Movement>("""
+    insert into {clerk.movements()} (kind, bottles, heir_id, proceeds_cents, note, recorded_by)
+    values ({kind}, {numbers}::bigint[], {heir_id}, {proceeds_cents}, {note}, {clerk.account_id})
+    returning *
+    """))
+  tx.execute("update {clerk.bottles()} set left_by = {movement.id} where number = any({numbers})")
+  movement
+}
+
+data Whereabouts is Row { number: Int, left_by: Int? }
+
+fn require_held(clerk: Clerk, edit tx: Tx, numbers: [Int]) {
+  rows = tx.all<Whereabouts>(
+    "select number, left_by from {clerk.bottles()} where number = any({numbers})"
+  )
+  left_by = Map.of(rows, bottle => (bottle.number, bottle.left_by))
+  for number in numbers {
+    departure = left_by.get(number) else fail error.not_found("the estate has no bottle {number}")
+    if departure is some(id) {
+      fail error.conflict("bottle {number} has already left, in movement {id}", code: "not_held")
+    }
+  }
+}
