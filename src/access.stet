@@ -220,6 +220,7 @@ pub Movements is row_ids.Table {
   fn column() -> row_ids.Column { Movements.whole().ids_in("id") }
 }
 
+pub fn Steward.bottles(self) -> sql.Rows<Bottles> { Bottles.readable(@estate) }
 pub fn Steward.movements(self) -> sql.Rows<Movements> { Movements.readable(@estate) }
 pub fn Clerk.bottles(self) -> sql.Writable<Bottles> { Bottles.writable(@estate) }
 pub fn Clerk.movements(self) -> sql.Writable<Movements> { Movements.writable(@estate) }

@@ -15,6 +15,7 @@ import ./estates
 import ./finds
 import ./heirs
 import ./movements
+import ./stock
 import ./wines
 
 fn add_routes(edit router: http.Router<Text>) {
@@ -24,6 +25,7 @@ fn add_routes(edit router: http.Router<Text>) {
   heirs.add_routes(edit router)
   finds.add_routes(edit router)
   movements.add_routes(edit router)
+  stock.add_routes(edit router)
   router.health("/healthz", () => true)
 }
 
