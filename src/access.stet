@@ -204,6 +204,7 @@ Bottles is tables.OfTenant {
   Tenant = Estate
   name = "bottle"
   tenant_column = "estate_id"
+  shown_if = "not is_struck_off"  // Its find was void, so it never existed.
   fixed = ["number", "wine_id", "case_number"]
 }
 

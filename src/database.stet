@@ -108,14 +108,31 @@ pub Migrations is db.Schema {
         create index bottle_by_departure on bottle (estate_id, left_by) where left_by is not null
         """,
     ),
-    db_rules.on_update("bottle_leaves_once", "bottle", "old.left_by is null"),
+    db.step(
+      "add_voiding",
+      """
+        alter table movement add voided_by bigint, add voided_at timestamptz, add void_reason text;
+        alter table bottle
+          add is_struck_off boolean not null default false,
+          add constraint struck_off_while_held check (not is_struck_off or left_by is null)
+        """,
+    ),
+    db_rules.on_update("void_is_final", "movement", "old.voided_at is null"),
+    db_rules.on_update(
+      "bottle_leaves_once",
+      "bottle",
+      """
+        not old.is_struck_off and (old.left_by is null
+          or exists (select 1 from movement where id = old.left_by and voided_at is not null))
+        """,
+    ),
     db_rules.on_delete("bottle_stays_on_record", "bottle", "false"),
     db_rules.always(
       "departure_has_its_bottles",
       "movement",
       """
         (select count(*) from bottle where estate_id = movement.estate_id and left_by = movement.id)
-          = case when kind = 'found' then 0 else cardinality(bottles) end
+          = case when kind = 'found' or voided_at is not null then 0 else cardinality(bottles) end
         """,
     ),
   ]

@@ -8,13 +8,14 @@ import server/row
 import server/row_ids { Id }
 import server/verbs { Verbs }
 import ./access { Clerk, Movements, Steward }
-import ./fields { Note, Paging, max_bottles_moved }
+import ./fields { Name, Note, Paging, max_bottles_moved }
 
 pub fn add_routes(edit router: http.Router<Text>) {
   router.change("POST /estates/:estate_id/sales", record_sale)
   router.change("POST /estates/:estate_id/losses", record_loss)
   router.change("POST /estates/:estate_id/handovers", record_handover)
   router.query("GET /estates/:estate_id/movements", list_movements)
+  router.change("POST /estates/:estate_id/movements/:id/void", void_movement)
 }
 
 type Kind = found | sold | lost | handed_over
@@ -31,6 +32,9 @@ data Movement is Json, Row {
   note: Text,
   recorded_by: Int,
   recorded_at: Moment,
+  voided_by: Int?,
+  voided_at: Moment?,
+  void_reason: Text?,
 }
 
 fn list_movements(steward: Steward, edit tx: Tx, paging: Paging) -> Page<Movement> {
@@ -78,6 +82,32 @@ fn take_out(clerk: Clerk, edit tx: Tx, numbers: [Int], departure: Departure) -> 
     """))
   tx.execute("update {clerk.bottles()} set left_by = {movement.id} where number = any({numbers})")
   movement
+}
+
+data Voiding is Json { reason: Name }
+
+// Undoes a movement that was recorded by mistake, or a loss whose bottles have turned up. The
+// journal keeps it.
+fn void_movement(clerk: Clerk, edit tx: Tx, id: Int, voiding: Voiding) -> Movement {
+  movement = error.found(tx.find<Movement>(clerk.movements(), id))
+  if movement.voided_at is not none {
+    fail error.conflict("it's void already", code: "already_void")
+  }
+
+  if movement.kind is :found {
+    require_held(clerk, edit tx, movement.bottles)
+    tx.execute(
+      "update {clerk.bottles()} set is_struck_off = true where number = any({movement.bottles})"
+    )
+  } else {
+    tx.execute("update {clerk.bottles()} set left_by = null where left_by = {id}")
+  }
+
+  row.required(tx.execute_one<Movement>("""
+    update {clerk.movements()}
+    set voided_by = {clerk.account_id}, voided_at = now(), void_reason = {voiding.reason}
+    where id = {id} returning *
+    """))
 }
 
 data Whereabouts is Row { number: Int, left_by: Int? }

@@ -77,3 +77,47 @@ test "the database itself keeps a bottle from leaving twice, or from vanishing" 
     }
   })
 }
+
+test "voiding a departure puts its bottles back, once" {
+  with_server(() => {
+    estate = estate_with_a_case()
+    loss = estate.lose([1, 2]).int_at("id")
+    expect estate.void(loss).text_at("void_reason") == "a slip"
+    expect estate.sell([1]).status() == 201
+    expect estate.void(loss).status() == 409
+
+    stock = estate.clerk.get("{estate.path}/stock")
+    expect (stock.int_at("items.0.held"), stock.int_at("items.0.sold")) == (5, 1)
+    expect estate.clerk.get("{estate.path}/movements").int_at("items.size") == 3
+  })
+}
+
+test "a find can only be voided while its bottles are held, and its numbers aren't used again" {
+  with_server(() => {
+    estate = open_estate()
+    wine = estate.add_wine("Latour")
+    find = estate.find(wine, [6]).int_at("id")
+    sale = estate.sell([6]).int_at("id")
+    expect estate.void(find).status() == 409
+    expect estate.void(sale).status() == 200 and estate.void(find).status() == 200
+
+    expect estate.sell([1]).status() == 404
+    expect estate.clerk.get("{estate.path}/stock").int_at("items.0.found") == 0
+    expect estate.find(wine, [], loose: 1).int_at("loose.0") == 7
+  })
+}
+
+test "a find that's voided as its bottle is sold ends one way or the other" {
+  with_server(() => {
+    estate = estate_with_a_case()
+    statuses = simulate(only: [], () => {
+      tasks.map_index(2, i => if i == 0 {
+        estate.void(1).status()
+      } else {
+        estate.sell([1]).status()
+      })
+    })
+
+    expect statuses == [200, 404] or statuses == [409, 201]
+  })
+}

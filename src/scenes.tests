@@ -81,3 +81,7 @@ pub fn Estate.hand_over(self, heir_id: Int, bottles: [Int]) -> Reply {
   body = json.object().put("bottles", bottles).int("heir_id", heir_id).finish()
   @clerk.post("{@path}/handovers", body)
 }
+
+pub fn Estate.void(self, movement_id: Int) -> Reply {
+  @clerk.post("{@path}/movements/{movement_id}/void", `{"reason":"a slip"}`)
+}
