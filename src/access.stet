@@ -178,7 +178,7 @@ pub fn Steward.rename_wine(self, id: Int, name: Str) -> sql.Statement {
   "update {Wines.writable(@estate)} set name = {name} where id = {id}"
 }
 
-// ## Heirs
+// ## Heirs and their gifts
 
 pub type Heirs {}
 
@@ -195,6 +195,17 @@ pub Heirs is row_ids.Table {
 
 pub fn Steward.heirs(self) -> sql.Rows<Heirs> { Heirs.readable(@estate) }
 pub fn Executor.heirs(self) -> sql.Writable<Heirs> { Heirs.writable(@estate) }
+
+pub type Gifts {}
+
+Gifts is tables.OfTenant {
+  Tenant = Estate
+  name = "gift"
+  tenant_column = "estate_id"
+}
+
+pub fn Steward.gifts(self) -> sql.Rows<Gifts> { Gifts.readable(@estate) }
+pub fn Executor.gifts(self) -> sql.Writable<Gifts> { Gifts.writable(@estate) }
 
 // ## Bottles and their movements
 

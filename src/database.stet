@@ -135,5 +135,19 @@ pub Migrations is db.Schema {
           = case when kind = 'found' or voided_at is not null then 0 else cardinality(bottles) end
         """,
     ),
+    db.step(
+      "create_gift",
+      """
+        create table gift (
+          estate_id bigint not null references estate,
+          wine_id bigint not null,
+          heir_id bigint not null,
+          bottles bigint not null check (bottles > 0),
+          shrink_order bigint not null,
+          primary key (estate_id, wine_id, heir_id),
+          foreign key (estate_id, wine_id) references wine (estate_id, id),
+          foreign key (estate_id, heir_id) references heir (estate_id, id))
+        """,
+    ),
   ]
 }

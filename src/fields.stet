@@ -17,6 +17,7 @@ pub const max_bottles_moved = 10_000  // In one movement.
 // Each estate has these quotas, since a proposal works on the whole cellar at once.
 pub const max_heirs = 100
 pub const max_bottles = 200_000
+pub const max_gifts = 20_000
 pub const max_wines = 20_000
 
 pub fn check_quota(wanted: Int, quota: Int, things: Literal) {

@@ -16,6 +16,7 @@ import ./finds
 import ./heirs
 import ./movements
 import ./stock
+import ./will
 import ./wines
 
 fn add_routes(edit router: http.Router<Text>) {
@@ -26,6 +27,7 @@ fn add_routes(edit router: http.Router<Text>) {
   finds.add_routes(edit router)
   movements.add_routes(edit router)
   stock.add_routes(edit router)
+  will.add_routes(edit router)
   router.health("/healthz", () => true)
 }
 

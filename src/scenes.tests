@@ -85,3 +85,8 @@ pub fn Estate.hand_over(self, heir_id: Int, bottles: [Int]) -> Reply {
 pub fn Estate.void(self, movement_id: Int) -> Reply {
   @clerk.post("{@path}/movements/{movement_id}/void", `{"reason":"a slip"}`)
 }
+
+pub fn Estate.give(self, heir_id: Int, wine_id: Int, bottles: Int, shrink_order: Int) -> Reply {
+  body = json.object().int("bottles", bottles).int("shrink_order", shrink_order).finish()
+  @executor.put("{@path}/heirs/{heir_id}/gifts/{wine_id}", body)
+}
