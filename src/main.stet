@@ -15,6 +15,7 @@ import ./estates
 import ./finds
 import ./heirs
 import ./movements
+import ./statements
 import ./stock
 import ./will
 import ./wines
@@ -28,6 +29,7 @@ fn add_routes(edit router: http.Router<Text>) {
   movements.add_routes(edit router)
   stock.add_routes(edit router)
   will.add_routes(edit router)
+  statements.add_routes(edit router)
   router.health("/healthz", () => true)
 }
 

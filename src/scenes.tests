@@ -90,3 +90,10 @@ pub fn Estate.give(self, heir_id: Int, wine_id: Int, bottles: Int, shrink_order:
   body = json.object().int("bottles", bottles).int("shrink_order", shrink_order).finish()
   @executor.put("{@path}/heirs/{heir_id}/gifts/{wine_id}", body)
 }
+
+pub fn Estate.value(self, wine_id: Int, cents: Int) -> Reply {
+  @executor.put(
+    "{@path}/wines/{wine_id}/valuation",
+    json.object().int("value_cents", cents).finish(),
+  )
+}

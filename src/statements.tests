@@ -1,0 +1,64 @@
+import keys { KeyChecks }
+import server/scenarios
+import ./scenes { Estate, open_estate, with_server }
+
+with scenarios, Keys, KeyChecks = scenes.fake_keys()
+
+// Each heir's gifts, remainder, collected, to collect and payment.
+fn accounts(estate: Estate) -> List<List<Int>> {
+  reply = estate.executor.get("{estate.path}/proposal")
+  columns: List<Str> = ["gifts", "remainder", "collected", "to_collect", "payment"]
+  List.filled_by(reply.int_at("accounts.size"), i => {
+    columns.map(column => reply.int_at("accounts.{i}.{column}_cents"))
+  })
+}
+
+test "the proposal follows each movement and valuation" {
+  with_server(() => {
+    estate = open_estate()
+    (ann, bo) = (estate.add_heir("ann", 1), estate.add_heir("bo", 1))
+    (latour, port_wine) = (estate.add_wine("Latour"), estate.add_wine("Port"))
+    _ = (estate.value(latour, 1000), estate.value(port_wine, 100))
+    _ = (estate.find(latour, [6]), estate.find(port_wine, [12, 12]))
+    _ = (
+      estate.give(ann.id, latour, 4, shrink_order: 2),
+      estate.give(bo.id, latour, 2, shrink_order: 1),
+    )
+    expect accounts(estate) == [[4000, 1200, 0, 5200, 0], [2000, 1200, 0, 3200, 0]]
+
+    // Bo's gift shrinks, and Ann's case is the fuller one.
+    _ = (estate.lose([1]), estate.sell([30]))
+    expect accounts(estate) == [[4000, 1150, 0, 5200, -50], [1000, 1150, 0, 2100, 50]]
+
+    // Bo collects the fuller case, so Ann gets the other.
+    handover = estate.hand_over(bo.id, List.filled_by(12, i => 7 + i)).int_at("id")
+    expect accounts(estate) == [[4000, 1150, 0, 5100, 50], [1000, 1150, 1200, 1000, -50]]
+
+    _ = estate.value(port_wine, 200)
+    expect accounts(estate) == [[4000, 2300, 0, 6200, 100], [1000, 2300, 2400, 1000, -100]]
+
+    _ = estate.void(handover)
+    expect accounts(estate) == [[4000, 2300, 0, 6400, -100], [1000, 2300, 0, 3200, 100]]
+  })
+}
+
+test "a proposal needs a share, and names the wines that it had to leave out" {
+  with_server(() => {
+    estate = open_estate()
+    path = "{estate.path}/proposal"
+    expect estate.executor.get(path).status() == 409
+    ann = estate.add_heir("ann", 0)
+    expect estate.executor.get(path).status() == 409
+    expect ann.client.get(path).status() == 403
+
+    _ = (estate.add_heir("bo", 1), estate.add_wine("Never found"))
+    wine = estate.add_wine("Latour")
+    _ = estate.find(wine, [6])
+    expect estate.clerk.get(path).json_at("awaiting_valuation") == `[{"wine_id":2,"name":"Latour"}]`
+    expect accounts(estate) == [[0, 0, 0, 0, 0], [0, 0, 0, 0, 0]]
+
+    _ = estate.value(wine, 100)
+    expect estate.clerk.get(path).int_at("awaiting_valuation.size") == 0
+    expect accounts(estate) == [[0, 0, 0, 0, 0], [0, 600, 0, 600, 0]]
+  })
+}
