@@ -151,6 +151,29 @@ pub Clerk is verbs.Caller<Text> {
 
 pub fn Clerk.steward(self) -> Steward { Steward { estate: @estate } }
 
+// Someone who may see the collection list of the heir in the path: that heir, or a steward.
+pub check ListReader { estate: owned.TenantOf<Estate>, pub readonly heir_id: Int }
+
+data OfHeir { estate_id: Int, heir_id: Int }
+
+pub ListReader is verbs.Caller<Text> {
+  checks = ["member", "that heir or a steward"]
+  fn admit(take by: SignedIn<Text>, given: OfHeir, edit tx: Tx) -> ListReader {
+    (estate, membership) = Members.admit_in(edit tx, by.owner(), "{given.estate_id}")
+    may_read = match membership.part {
+      :executor | :clerk => true
+      :heir => membership.heir_id == given.heir_id
+    }
+
+    if not may_read { fail error.forbidden() }
+    ListReader { estate, heir_id: given.heir_id }
+  }
+}
+
+// One heir's list depends on all of the estate's records. package.stet lets only statements.stet
+// call this, which shows that heir's part of the result.
+pub fn ListReader.as_steward(self) -> Steward { Steward { estate: @estate } }
+
 // ## Wines
 
 pub type Wines {}

@@ -97,3 +97,7 @@ pub fn Estate.value(self, wine_id: Int, cents: Int) -> Reply {
     json.object().int("value_cents", cents).finish(),
   )
 }
+
+pub fn Estate.collection(self, client: TestClient, heir_id: Int) -> Reply {
+  client.get("{@path}/heirs/{heir_id}/collection")
+}

@@ -1,13 +1,16 @@
 // What each heir should still receive.
+import error
 import json { Json }
 import server/http
 import server/verbs { Verbs }
-import ./access { Steward }
+import ./access { ListReader, Steward }
 import ./cellar { Division, UnvaluedWine }
+import ./division/lots { Basis, Taker }
 
 pub fn add_routes(edit router: http.Router<Text>) {
   router.with(cellar.limits, group => {
     group.read("GET /estates/:estate_id/proposal", show_proposal)
+    group.read("GET /estates/:estate_id/heirs/:heir_id/collection", show_collection)
   })
 }
 
@@ -43,4 +46,65 @@ fn show_proposal(steward: Steward, request: http.Request) -> Summary {
     accounts: List.filled_by(division.heirs.size, heir => account_of(division, heir)),
     awaiting_valuation: division.awaiting_valuation,
   }
+}
+
+data WineLabel is Json { id: Int, name: Text, value_cents: Int }
+
+// Bottles to collect from one case, or loose ones if there's no `case_number`.
+data Line is Json { wine: WineLabel, basis: Basis, case_number: Int?, bottles: List<Int> }
+
+data GiftLine is Json { wine: WineLabel, promised: Int, awarded: Int }
+data CollectedLine is Json { wine: WineLabel, count: Int }
+
+data Collection is Json {
+  account: Account,
+  to_collect: List<Line>,
+  gifts: List<GiftLine>,
+  collected: List<CollectedLine>,
+  awaiting_valuation: List<UnvaluedWine>,
+}
+
+fn show_collection(reader: ListReader, request: http.Request) -> Collection {
+  division = cellar.divide(reader.as_steward(), request)
+  heir = error.found(division.heirs.find_where(each => each.id == reader.heir_id))
+
+  var gifts = List<GiftLine>(), collected = List<CollectedLine>()
+  for outcome in division.proposal.outcomes {
+    if outcome.stake.heir != heir { continue }
+    wine = label(division, outcome.wine_id, outcome.value)
+    (promised, count) = (outcome.stake.gift.bottles, outcome.stake.collected)
+    if promised > 0 {
+      gifts.push(GiftLine { wine, promised, awarded: outcome.filling.awarded })
+    }
+
+    if count > 0 { collected.push(CollectedLine { wine, count }) }
+  }
+
+  Collection {
+    account: account_of(division, heir),
+    to_collect: lines_for(division, heir),
+    gifts,
+    collected,
+    awaiting_valuation: division.awaiting_valuation,
+  }
+}
+
+fn lines_for(division: Division, heir: Size) -> List<Line> {
+  var lines = List<Line>()
+  for lot in division.proposal.stock {
+    for basis in Basis.all {
+      bottles = lot.bottles_for(Taker { heir, basis })
+      if bottles.is_empty() { continue }
+      wine = label(division, lot.wine_id, lot.value)
+      lines.push(Line { wine, basis, case_number: lot.case_number, bottles })
+    }
+  }
+
+  lines.sort_by(line => (line.wine.id, line.bottles[0]))
+  lines
+}
+
+fn label(division: Division, id: Int, value_cents: Int) -> WineLabel {
+  name = division.wine_names.get(id) else panic("the division has each wine's name")
+  WineLabel { id, name, value_cents }
 }

@@ -62,3 +62,41 @@ test "a proposal needs a share, and names the wines that it had to leave out" {
     expect accounts(estate) == [[0, 0, 0, 0, 0], [0, 600, 0, 600, 0]]
   })
 }
+
+test "an heir sees their own list, and nobody else's" {
+  with_server(() => {
+    estate = open_estate()
+    (ann, bo, wine) = (estate.add_heir("ann", 0), estate.add_heir("bo", 1), estate.add_wine("Port"))
+    _ = (estate.value(wine, 100), estate.find(wine, [3, 4], loose: 1))
+    _ = (estate.give(ann.id, wine, 4, shrink_order: 1), estate.hand_over(ann.id, [8]))
+
+    list = estate.collection(ann.client, ann.id)
+    port_wine = `{"id":1,"name":"Port","value_cents":100}`
+    expect list.json_at("to_collect")
+      == `[{"wine":` + port_wine + `,"basis":"gift","case_number":1,"bottles":[1,2,3]}]`
+    expect list.json_at("gifts") == `[{"wine":` + port_wine + `,"promised":4,"awarded":4}]`
+    expect list.json_at("collected") == `[{"wine":` + port_wine + `,"count":1}]`
+    expect estate.collection(estate.clerk, ann.id).body == list.body
+
+    expect estate.collection(bo.client, bo.id).json_at("to_collect.0.bottles") == "[4,5,6,7]"
+    expect estate.collection(bo.client, bo.id).int_at("gifts.size") == 0
+    expect estate.collection(bo.client, ann.id).status() == 403
+    expect estate.collection(estate.executor, 99).status() == 404
+  })
+}
+
+test "once the lists are collected, only the cash is left" {
+  with_server(() => {
+    estate = open_estate()
+    (ann, bo, wine) = (estate.add_heir("ann", 1), estate.add_heir("bo", 1), estate.add_wine("Port"))
+    _ = (estate.value(wine, 101), estate.find(wine, [], loose: 3))
+    expect accounts(estate) == [[0, 152, 0, 202, -50], [0, 151, 0, 101, 50]]
+
+    expect estate.collection(ann.client, ann.id).json_at("to_collect.0.bottles") == "[1,3]"
+    _ = estate.hand_over(ann.id, [1, 3])
+    expect estate.collection(ann.client, ann.id).int_at("to_collect.size") == 0
+    expect estate.collection(bo.client, bo.id).json_at("to_collect.0.bottles") == "[2]"
+    _ = estate.hand_over(bo.id, [2])
+    expect accounts(estate) == [[0, 152, 202, 0, -50], [0, 151, 101, 0, 50]]
+  })
+}
