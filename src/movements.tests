@@ -121,3 +121,15 @@ test "a find that's voided as its bottle is sold ends one way or the other" {
     expect statuses == [200, 404] or statuses == [409, 201]
   })
 }
+
+test "only a clerk records or voids a movement" {
+  with_server(() => {
+    var estate = estate_with_a_case()
+    ann = estate.add_heir("ann", 1)
+    for client in [copy estate.executor, ann.client] {
+      estate.clerk = client
+      replies = [estate.sell([1]), estate.lose([1]), estate.hand_over(ann.id, [1]), estate.void(1)]
+      expect replies.all(reply => reply.status() == 403)
+    }
+  })
+}
