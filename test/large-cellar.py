@@ -1,0 +1,108 @@
+#!/usr/bin/env python3
+"""Runs the built server on an estate with the most bottles and heirs that the quotas allow.
+
+The argument is the number of wines, each of which has a gift. It has to divide 200,000.
+"""
+import http.client
+import json
+import os
+import subprocess
+import sys
+import time
+
+BOTTLES, HEIRS, MOST_MOVED = 200_000, 100, 10_000
+WINES = int(sys.argv[1]) if len(sys.argv) > 1 else 20
+ADMIN = "the admin's token for this script"
+connection = http.client.HTTPConnection("127.0.0.1", int(os.environ["PORT"]), timeout=60)
+slowest = {}
+
+
+def call(token, method, path, body=None, status=None):
+    began = time.monotonic()
+    headers = {"authorization": f"Bearer {token}", "content-type": "application/json"}
+    connection.request(method, path, None if body is None else json.dumps(body), headers)
+    reply = connection.getresponse()
+    text = reply.read()
+    route = method + " " + "".join(c for c in path if not c.isdigit())
+    slowest[route] = max(slowest.get(route, 0), time.monotonic() - began)
+    assert reply.status == status if status else reply.status < 300, (path, reply.status, text)
+    return json.loads(text) if text else None
+
+
+def wait_for_server():
+    for _ in range(300):
+        try:
+            return call(ADMIN, "GET", "/estates")
+        except OSError:
+            connection.close()
+            time.sleep(0.1)
+    sys.exit("the server didn't start")
+
+
+def appoint(estate, part):
+    account = call(ADMIN, "POST", "/accounts", {"name": part, "role": "member"})["id"]
+    call(ADMIN, "PUT", f"{estate}/members/{account}", {"part": part})
+    return call(ADMIN, "POST", f"/accounts/{account}/token")["token"]
+
+
+def fill_cellar(estate, executor, clerk, heirs):
+    """Returns the value of each bottle, by its number."""
+    values, per_wine = {}, BOTTLES // WINES
+    for i in range(WINES):
+        wine = call(clerk, "POST", f"{estate}/wines", {"name": f"Wine {i}"})["id"]
+        value = 1_000_000_000 - i * 49_999
+        call(executor, "PUT", f"{estate}/wines/{wine}/valuation", {"value_cents": value})
+        gift = {"bottles": per_wine // 3, "shrink_order": 1}
+        call(executor, "PUT", f"{estate}/heirs/{heirs[i % HEIRS]}/gifts/{wine}", gift)
+
+        # Cases of two make the most lots, and loose bottles the most choices.
+        cases, loose = ([2] * (per_wine // 2), 0) if i % 2 else ([], per_wine)
+        find = call(clerk, "POST", f"{estate}/finds", {"wine_id": wine, "cases": cases, "loose": loose})
+        for number in find["loose"] + [n for case in find["cases"] for n in case["bottles"]]:
+            values[number] = value
+
+    call(clerk, "POST", f"{estate}/finds", {"wine_id": wine, "loose": 1}, status=409)
+    return values
+
+
+def check():
+    wait_for_server()
+    estate = "/estates/%d" % call(ADMIN, "POST", "/estates", {"name": "A great house"})["id"]
+    executor, clerk = appoint(estate, "executor"), appoint(estate, "clerk")
+    heirs = [
+        call(executor, "POST", f"{estate}/heirs", {"name": f"Heir {i}", "share": 1_000_000 - i})["id"]
+        for i in range(HEIRS)
+    ]
+    values = fill_cellar(estate, executor, clerk, heirs)
+    assert len(values) == BOTTLES
+
+    sold, lost, collected = (list(range(first, BOTTLES + 1, BOTTLES // MOST_MOVED)) for first in (1, 2, 3))
+    call(clerk, "POST", f"{estate}/sales", {"bottles": sold, "proceeds_cents": 1})
+    loss = call(clerk, "POST", f"{estate}/losses", {"bottles": lost})["id"]
+    call(clerk, "POST", f"{estate}/movements/{loss}/void", {"reason": "They turned up"})
+    call(clerk, "POST", f"{estate}/handovers", {"bottles": collected, "heir_id": heirs[0]})
+    for listing in ("wines", "gifts", "stock", "bottles?state=handed_over", "movements"):
+        call(clerk, "GET", f"{estate}/{listing}")
+
+    accounts = call(executor, "GET", f"{estate}/proposal")["accounts"]
+    assert sum(account["payment_cents"] for account in accounts) == 0
+    assert accounts[0]["collected_cents"] == sum(values[number] for number in collected)
+    held = set(values) - set(sold) - set(collected)
+    assert sum(account["to_collect_cents"] for account in accounts) == sum(values[n] for n in held)
+
+    for account in accounts[:2] + accounts[-2:]:
+        collection = call(clerk, "GET", f"{estate}/heirs/{account['heir_id']}/collection")
+        numbers = [number for line in collection["to_collect"] for number in line["bottles"]]
+        assert collection["account"] == account and held.issuperset(numbers)
+        assert sum(values[number] for number in numbers) == account["to_collect_cents"]
+        held -= set(numbers)
+
+
+server = subprocess.Popen([os.environ["PROGRAM"]], env={**os.environ, "ADMIN_TOKEN": ADMIN})
+try:
+    check()
+finally:
+    server.terminate()
+    server.wait()
+    for route, seconds in slowest.items():
+        print(f"{seconds:6.2f} s  {route}")
