@@ -24,3 +24,28 @@ The spec is silent on these. Each has the answer that the service gives today.
 5. My bottles and my payment come to exactly my entitlement, and the payments add up to exactly zero.
 6. Only clerks record movements, and only the executor enters valuations, gifts and shares. An heir
    sees only their own list, and nobody sees into an estate that they have no part in.
+
+## Other rules
+- Bottles of one wine are interchangeable and have one value, so each vintage and size is its own wine.
+  Two wines of an estate can't have names that differ only by case.
+- A gift is a number of bottles of one wine, and an heir has at most one gift of each wine. The
+  shrink order only compares gifts of the same wine, and a shrunken gift isn't made up.
+- Gifts with the same order shrink in proportion. An odd bottle or cent goes to whoever lost most by
+  rounding, and in a tie to the heir who was entered first.
+- Collecting early doesn't save a gift from shrinking. The heir pays for what they have beyond it.
+- A gift takes whole cases that fit it, then loose bottles, and only then opens a case.
+- The remainder goes out from the most valuable case or loose bottle down, each to whoever is owed
+  most. A tie goes to the larger share. What's left of a case still counts as a case.
+- A proposal isn't saved, and reserves nothing. Any change to the estate can change every list, and
+  the service doesn't record the cash being paid.
+- There's no proposal until some heir has a share above 0. That's a 409, `no_shares`.
+- A clerk may hand over any held bottle, whether or not it's on that heir's list.
+- A movement takes all of its bottles or none. One that has already left is a 409, `not_held`.
+- A movement is never edited or deleted, only voided, once. Voiding a sale, a loss or a handover puts
+  its bottles back. A find can be voided while all of its bottles are held, which strikes them off.
+- Each estate numbers its bottles and its cases from 1, and never uses a number again.
+- Heirs and wines aren't deleted. To leave an heir out, set their share to 0 and remove their gifts.
+- An account has one part in an estate, so an executor can't record movements. Staff see an estate's
+  records only if they're appointed to it. A stranger gets 404, and the wrong part gets 403.
+- An estate can have 200,000 bottles, 20,000 wines, 20,000 gifts and 100 heirs. More is a 409,
+  `over_quota`. A movement has up to 10,000 bottles, and a bottle is worth 0 to 1,000,000,000 cents.
