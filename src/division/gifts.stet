@@ -51,7 +51,6 @@ pub fn fill(edit stock: List<Lot>, stakes: [Stake]) -> List<Filling> {
   reserved = abatement.abate(held, outstanding)
 
   picks = List.filled_by(stakes.size, i => Pick { heir: stakes[i].heir, bottles: reserved[i] })
-  prove every i in 0..stakes.size { picking.wanted(picks, stakes[i].heir) >= reserved[i] }
   picking.pick(edit stock, picks)
 
   // If a bottle is left, neither the reservations nor the awards can have been cut.

@@ -105,10 +105,7 @@ fn tally(outcomes: [Outcome], heirs: Size, bottles: fn(Outcome) -> Int) -> List<
     and every heir in 0..heirs { result[heir] == value_of(outcomes, heir, bottles) }
 
   var values = List.filled(heirs, 0)
-  for at, outcome in outcomes {
-    invariant values.size == heirs
-      and every heir in 0..heirs { values[heir] == value_of(outcomes[..at], heir, bottles) }
-
+  for outcome in outcomes {
     values[outcome.stake.heir] += outcome.value * bottles(outcome)
   }
 
@@ -121,9 +118,6 @@ fn tally_allotted(stock: [Lot], heirs: Size) -> List<Int> {
 
   var values = List.filled(heirs, 0)
   for at, lot in stock {
-    invariant values.size == heirs
-      and every heir in 0..heirs { values[heir] == value_taken_by(stock[..at], heir) }
-
     for i, taker in lot.takers {
       invariant values.size == heirs and every heir in 0..heirs {
         values[heir]

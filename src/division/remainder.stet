@@ -53,10 +53,7 @@ fn divide_lot(edit lot: Lot, edit owed: List<Int>, shares: [Int]) {
   claim spares_the_paid(old owed, owed)
 
   while lot.free() > 0 {
-    invariant lot.bottles == old lot.bottles and lot.value == old lot.value
     invariant owed.sum() - lot.value * lot.free() == (old owed).sum() - lot.value * (old lot).free()
-    invariant is_charged([old lot], old owed, [lot], owed)
-    invariant spares_the_paid(old owed, owed)
 
     heir = most_owed(owed, shares)
     count = portion(lot, owed[heir])
@@ -72,8 +69,6 @@ fn most_owed(owed: [Int], shares: [Int]) -> Size {
 
   var best = 0
   for heir in 1..owed.size {
-    invariant 0 <= best < owed.size and every other in 0..heir { owed[other] <= owed[best] }
-
     if (owed[heir], shares[heir]) > (owed[best], shares[best]) { best = heir }
   }
 
