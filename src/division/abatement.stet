@@ -14,6 +14,7 @@ pub fn abate(stock: Size, demands: [Demand]) -> List<Int> {
 
   // A demand only loses a bottle once all that come before it have lost everything.
   claim keeps_order(demands, result)
+  claim keeps_proportion(demands, result)
 
   var kept: List<Int> = demands.map(demand => demand.bottles)
   while kept.sum() > stock {
@@ -21,13 +22,34 @@ pub fn abate(stock: Size, demands: [Demand]) -> List<Int> {
     invariant every i in 0..demands.size { 0 <= kept[i] <= demands[i].bottles }
     invariant kept.sum() >= min(stock, demands.sum(demand => demand.bottles))
     invariant keeps_order(demands, kept)
+    invariant keeps_proportion(demands, kept)
+    invariant kept.sum() <= stock or is_all_or_nothing(demands, kept)
 
     order = next_to_shrink(demands, kept) else panic("some demand has a bottle")
     tier =
       List.filled_by(kept.size, i => if demands[i].shrink_order == order { kept[i] } else { 0 })
     excess = kept.sum() - stock
     left = shares.apportion(max(tier.sum() - excess, 0), tier)
+    spec before = kept
+    prove every i in 0..demands.size {
+      tier[i] == if demands[i].shrink_order == order { demands[i].bottles } else { 0 }
+    }
+
+    prove tier.sum() == demanded_at(demands, order)
     kept = List.filled_by(kept.size, i => kept[i] - tier[i] + left[i])
+    prove every i in 0..demands.size {
+      kept[i] == if demands[i].shrink_order == order { left[i] } else { before[i] }
+    }
+
+    prove kept_at(demands, kept, order) == left.sum()
+    prove every other: Int {
+      other == order or kept_at(demands, kept, other) == kept_at(demands, before, other)
+    }
+
+    prove kept.sum() == before.sum() - tier.sum() + left.sum()
+    prove if kept.sum() > stock {
+      every i in 0..demands.size { left[i] == 0 }
+    }
   }
 
   kept
@@ -43,11 +65,49 @@ pub spec fn keeps_order(demands: [Demand], kept: [Int]) -> Bool {
   }
 }
 
+// Each demand gets less than a bottle from its exact share of what's kept for its order.
+pub spec fn keeps_proportion(demands: [Demand], kept: [Int]) -> Bool {
+  kept.size == demands.size and every i, demand in demands {
+    demand.bottles == 0
+      or shares.is_fair(
+        kept[i],
+        kept_at(demands, kept, demand.shrink_order),
+        demand.bottles,
+        demanded_at(demands, demand.shrink_order),
+      )
+  }
+}
+
+spec fn demanded_at(demands: [Demand], order: Int) -> Int {
+  demands.sum(demand => if demand.shrink_order == order { demand.bottles } else { 0 })
+}
+
+spec fn kept_at(demands: [Demand], kept: [Int], order: Int) -> Int {
+  require kept.size == demands.size
+
+  range_list(0, demands.size).sum(i => if demands[i].shrink_order == order { kept[i] } else { 0 })
+}
+
+// The demands with one order either all have everything, or all have nothing.
+spec fn is_all_or_nothing(demands: [Demand], kept: [Int]) -> Bool {
+  kept.size == demands.size and every i in 0..demands.size {
+    every j in 0..demands.size {
+      if kept[i] > 0 and demands[j].shrink_order == demands[i].shrink_order {
+        kept[j] == demands[j].bottles
+      }
+    }
+  }
+}
+
 // Returns the lowest order among the demands that still have bottles.
 fn next_to_shrink(demands: [Demand], kept: [Int]) -> Int? {
   require kept.size == demands.size
   claim every i in 0..kept.size {
     if kept[i] > 0 { result is some(order) and order <= demands[i].shrink_order }
+  }
+
+  claim if result is some(order) {
+    any i in 0..kept.size { kept[i] != 0 and demands[i].shrink_order == order }
   }
 
   var lowest: Int? = none

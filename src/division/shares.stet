@@ -7,12 +7,7 @@ type Whole = Decimal(0)
 pub fn apportion(total: Int, weights: [Int]) -> List<Int> {
   require total >= 0, weights.all(weight => weight >= 0), weights.sum() > 0
   claim result.size == weights.size and result.sum() == total
-
-  // Each part is less than one unit from its exact share.
-  claim every i in 0..weights.size {
-    (result[i] - 1) * weights.sum() < total * weights[i] < (result[i] + 1) * weights.sum()
-  }
-
+  claim every i in 0..weights.size { is_fair(result[i], total, weights[i], weights.sum()) }
   claim every i in 0..weights.size { result[i] >= 0 and (weights[i] > 0 or result[i] == 0) }
   claim if total <= weights.sum() {
     every i in 0..weights.size { result[i] <= weights[i] }
@@ -20,6 +15,11 @@ pub fn apportion(total: Int, weights: [Int]) -> List<Int> {
 
   parts = Whole.units(total).split_by_weights(weights) else panic("a weight is positive")
   parts.map(part => part.units)
+}
+
+// The part is less than one unit from its exact share of the total.
+pub spec fn is_fair(part: Int, total: Int, weight: Int, all_weights: Int) -> Bool {
+  (part - 1) * all_weights < total * weight < (part + 1) * all_weights
 }
 
 test apportion {
