@@ -1,6 +1,6 @@
 // Fills the specific gifts of one wine.
 import ./abatement { Demand, keeps_order }
-import ./lots { Lot, copies, free, taken_by }
+import ./lots { Bottle, Lot, copies, free, taken_by }
 import ./picking { Pick }
 
 // What one heir was promised of a wine, and how much of it they've collected. Either may be 0.
@@ -14,7 +14,7 @@ pub data Filling {
 // Returns a filling for each stake, and allots the bottles that those reserve.
 pub fn fill(edit stock: List<Lot>, stakes: [Stake]) -> List<Filling> {
   claim result.size == stakes.size
-  claim every bottle: Int { copies(stock, bottle) == copies(old stock, bottle) }
+  claim every bottle: Bottle { copies(stock, bottle) == copies(old stock, bottle) }
 
   // No bottle is left for the remainder while a gift lacks one.
   claim if free(stock) > 0 {

@@ -63,9 +63,18 @@ pub spec fn free(lots: [Lot]) -> Int { lots.sum(lot => lot.free()) }
 
 pub spec fn taken_by(lots: [Lot], heir: Int) -> Int { lots.sum(lot => lot.taken_by(heir)) }
 
-// How many times a bottle's number is in the lots.
-pub spec fn copies(lots: [Lot], bottle: Int) -> Int {
-  lots.sum(lot => lot.bottles.count(each => each == bottle))
+// All that's known of a held bottle, apart from who is to get it.
+pub spec data Bottle { number: Int, wine_id: Int, value: Int, case_number: Int? }
+
+// How many times a bottle is in the lots.
+pub spec fn copies(lots: [Lot], bottle: Bottle) -> Int { lots.sum(lot => lot.copies(bottle)) }
+
+pub spec fn Lot.copies(self, bottle: Bottle) -> Int {
+  if @wine_id == bottle.wine_id and @value == bottle.value and @case_number == bottle.case_number {
+    @bottles.count(number => number == bottle.number)
+  } else {
+    0
+  }
 }
 
 pub spec fn free_value(lots: [Lot]) -> Int { lots.sum(lot => lot.value * lot.free()) }

@@ -1,5 +1,5 @@
 // Chooses which bottles of one wine go to its gifts.
-import ./lots { Lot, Taker, copies, free, taken_by }
+import ./lots { Bottle, Lot, Taker, copies, free, taken_by }
 
 pub data Pick { heir: Size, bottles: Size }
 
@@ -12,7 +12,7 @@ pub fn pick(edit stock: List<Lot>, take picks: List<Pick>) {
     taken_by(stock, heir) == taken_by(old stock, heir) + wanted(old picks, heir)
   }
 
-  claim every bottle: Int { copies(stock, bottle) == copies(old stock, bottle) }
+  claim every bottle: Bottle { copies(stock, bottle) == copies(old stock, bottle) }
 
   stock.sort_by(lot => (lot.is_case(), -lot.free()))
   for edit lot in stock {
@@ -54,7 +54,7 @@ spec fn is_moved(old_stock: [Lot], old_picks: [Pick], stock: [Lot], picks: [Pick
       taken_by(stock, heir) + wanted(picks, heir)
         == taken_by(old_stock, heir) + wanted(old_picks, heir)
     }
-    and every bottle: Int { copies(stock, bottle) == copies(old_stock, bottle) }
+    and every bottle: Bottle { copies(stock, bottle) == copies(old_stock, bottle) }
 }
 
 // Finds the smallest pick that has room for a whole case.

@@ -1,6 +1,6 @@
 // Divides a cellar among its heirs: first the gifts, then the remainder, and last the cash.
 import ./gifts { Filling, Stake }
-import ./lots { BottleValue, Lot, copies, free_value, value_taken_by }
+import ./lots { Bottle, BottleValue, Lot, copies, free_value, value_taken_by }
 import ./remainder
 import ./shares
 
@@ -21,9 +21,9 @@ pub fn propose(weights: [Int], wines: [Wine]) -> Proposal {
   claim result.accounts.size == weights.size
   claim result.accounts.sum(account => account.payment) == 0
 
-  // Every held bottle has a taker, and none is dropped or repeated.
+  // Every held bottle has a taker, and none is dropped, repeated, relabeled or revalued.
   claim every lot in result.stock { lot.free() == 0 }
-  claim every bottle: Int {
+  claim every bottle: Bottle {
     copies(result.stock, bottle) == wines.sum(wine => copies(wine.stock, bottle))
   }
 
@@ -71,13 +71,13 @@ pub fn propose(weights: [Int], wines: [Wine]) -> Proposal {
 
 // Returns the outcome of every stake, and all of the lots, with the gifts' bottles allotted.
 fn fill_gifts(wines: [Wine]) -> (List<Outcome>, List<Lot>) {
-  claim every bottle: Int {
+  claim every bottle: Bottle {
     copies(result.1, bottle) == wines.sum(wine => copies(wine.stock, bottle))
   }
 
   var outcomes = List<Outcome>(), all_stock = List<Lot>()
   for at, wine in wines {
-    invariant every bottle: Int {
+    invariant every bottle: Bottle {
       copies(all_stock, bottle) == wines[..at].sum(each => copies(each.stock, bottle))
     }
 

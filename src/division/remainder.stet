@@ -1,5 +1,5 @@
 // Allots the bottles that the gifts have left.
-import ./lots { Lot, Taker, copies, free_value, value_taken_by }
+import ./lots { Bottle, Lot, Taker, copies, free_value, value_taken_by }
 
 // `owed` is the value that each heir should still get. What's left of it afterward is paid in cash.
 //
@@ -8,7 +8,7 @@ import ./lots { Lot, Taker, copies, free_value, value_taken_by }
 pub fn divide(edit stock: List<Lot>, edit owed: List<Int>, shares: [Int]) {
   proved require owed.size == shares.size > 0 and owed.sum() == free_value(stock)
   claim every lot in stock { lot.free() == 0 }
-  claim every bottle: Int { copies(stock, bottle) == copies(old stock, bottle) }
+  claim every bottle: Bottle { copies(stock, bottle) == copies(old stock, bottle) }
   claim owed.sum() == 0
   claim is_charged(old stock, old owed, stock, owed)
   claim spares_the_paid(old owed, owed)
@@ -16,7 +16,7 @@ pub fn divide(edit stock: List<Lot>, edit owed: List<Int>, shares: [Int]) {
   stock.sort_by(lot => -piece_value(lot))
   for i in 0..stock.size {
     invariant every j in 0..i { stock[j].free() == 0 }
-    invariant every bottle: Int { copies(stock, bottle) == copies(old stock, bottle) }
+    invariant every bottle: Bottle { copies(stock, bottle) == copies(old stock, bottle) }
     invariant owed.sum() == free_value(stock)
     invariant is_charged(old stock, old owed, stock, owed)
     invariant spares_the_paid(old owed, owed)
@@ -48,6 +48,7 @@ fn piece_value(lot: Lot) -> Int {
 fn divide_lot(edit lot: Lot, edit owed: List<Int>, shares: [Int]) {
   proved require owed.size == shares.size > 0 and owed.sum() >= lot.value * lot.free()
   claim lot.free() == 0 and lot.bottles == old lot.bottles and lot.value == old lot.value
+  claim lot.wine_id == old lot.wine_id and lot.case_number == old lot.case_number
   claim owed.sum() == (old owed).sum() - lot.value * (old lot).free()
   claim is_charged([old lot], old owed, [lot], owed)
   claim spares_the_paid(old owed, owed)
