@@ -8,7 +8,8 @@ import ./access { Steward }
 import ./division/abatement { Demand }
 import ./division/gifts { Stake }
 import ./division/lots { BottleValue, Lot }
-import ./division/proposal { Proposal, Wine }
+import ./division/proposal { Proposal }
+import ./division/wine { Wine }
 import ./stock
 
 pub data Heir is Row { id: Int, name: Text, share: Int }
@@ -16,6 +17,7 @@ pub data UnvaluedWine is Json { wine_id: Int, name: Text }
 
 pub data Division {
   heirs: List<Heir>,  // The proposal knows each by their position here.
+  wines: List<Wine>,  // Likewise.
   wine_names: Map<Int, Text>,
   awaiting_valuation: List<UnvaluedWine>,
   proposal: Proposal,
@@ -99,6 +101,7 @@ fn Records.divide(self) -> Division {
     wine_names: Map.of(@wines, wine => (wine.id, copy wine.name)),
     awaiting_valuation,
     proposal: proposal.propose(@heirs.map(heir => heir.share), wines),
+    wines,
   }
 }
 

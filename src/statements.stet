@@ -68,25 +68,35 @@ fn show_collection(reader: ListReader, request: http.Request) -> Collection {
   division = cellar.divide(reader.as_steward(), request)
   heir = error.found(division.heirs.find_where(each => each.id == reader.heir_id))
 
-  var gifts = List<GiftLine>(), collected = List<CollectedLine>()
-  for outcome in division.proposal.outcomes {
-    if outcome.stake.heir != heir { continue }
-    wine = label(division, outcome.wine_id, outcome.value)
-    (promised, count) = (outcome.stake.gift.bottles, outcome.stake.collected)
-    if promised > 0 {
-      gifts.push(GiftLine { wine, promised, awarded: outcome.filling.awarded })
-    }
-
-    if count > 0 { collected.push(CollectedLine { wine, count }) }
-  }
-
   Collection {
     account: account_of(division, heir),
     to_collect: lines_for(division, heir),
-    gifts,
-    collected,
+    gifts: gifts_of(division, heir),
+    collected: collected_by(division, heir),
     awaiting_valuation: division.awaiting_valuation,
   }
+}
+
+fn gifts_of(division: Division, heir: Size) -> List<GiftLine> {
+  var lines = List<GiftLine>()
+  for at, wine in division.wines {
+    outcome =
+      division.proposal.outcomes[at].first_where(each => each.stake.heir == heir) else continue
+    lines.push(GiftLine {
+      wine: label(division, wine.id, wine.value),
+      promised: outcome.stake.gift.bottles,
+      awarded: outcome.filling.awarded,
+    })
+  }
+
+  lines
+}
+
+fn collected_by(division: Division, heir: Size) -> List<CollectedLine> {
+  division.wines.filter_map(wine => {
+    stake = try wine.stakes.first_where(each => each.heir == heir and each.collected > 0)
+    CollectedLine { wine: label(division, wine.id, wine.value), count: stake.collected }
+  })
 }
 
 fn lines_for(division: Division, heir: Size) -> List<Line> {

@@ -11,8 +11,9 @@ pub data Filling {
   reserved: Size,  // The held bottles that are set aside for it.
 }
 
-// Returns a filling for each stake, and allots the bottles that those reserve.
-pub fn fill(edit stock: List<Lot>, stakes: [Stake]) -> List<Filling> {
+// Returns a filling for each stake, and allots the bottles that those reserve. Heirs who
+// aren't in `stakes` have collected `collected_by_others` bottles between them.
+pub fn fill(edit stock: List<Lot>, stakes: [Stake], collected_by_others: Size) -> List<Filling> {
   claim result.size == stakes.size
   claim every bottle: Bottle { copies(stock, bottle) == copies(old stock, bottle) }
 
@@ -34,13 +35,13 @@ pub fn fill(edit stock: List<Lot>, stakes: [Stake]) -> List<Filling> {
   // Gifts shrink in order, and only by as much as the wine is short.
   claim keeps_order(stakes.map(stake => stake.gift), result.map(filling => filling.awarded))
   claim result.sum(filling => filling.awarded) == min(
-    free(old stock) + stakes.sum(stake => stake.collected),
+    free(old stock) + stakes.sum(stake => stake.collected) + collected_by_others,
     stakes.sum(stake => stake.gift.bottles),
   )
 
   // Collected bottles count as stock, so that a handover can't change what anyone is awarded.
   held = stock.sum(lot => lot.free())
-  pool = held + stakes.sum(stake => stake.collected)
+  pool = held + stakes.sum(stake => stake.collected) + collected_by_others
   awarded = abatement.abate(pool, stakes.map(stake => stake.gift))
 
   // The held bottles only fall short of this if someone has collected more than their award.

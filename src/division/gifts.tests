@@ -7,7 +7,8 @@ fn filled(held: Int, heirs: [(Size, Int, Size)]) -> List<(Int, Int)> {
     Stake { heir, gift: Demand { bottles, shrink_order }, collected }
   })
 
-  fill(edit stock, stakes).map(filling => (filling.awarded, filling.reserved))
+  fill(edit stock, stakes, collected_by_others: 0)
+    .map(filling => (filling.awarded, filling.reserved))
 }
 
 test filled {

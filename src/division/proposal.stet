@@ -1,19 +1,18 @@
 // Divides a cellar among its heirs: first the gifts, then the remainder, and last the cash.
-import ./gifts { Filling, Stake }
 import ./lots { Bottle, BottleValue, Lot, copies, free_value, value_taken_by }
 import ./remainder
 import ./shares
-
-pub data Wine { id: Int, value: BottleValue, stakes: List<Stake>, stock: List<Lot> }
-
-// What became of one heir's stake in one wine.
-pub data Outcome { wine_id: Int, value: BottleValue, stake: Stake, filling: Filling }
+import ./wine { Outcome, Wine, collected_by }
 
 // An heir's account, in cents. They're entitled to `gifts + remainder`, and get that as
 // `collected + allotted + payment`. If the payment is negative, it's they who pay.
 pub data Account { gifts: Int, remainder: Int, collected: Int, allotted: Int, payment: Int }
 
-pub data Proposal { accounts: List<Account>, outcomes: List<Outcome>, stock: List<Lot> }
+pub data Proposal {
+  accounts: List<Account>,
+  outcomes: List<List<Outcome>>,  // For each wine, those of its gifts.
+  stock: List<Lot>,
+}
 
 // `weights` has each heir's share of the remainder, and the result has an account for each.
 pub fn propose(weights: [Int], wines: [Wine]) -> Proposal {
@@ -35,14 +34,14 @@ pub fn propose(weights: [Int], wines: [Wine]) -> Proposal {
   // The accounts agree with the bottles.
   claim every heir, account in result.accounts {
     account.allotted == value_taken_by(result.stock, heir)
-      and account.collected == value_of(result.outcomes, heir, outcome => outcome.stake.collected)
-      and account.gifts == value_of(result.outcomes, heir, outcome => outcome.filling.awarded)
+      and account.collected == collected_value(wines, heir)
+      and account.gifts == gift_value(result.outcomes, heir)
   }
 
   heirs = weights.size
   var (outcomes, stock) = fill_gifts(wines)
-  gift_values = tally(outcomes, heirs, outcome => outcome.filling.awarded)
-  collected = tally(outcomes, heirs, outcome => outcome.stake.collected)
+  gift_values = tally_gifts(outcomes, heirs)
+  collected = tally_collected(wines, heirs)
   reserved = tally_allotted(stock, heirs)
 
   // Collected bottles are still part of what's divided.
@@ -69,44 +68,67 @@ pub fn propose(weights: [Int], wines: [Wine]) -> Proposal {
   Proposal { accounts, outcomes, stock }
 }
 
-// Returns the outcome of every stake, and all of the lots, with the gifts' bottles allotted.
-fn fill_gifts(wines: [Wine]) -> (List<Outcome>, List<Lot>) {
+// Returns the outcome of every gift, and all of the lots, with the gifts' bottles allotted.
+fn fill_gifts(wines: [Wine]) -> (List<List<Outcome>>, List<Lot>) {
   claim every bottle: Bottle {
     copies(result.1, bottle) == wines.sum(wine => copies(wine.stock, bottle))
   }
 
-  var outcomes = List<Outcome>(), all_stock = List<Lot>()
+  var outcomes = List<List<Outcome>>(), all_stock = List<Lot>()
   for at, wine in wines {
     invariant every bottle: Bottle {
       copies(all_stock, bottle) == wines[..at].sum(each => copies(each.stock, bottle))
     }
 
-    var stock = wine.stock
-    for i, filling in gifts.fill(edit stock, wine.stakes) {
-      outcomes.push(Outcome { wine_id: wine.id, value: wine.value, stake: wine.stakes[i], filling })
-    }
-
+    (filled, stock) = wine.fill_gifts()
+    outcomes.push(filled)
     all_stock.append(stock)
   }
 
   (outcomes, all_stock)
 }
 
-spec fn value_of(outcomes: [Outcome], heir: Int, bottles: fn(Outcome) -> Int) -> Int {
-  outcomes.sum(outcome => if outcome.stake.heir == heir {
-    outcome.value * bottles(outcome)
-  } else {
-    0
-  })
+spec fn gift_value(outcomes: [List<Outcome>], heir: Int) -> Int {
+  outcomes.sum(of_wine => of_wine.sum(outcome => outcome.value_to(heir)))
 }
 
-fn tally(outcomes: [Outcome], heirs: Size, bottles: fn(Outcome) -> Int) -> List<Int> {
+spec fn collected_value(wines: [Wine], heir: Int) -> Int {
+  wines.sum(wine => wine.value * collected_by(wine.stakes, heir))
+}
+
+fn tally_gifts(outcomes: [List<Outcome>], heirs: Size) -> List<Int> {
   claim result.size == heirs
-    and every heir in 0..heirs { result[heir] == value_of(outcomes, heir, bottles) }
+    and every heir in 0..heirs { result[heir] == gift_value(outcomes, heir) }
 
   var values = List.filled(heirs, 0)
-  for outcome in outcomes {
-    values[outcome.stake.heir] += outcome.value * bottles(outcome)
+  for at, of_wine in outcomes {
+    for i, outcome in of_wine {
+      invariant values.size == heirs and every heir in 0..heirs {
+        values[heir]
+          == gift_value(outcomes[..at], heir) + of_wine[..i].sum(each => each.value_to(heir))
+      }
+
+      values[outcome.stake.heir] += outcome.value * outcome.filling.awarded
+    }
+  }
+
+  values
+}
+
+fn tally_collected(wines: [Wine], heirs: Size) -> List<Int> {
+  claim result.size == heirs
+    and every heir in 0..heirs { result[heir] == collected_value(wines, heir) }
+
+  var values = List.filled(heirs, 0)
+  for at, wine in wines {
+    for i, stake in wine.stakes {
+      invariant values.size == heirs and every heir in 0..heirs {
+        values[heir]
+          == collected_value(wines[..at], heir) + wine.value * collected_by(wine.stakes[..i], heir)
+      }
+
+      values[stake.heir] += wine.value * stake.collected
+    }
   }
 
   values

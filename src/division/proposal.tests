@@ -1,4 +1,5 @@
 import ./abatement { Demand }
+import ./gifts { Stake }
 
 type Few = Int where 0 <= it <= 14
 type Order = Int where 1 <= it <= 3
