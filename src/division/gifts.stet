@@ -1,5 +1,5 @@
 // Fills the specific gifts of one wine.
-import ./abatement { Demand, keeps_order }
+import ./abatement { Demand, keeps_order, keeps_proportion }
 import ./lots { Bottle, Lot, copies, free, taken_by }
 import ./picking { Pick }
 
@@ -34,6 +34,7 @@ pub fn fill(edit stock: List<Lot>, stakes: [Stake], collected_by_others: Size) -
 
   // Gifts shrink in order, and only by as much as the wine is short.
   claim keeps_order(stakes.map(stake => stake.gift), result.map(filling => filling.awarded))
+  claim keeps_proportion(stakes.map(stake => stake.gift), result.map(filling => filling.awarded))
   claim result.sum(filling => filling.awarded) == min(
     free(old stock) + stakes.sum(stake => stake.collected) + collected_by_others,
     stakes.sum(stake => stake.gift.bottles),

@@ -2,7 +2,7 @@
 import ./lots { Bottle, BottleValue, Lot, copies, free_value, value_taken_by }
 import ./remainder
 import ./shares
-import ./wine { Outcome, Wine, collected_by }
+import ./wine { Outcome, Wine, are_outcomes_of, collected_by, shrink_fairly }
 
 // An heir's account, in cents. They're entitled to `gifts + remainder`, and get that as
 // `collected + allotted + payment`. If the payment is negative, it's they who pay.
@@ -25,6 +25,9 @@ pub fn propose(weights: [Int], wines: [Wine]) -> Proposal {
   claim every bottle: Bottle {
     copies(result.stock, bottle) == wines.sum(wine => copies(wine.stock, bottle))
   }
+
+  // No gift is ignored, or shrinks out of turn.
+  claim honors_gifts(result.outcomes, wines)
 
   // Each heir ends up with exactly their entitlement.
   claim every account in result.accounts {
@@ -68,14 +71,22 @@ pub fn propose(weights: [Int], wines: [Wine]) -> Proposal {
   Proposal { accounts, outcomes, stock }
 }
 
+spec fn honors_gifts(outcomes: [List<Outcome>], wines: [Wine]) -> Bool {
+  outcomes.size == wines.size and every at, wine in wines {
+    are_outcomes_of(outcomes[at], wine) and shrink_fairly(outcomes[at], wine)
+  }
+}
+
 // Returns the outcome of every gift, and all of the lots, with the gifts' bottles allotted.
 fn fill_gifts(wines: [Wine]) -> (List<List<Outcome>>, List<Lot>) {
+  claim honors_gifts(result.0, wines)
   claim every bottle: Bottle {
     copies(result.1, bottle) == wines.sum(wine => copies(wine.stock, bottle))
   }
 
   var outcomes = List<List<Outcome>>(), all_stock = List<Lot>()
   for at, wine in wines {
+    invariant honors_gifts(outcomes, wines[..at])
     invariant every bottle: Bottle {
       copies(all_stock, bottle) == wines[..at].sum(each => copies(each.stock, bottle))
     }

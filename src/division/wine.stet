@@ -1,10 +1,18 @@
 // One wine's part in a division.
+import ./abatement { Demand, keeps_order, keeps_proportion }
 import ./gifts { Filling, Stake }
-import ./lots { BottleValue, Lot }
+import ./lots { Bottle, BottleValue, Lot, copies, free }
 
 // `stock` has the wine's held bottles, none of which is allotted yet.
 pub data Wine { id: Int, value: BottleValue, stakes: List<Stake>, stock: List<Lot> }
   where stock.all(lot => lot.wine_id == id and lot.value == value and lot.takers.is_empty())
+
+// The bottles that there are to divide, which include those that were collected early.
+pub spec fn Wine.bottles(self) -> Int { free(@stock) + @stakes.sum(stake => stake.collected) }
+
+pub spec fn Wine.promised(self) -> Int { @stakes.sum(stake => stake.gift.bottles) }
+
+pub spec fn Wine.gift_stakes(self) -> [Stake] { @stakes.filter(stake => stake.gift.bottles > 0) }
 
 // What became of one heir's gift of a wine.
 pub data Outcome { value: BottleValue, stake: Stake, filling: Filling }
@@ -17,8 +25,29 @@ pub spec fn collected_by(stakes: [Stake], heir: Int) -> Int {
   stakes.sum(stake => if stake.heir == heir { stake.collected } else { 0 })
 }
 
+// There's an outcome for each of the wine's gifts, at the wine's value.
+pub spec fn are_outcomes_of(outcomes: [Outcome], wine: Wine) -> Bool {
+  outcomes.map(outcome => outcome.stake) == wine.gift_stakes()
+    and every outcome in outcomes { outcome.value == wine.value }
+}
+
+// No gift grows. They shrink only by as much as the wine is short, and then in the executor's
+// order.
+pub spec fn shrink_fairly(outcomes: [Outcome], wine: Wine) -> Bool {
+  promised = outcomes.map(outcome => outcome.stake.gift)
+  awarded = outcomes.map(outcome => outcome.filling.awarded)
+  awarded.sum() == min(wine.bottles(), wine.promised())
+    and keeps_order(promised, awarded)
+    and keeps_proportion(promised, awarded)
+    and every outcome in outcomes { outcome.filling.awarded <= outcome.stake.gift.bottles }
+}
+
 // Returns the outcome of each gift, and the wine's lots with the gifts' bottles allotted.
 pub fn Wine.fill_gifts(self) -> (List<Outcome>, List<Lot>) {
+  claim are_outcomes_of(result.0, self)
+  claim shrink_fairly(result.0, self)
+  claim every bottle: Bottle { copies(result.1, bottle) == copies(@stock, bottle) }
+
   // A handover can add a stake that has no gift. Those are left out, so that the same gifts are
   // shrunk whoever has collected.
   stakes = @stakes.filter(stake => stake.gift.bottles > 0)
@@ -30,5 +59,8 @@ pub fn Wine.fill_gifts(self) -> (List<Outcome>, List<Lot>) {
     Outcome { value: @value, stake: stakes[i], filling: fillings[i] }
   })
 
+  prove outcomes.map(outcome => outcome.stake.gift) == stakes.map(stake => stake.gift)
+  prove outcomes.map(outcome => outcome.filling.awarded) == fillings.map(filling => filling.awarded)
+  prove stakes.sum(stake => stake.gift.bottles) == @promised()
   (outcomes, stock)
 }
