@@ -1,6 +1,6 @@
 // Fills the specific gifts of one wine.
 import ./abatement { Demand, keeps_order, keeps_proportion }
-import ./lots { Bottle, Lot, copies, free, taken_by }
+import ./lots { Bottle, Lot, copies, free, taken_by, total_value }
 import ./picking { Pick }
 
 // What one heir was promised of a wine, and how much of it they've collected. Either may be 0.
@@ -16,6 +16,7 @@ pub data Filling {
 pub fn fill(edit stock: List<Lot>, stakes: [Stake], collected_by_others: Size) -> List<Filling> {
   claim result.size == stakes.size
   claim every bottle: Bottle { copies(stock, bottle) == copies(old stock, bottle) }
+  claim total_value(stock) == total_value(old stock)
 
   // No bottle is left for the remainder while a gift lacks one.
   claim if free(stock) > 0 {

@@ -82,3 +82,5 @@ pub spec fn free_value(lots: [Lot]) -> Int { lots.sum(lot => lot.value * lot.fre
 pub spec fn value_taken_by(lots: [Lot], heir: Int) -> Int {
   lots.sum(lot => lot.value * lot.taken_by(heir))
 }
+
+pub spec fn total_value(lots: [Lot]) -> Int { lots.sum(lot => lot.value * lot.bottles.size) }

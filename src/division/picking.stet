@@ -1,5 +1,5 @@
 // Chooses which bottles of one wine go to its gifts.
-import ./lots { Bottle, Lot, Taker, copies, free, taken_by }
+import ./lots { Bottle, Lot, Taker, copies, free, taken_by, total_value }
 
 pub data Pick { heir: Size, bottles: Size }
 
@@ -13,6 +13,7 @@ pub fn pick(edit stock: List<Lot>, take picks: List<Pick>) {
   }
 
   claim every bottle: Bottle { copies(stock, bottle) == copies(old stock, bottle) }
+  claim total_value(stock) == total_value(old stock)
 
   stock.sort_by(lot => (lot.is_case(), -lot.free()))
   for edit lot in stock {
@@ -55,6 +56,7 @@ spec fn is_moved(old_stock: [Lot], old_picks: [Pick], stock: [Lot], picks: [Pick
         == taken_by(old_stock, heir) + wanted(old_picks, heir)
     }
     and every bottle: Bottle { copies(stock, bottle) == copies(old_stock, bottle) }
+    and total_value(stock) == total_value(old_stock)
 }
 
 // Finds the smallest pick that has room for a whole case.

@@ -1,8 +1,8 @@
 // Divides a cellar among its heirs: first the gifts, then the remainder, and last the cash.
-import ./lots { Bottle, BottleValue, Lot, copies, free_value, value_taken_by }
+import ./lots { Bottle, BottleValue, Lot, copies, free_value, total_value, value_taken_by }
 import ./remainder
 import ./shares
-import ./wine { Outcome, Wine, are_outcomes_of, collected_by, shrink_fairly }
+import ./wine { Outcome, Wine, are_outcomes_of, awarded_value, collected_by, shrink_fairly }
 
 // An heir's account, in cents. They're entitled to `gifts + remainder`, and get that as
 // `collected + allotted + payment`. If the payment is negative, it's they who pay.
@@ -29,6 +29,12 @@ pub fn propose(weights: [Int], wines: [Wine]) -> Proposal {
   // No gift is ignored, or shrinks out of turn.
   claim honors_gifts(result.outcomes, wines)
 
+  // The remainder is the value of the bottles that nobody was promised, and it goes by the shares.
+  claim result.accounts.sum(account => account.remainder) == remainder_value(wines)
+  claim every heir, account in result.accounts {
+    shares.is_fair(account.remainder, remainder_value(wines), weights[heir], weights.sum())
+  }
+
   // Each heir ends up with exactly their entitlement.
   claim every account in result.accounts {
     account.collected + account.allotted + account.payment == account.gifts + account.remainder
@@ -49,6 +55,8 @@ pub fn propose(weights: [Int], wines: [Wine]) -> Proposal {
 
   // Collected bottles are still part of what's divided.
   whole = collected.sum() + reserved.sum() + stock.sum(lot => lot.value * lot.free())
+  prove reserved.sum() + free_value(stock) == total_value(stock)
+  prove whole - gift_values.sum() == remainder_value(wines)
   remainders = shares.apportion(whole - gift_values.sum(), weights)
 
   var owed = List.filled_by(heirs, heir => {
@@ -71,6 +79,8 @@ pub fn propose(weights: [Int], wines: [Wine]) -> Proposal {
   Proposal { accounts, outcomes, stock }
 }
 
+spec fn remainder_value(wines: [Wine]) -> Int { wines.sum(wine => wine.remainder_value()) }
+
 spec fn honors_gifts(outcomes: [List<Outcome>], wines: [Wine]) -> Bool {
   outcomes.size == wines.size and every at, wine in wines {
     are_outcomes_of(outcomes[at], wine) and shrink_fairly(outcomes[at], wine)
@@ -80,6 +90,7 @@ spec fn honors_gifts(outcomes: [List<Outcome>], wines: [Wine]) -> Bool {
 // Returns the outcome of every gift, and all of the lots, with the gifts' bottles allotted.
 fn fill_gifts(wines: [Wine]) -> (List<List<Outcome>>, List<Lot>) {
   claim honors_gifts(result.0, wines)
+  claim value_after_gifts(wines, result.0, result.1) == remainder_value(wines)
   claim every bottle: Bottle {
     copies(result.1, bottle) == wines.sum(wine => copies(wine.stock, bottle))
   }
@@ -87,6 +98,7 @@ fn fill_gifts(wines: [Wine]) -> (List<List<Outcome>>, List<Lot>) {
   var outcomes = List<List<Outcome>>(), all_stock = List<Lot>()
   for at, wine in wines {
     invariant honors_gifts(outcomes, wines[..at])
+    invariant value_after_gifts(wines[..at], outcomes, all_stock) == remainder_value(wines[..at])
     invariant every bottle: Bottle {
       copies(all_stock, bottle) == wines[..at].sum(each => copies(each.stock, bottle))
     }
@@ -97,6 +109,12 @@ fn fill_gifts(wines: [Wine]) -> (List<List<Outcome>>, List<Lot>) {
   }
 
   (outcomes, all_stock)
+}
+
+spec fn value_after_gifts(wines: [Wine], outcomes: [List<Outcome>], stock: [Lot]) -> Int {
+  total_value(stock)
+    + wines.sum(wine => wine.collected_value())
+    - outcomes.sum(of_wine => awarded_value(of_wine))
 }
 
 spec fn gift_value(outcomes: [List<Outcome>], heir: Int) -> Int {
@@ -110,10 +128,13 @@ spec fn collected_value(wines: [Wine], heir: Int) -> Int {
 fn tally_gifts(outcomes: [List<Outcome>], heirs: Size) -> List<Int> {
   claim result.size == heirs
     and every heir in 0..heirs { result[heir] == gift_value(outcomes, heir) }
+  claim result.sum() == outcomes.sum(of_wine => awarded_value(of_wine))
 
   var values = List.filled(heirs, 0)
   for at, of_wine in outcomes {
     for i, outcome in of_wine {
+      invariant values.sum()
+        == outcomes[..at].sum(each => awarded_value(each)) + awarded_value(of_wine[..i])
       invariant values.size == heirs and every heir in 0..heirs {
         values[heir]
           == gift_value(outcomes[..at], heir) + of_wine[..i].sum(each => each.value_to(heir))
@@ -129,10 +150,14 @@ fn tally_gifts(outcomes: [List<Outcome>], heirs: Size) -> List<Int> {
 fn tally_collected(wines: [Wine], heirs: Size) -> List<Int> {
   claim result.size == heirs
     and every heir in 0..heirs { result[heir] == collected_value(wines, heir) }
+  claim result.sum() == wines.sum(wine => wine.collected_value())
 
   var values = List.filled(heirs, 0)
   for at, wine in wines {
     for i, stake in wine.stakes {
+      invariant values.sum()
+        == wines[..at].sum(each => each.collected_value())
+          + wine.value * wine.stakes[..i].sum(each => each.collected)
       invariant values.size == heirs and every heir in 0..heirs {
         values[heir]
           == collected_value(wines[..at], heir) + wine.value * collected_by(wine.stakes[..i], heir)
@@ -148,10 +173,13 @@ fn tally_collected(wines: [Wine], heirs: Size) -> List<Int> {
 fn tally_allotted(stock: [Lot], heirs: Size) -> List<Int> {
   claim result.size == heirs
     and every heir in 0..heirs { result[heir] == value_taken_by(stock, heir) }
+  claim result.sum() == stock.sum(lot => lot.value * lot.takers.size)
 
   var values = List.filled(heirs, 0)
   for at, lot in stock {
     for i, taker in lot.takers {
+      invariant values.sum()
+        == stock[..at].sum(each => each.value * each.takers.size) + lot.value * i
       invariant values.size == heirs and every heir in 0..heirs {
         values[heir]
           == value_taken_by(stock[..at], heir)

@@ -1,7 +1,7 @@
 // One wine's part in a division.
 import ./abatement { Demand, keeps_order, keeps_proportion }
 import ./gifts { Filling, Stake }
-import ./lots { Bottle, BottleValue, Lot, copies, free }
+import ./lots { Bottle, BottleValue, Lot, copies, free, total_value }
 
 // `stock` has the wine's held bottles, none of which is allotted yet.
 pub data Wine { id: Int, value: BottleValue, stakes: List<Stake>, stock: List<Lot> }
@@ -12,6 +12,11 @@ pub spec fn Wine.bottles(self) -> Int { free(@stock) + @stakes.sum(stake => stak
 
 pub spec fn Wine.promised(self) -> Int { @stakes.sum(stake => stake.gift.bottles) }
 
+pub spec fn Wine.collected_value(self) -> Int { @value * @stakes.sum(stake => stake.collected) }
+
+// The value of the bottles that nobody was promised.
+pub spec fn Wine.remainder_value(self) -> Int { @value * max(@bottles() - @promised(), 0) }
+
 pub spec fn Wine.gift_stakes(self) -> [Stake] { @stakes.filter(stake => stake.gift.bottles > 0) }
 
 // What became of one heir's gift of a wine.
@@ -19,6 +24,10 @@ pub data Outcome { value: BottleValue, stake: Stake, filling: Filling }
 
 pub spec fn Outcome.value_to(self, heir: Int) -> Int {
   if @stake.heir == heir { @value * @filling.awarded } else { 0 }
+}
+
+pub spec fn awarded_value(outcomes: [Outcome]) -> Int {
+  outcomes.sum(outcome => outcome.value * outcome.filling.awarded)
 }
 
 pub spec fn collected_by(stakes: [Stake], heir: Int) -> Int {
@@ -47,6 +56,7 @@ pub fn Wine.fill_gifts(self) -> (List<Outcome>, List<Lot>) {
   claim are_outcomes_of(result.0, self)
   claim shrink_fairly(result.0, self)
   claim every bottle: Bottle { copies(result.1, bottle) == copies(@stock, bottle) }
+  claim total_value(result.1) + @collected_value() - awarded_value(result.0) == @remainder_value()
 
   // A handover can add a stake that has no gift. Those are left out, so that the same gifts are
   // shrunk whoever has collected.
@@ -62,5 +72,9 @@ pub fn Wine.fill_gifts(self) -> (List<Outcome>, List<Lot>) {
   prove outcomes.map(outcome => outcome.stake.gift) == stakes.map(stake => stake.gift)
   prove outcomes.map(outcome => outcome.filling.awarded) == fillings.map(filling => filling.awarded)
   prove stakes.sum(stake => stake.gift.bottles) == @promised()
+  proof sum_scaled(@stock, @value, lot => lot.free(), lot => lot.value * lot.bottles.size)
+  prove total_value(@stock) == @value * free(@stock)
+  prove awarded_value(outcomes) == @value * outcomes.sum(outcome => outcome.filling.awarded)
+  prove outcomes.sum(outcome => outcome.filling.awarded) == min(@bottles(), @promised())
   (outcomes, stock)
 }
