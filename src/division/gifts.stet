@@ -1,6 +1,6 @@
 // Fills the specific gifts of one wine.
 import ./abatement { Demand, keeps_order, keeps_proportion }
-import ./lots { Bottle, Lot, copies, free, taken_by, total_value }
+import ./lots { Bottle, Lot, copies, free, only_gives, taken_by, total_value }
 import ./picking { Pick }
 
 // What one heir was promised of a wine, and how much of it they've collected. Either may be 0.
@@ -17,6 +17,7 @@ pub fn fill(edit stock: List<Lot>, stakes: [Stake], collected_by_others: Size) -
   claim result.size == stakes.size
   claim every bottle: Bottle { copies(stock, bottle) == copies(old stock, bottle) }
   claim total_value(stock) == total_value(old stock)
+  claim only_gives(old stock, stock)
 
   // No bottle is left for the remainder while a gift lacks one.
   claim if free(stock) > 0 {
@@ -32,6 +33,11 @@ pub fn fill(edit stock: List<Lot>, stakes: [Stake], collected_by_others: Size) -
   }
 
   claim free(stock) == free(old stock) - result.sum(filling => filling.reserved)
+  claim every heir: Int {
+    taken_by(stock, heir)
+      == taken_by(old stock, heir) + range_list(0, stakes.size)
+        .sum(i => if stakes[i].heir == heir { result[i].reserved } else { 0 })
+  }
 
   // Gifts shrink in order, and only by as much as the wine is short.
   claim keeps_order(stakes.map(stake => stake.gift), result.map(filling => filling.awarded))

@@ -35,11 +35,25 @@ pub fn Lot.free(self) -> Int { @bottles.size - @takers.size }
 
 pub spec fn Lot.taken_by(self, heir: Int) -> Int { @takers.count(taker => taker.heir == heir) }
 
+pub spec fn Lot.given(self, heir: Int) -> Int {
+  @takers.count(taker => taker.heir == heir and taker.basis is :gift)
+}
+
+// How many bottles aren't set aside for a gift.
+pub spec fn Lot.spare(self) -> Int { @bottles.size - @takers.count(taker => taker.basis is :gift) }
+
 pub fn Lot.allot(edit self, taker: Taker, count: Int) {
   require 0 <= count <= @free()
   claim @free() == (old self).free() - count
   claim every heir: Int {
     @taken_by(heir) == (old self).taken_by(heir) + if heir == taker.heir { count } else { 0 }
+  }
+
+  claim @spare() == (old self).spare() - if taker.basis is :gift { count } else { 0 }
+  claim every heir: Int {
+    @given(heir)
+      == (old self).given(heir)
+        + if heir == taker.heir and taker.basis is :gift { count } else { 0 }
   }
 
   @takers.grow_by(count, taker)
@@ -84,3 +98,43 @@ pub spec fn value_taken_by(lots: [Lot], heir: Int) -> Int {
 }
 
 pub spec fn total_value(lots: [Lot]) -> Int { lots.sum(lot => lot.value * lot.bottles.size) }
+
+// The bottles of a wine that are set aside for an heir's gift.
+pub spec fn given(lots: [Lot], wine_id: Int, heir: Int) -> Int {
+  lots.sum(lot => if lot.wine_id == wine_id { lot.given(heir) } else { 0 })
+}
+
+pub spec fn value_given(lots: [Lot], heir: Int) -> Int {
+  lots.sum(lot => lot.value * lot.given(heir))
+}
+
+// The bottles of a wine that are left for the remainder.
+pub spec fn spare(lots: [Lot], wine_id: Int) -> Int {
+  lots.sum(lot => if lot.wine_id == wine_id { lot.spare() } else { 0 })
+}
+
+// None of the remainder has been allotted yet.
+pub spec fn has_only_gifts(lots: [Lot]) -> Bool {
+  every lot in lots { lot.spare() == lot.free() }
+}
+
+pub spec fn are_of_wine(lots: [Lot], wine_id: Int) -> Bool {
+  every lot in lots { lot.wine_id == wine_id }
+}
+
+pub proof fn all_taken_are_given(lots: [Lot]) {
+  require has_only_gifts(lots)
+  claim every lot in lots {
+    every heir: Int { lot.given(heir) == lot.taken_by(heir) }
+  }
+
+  prove every lot in lots {
+    every taker in lot.takers { taker.basis is :gift }
+  }
+}
+
+// Some bottles may have been set aside for gifts, but that's all.
+pub spec fn only_gives(old_lots: [Lot], lots: [Lot]) -> Bool {
+  (not has_only_gifts(old_lots) or has_only_gifts(lots))
+    and every id: Int { not are_of_wine(old_lots, id) or are_of_wine(lots, id) }
+}

@@ -1,5 +1,5 @@
 // Chooses which bottles of one wine go to its gifts.
-import ./lots { Bottle, Lot, Taker, copies, free, taken_by, total_value }
+import ./lots { Bottle, Lot, Taker, copies, free, only_gives, taken_by, total_value }
 
 pub data Pick { heir: Size, bottles: Size }
 
@@ -14,10 +14,11 @@ pub fn pick(edit stock: List<Lot>, take picks: List<Pick>) {
 
   claim every bottle: Bottle { copies(stock, bottle) == copies(old stock, bottle) }
   claim total_value(stock) == total_value(old stock)
+  claim only_gives(old stock, stock)
 
   stock.sort_by(lot => (lot.is_case(), -lot.free()))
   for edit lot in stock {
-    invariant is_moved(old stock, old picks, stock, picks)
+    invariant is_moved(old stock, old picks, stock, picks) and only_gives(old stock, stock)
 
     if lot.is_case() and closest_fit(picks, lot.free()) is some(at) {
       fill(edit picks[at], edit lot)
@@ -25,11 +26,11 @@ pub fn pick(edit stock: List<Lot>, take picks: List<Pick>) {
   }
 
   for i in 0..stock.size {
-    invariant is_moved(old stock, old picks, stock, picks)
+    invariant is_moved(old stock, old picks, stock, picks) and only_gives(old stock, stock)
     invariant total(picks) == 0 or every j in 0..i { stock[j].free() == 0 }
 
     for at in 0..picks.size {
-      invariant is_moved(old stock, old picks, stock, picks)
+      invariant is_moved(old stock, old picks, stock, picks) and only_gives(old stock, stock)
       invariant total(picks) == 0 or every j in 0..i { stock[j].free() == 0 }
       invariant stock[i].free() == 0 or total(picks[..at]) == 0
 

@@ -1,8 +1,14 @@
 // Divides a cellar among its heirs: first the gifts, then the remainder, and last the cash.
-import ./lots { Bottle, BottleValue, Lot, copies, free_value, total_value, value_taken_by }
+import ./lots {
+  Bottle, BottleValue, Lot, copies, are_of_wine, free_value, given, has_only_gifts, spare,
+  total_value, value_given, value_taken_by,
+}
 import ./remainder
 import ./shares
-import ./wine { Outcome, Wine, are_outcomes_of, awarded_value, collected_by, shrink_fairly }
+import ./wine {
+  Outcome, Wine, are_outcomes_of, awarded_value, collected_by, come_first, count_collected,
+  shrink_fairly,
+}
 
 // An heir's account, in cents. They're entitled to `gifts + remainder`, and get that as
 // `collected + allotted + payment`. If the payment is negative, it's they who pay.
@@ -17,6 +23,7 @@ pub data Proposal {
 // `weights` has each heir's share of the remainder, and the result has an account for each.
 pub fn propose(weights: [Int], wines: [Wine]) -> Proposal {
   require weights.all(weight => weight >= 0), weights.sum() > 0
+  require every at in 1..wines.size { wines[at - 1].id < wines[at].id }
   claim result.accounts.size == weights.size
   claim result.accounts.sum(account => account.payment) == 0
 
@@ -29,6 +36,9 @@ pub fn propose(weights: [Int], wines: [Wine]) -> Proposal {
   // No gift is ignored, or shrinks out of turn.
   claim honors_gifts(result.outcomes, wines)
 
+  // Nobody gets a wine as part of the remainder while a gift of it lacks a bottle.
+  claim every at, wine in wines { come_first(result.outcomes[at], wine, result.stock) }
+
   // The remainder is the value of the bottles that nobody was promised, and it goes by the shares.
   claim result.accounts.sum(account => account.remainder) == remainder_value(wines)
   claim every heir, account in result.accounts {
@@ -38,6 +48,13 @@ pub fn propose(weights: [Int], wines: [Wine]) -> Proposal {
   // Each heir ends up with exactly their entitlement.
   claim every account in result.accounts {
     account.collected + account.allotted + account.payment == account.gifts + account.remainder
+  }
+
+  // Whoever already has their entitlement gets nothing of value from the remainder.
+  claim every heir, account in result.accounts {
+    if account.collected + value_given(result.stock, heir) >= account.gifts + account.remainder {
+      account.allotted == value_given(result.stock, heir)
+    }
   }
 
   // The accounts agree with the bottles.
@@ -63,6 +80,8 @@ pub fn propose(weights: [Int], wines: [Wine]) -> Proposal {
     gift_values[heir] + remainders[heir] - collected[heir] - reserved[heir]
   })
 
+  proof lots.all_taken_are_given(stock)
+  prove every heir: Int { value_given(stock, heir) == value_taken_by(stock, heir) }
   remainder.divide(edit stock, edit owed, weights)
 
   allotted = tally_allotted(stock, heirs)
@@ -83,13 +102,21 @@ spec fn remainder_value(wines: [Wine]) -> Int { wines.sum(wine => wine.remainder
 
 spec fn honors_gifts(outcomes: [List<Outcome>], wines: [Wine]) -> Bool {
   outcomes.size == wines.size and every at, wine in wines {
-    are_outcomes_of(outcomes[at], wine) and shrink_fairly(outcomes[at], wine)
+    are_outcomes_of(outcomes[at], wine)
+      and shrink_fairly(outcomes[at], wine)
+      and count_collected(outcomes[at])
   }
 }
 
 // Returns the outcome of every gift, and all of the lots, with the gifts' bottles allotted.
 fn fill_gifts(wines: [Wine]) -> (List<List<Outcome>>, List<Lot>) {
+  proved require every j in 0..wines.size {
+    every i in 0..j { wines[i].id < wines[j].id }
+  }
+
   claim honors_gifts(result.0, wines)
+  claim every at, wine in wines { come_first(result.0[at], wine, result.1) }
+  claim has_only_gifts(result.1)
   claim value_after_gifts(wines, result.0, result.1) == remainder_value(wines)
   claim every bottle: Bottle {
     copies(result.1, bottle) == wines.sum(wine => copies(wine.stock, bottle))
@@ -98,17 +125,33 @@ fn fill_gifts(wines: [Wine]) -> (List<List<Outcome>>, List<Lot>) {
   var outcomes = List<List<Outcome>>(), all_stock = List<Lot>()
   for at, wine in wines {
     invariant honors_gifts(outcomes, wines[..at])
+    invariant has_only_gifts(all_stock)
+    invariant every i in 0..at { come_first(outcomes[i], wines[i], all_stock) }
+    invariant every lot in all_stock { at > 0 and lot.wine_id <= wines[at - 1].id }
     invariant value_after_gifts(wines[..at], outcomes, all_stock) == remainder_value(wines[..at])
     invariant every bottle: Bottle {
       copies(all_stock, bottle) == wines[..at].sum(each => copies(each.stock, bottle))
     }
 
     (filled, stock) = wine.fill_gifts()
+    proof other_wines_dont_matter(filled, wine, stock, all_stock)
+    prove every i in 0..at { come_first(outcomes[i], wines[i], all_stock + stock) } by {
+      other_wines_dont_matter(outcomes[i], wines[i], all_stock, stock)
+    }
+
     outcomes.push(filled)
     all_stock.append(stock)
   }
 
   (outcomes, all_stock)
+}
+
+proof fn other_wines_dont_matter(outcomes: [Outcome], wine: Wine, stock: [Lot], others: [Lot]) {
+  require come_first(outcomes, wine, stock), every lot in others { lot.wine_id != wine.id }
+  claim come_first(outcomes, wine, stock + others) and come_first(outcomes, wine, others + stock)
+
+  prove spare(others, wine.id) == 0
+  prove every heir: Int { given(others, wine.id, heir) == 0 }
 }
 
 spec fn value_after_gifts(wines: [Wine], outcomes: [List<Outcome>], stock: [Lot]) -> Int {

@@ -1,5 +1,5 @@
 // Allots the bottles that the gifts have left.
-import ./lots { Bottle, Lot, Taker, copies, free_value, value_taken_by }
+import ./lots { Bottle, Lot, Taker, copies, free_value, given, spare, value_given, value_taken_by }
 
 // `owed` is the value that each heir should still get. What's left of it afterward is paid in cash.
 //
@@ -10,6 +10,7 @@ pub fn divide(edit stock: List<Lot>, edit owed: List<Int>, shares: [Int]) {
   claim every lot in stock { lot.free() == 0 }
   claim every bottle: Bottle { copies(stock, bottle) == copies(old stock, bottle) }
   claim owed.sum() == 0
+  claim keeps_gifts(old stock, stock)
   claim is_charged(old stock, old owed, stock, owed)
   claim spares_the_paid(old owed, owed)
 
@@ -18,12 +19,21 @@ pub fn divide(edit stock: List<Lot>, edit owed: List<Int>, shares: [Int]) {
     invariant every j in 0..i { stock[j].free() == 0 }
     invariant every bottle: Bottle { copies(stock, bottle) == copies(old stock, bottle) }
     invariant owed.sum() == free_value(stock)
+    invariant keeps_gifts(old stock, stock)
     invariant is_charged(old stock, old owed, stock, owed)
     invariant spares_the_paid(old owed, owed)
 
     prove every lot in stock { lot.value * lot.free() >= 0 }
     divide_lot(edit stock[i], edit owed, shares)
   }
+}
+
+pub spec fn keeps_gifts(old_stock: [Lot], stock: [Lot]) -> Bool {
+  (every id: Int { spare(stock, id) == spare(old_stock, id) })
+    and (every id: Int {
+      every heir: Int { given(stock, id, heir) == given(old_stock, id, heir) }
+    })
+    and every heir: Int { value_given(stock, heir) == value_given(old_stock, heir) }
 }
 
 // What each heir is owed has gone down by exactly the value that they've been allotted.
@@ -49,6 +59,8 @@ fn divide_lot(edit lot: Lot, edit owed: List<Int>, shares: [Int]) {
   proved require owed.size == shares.size > 0 and owed.sum() >= lot.value * lot.free()
   claim lot.free() == 0 and lot.bottles == old lot.bottles and lot.value == old lot.value
   claim lot.wine_id == old lot.wine_id and lot.case_number == old lot.case_number
+  claim lot.spare() == (old lot).spare()
+  claim every heir: Int { lot.given(heir) == (old lot).given(heir) }
   claim owed.sum() == (old owed).sum() - lot.value * (old lot).free()
   claim is_charged([old lot], old owed, [lot], owed)
   claim spares_the_paid(old owed, owed)

@@ -1,7 +1,10 @@
 // One wine's part in a division.
 import ./abatement { Demand, keeps_order, keeps_proportion }
 import ./gifts { Filling, Stake }
-import ./lots { Bottle, BottleValue, Lot, copies, free, total_value }
+import ./lots {
+  Bottle, BottleValue, Lot, are_of_wine, copies, free, given, has_only_gifts, spare, taken_by,
+  total_value,
+}
 
 // `stock` has the wine's held bottles, none of which is allotted yet.
 pub data Wine { id: Int, value: BottleValue, stakes: List<Stake>, stock: List<Lot> }
@@ -51,10 +54,33 @@ pub spec fn shrink_fairly(outcomes: [Outcome], wine: Wine) -> Bool {
     and every outcome in outcomes { outcome.filling.awarded <= outcome.stake.gift.bottles }
 }
 
+// The stock has the bottles that each gift reserves, and leaves none of the wine for the remainder
+// while an heir lacks any that they were promised.
+pub spec fn come_first(outcomes: [Outcome], wine: Wine, stock: [Lot]) -> Bool {
+  (every heir: Int { given(stock, wine.id, heir) == reserved_for(outcomes, heir) })
+    and (spare(stock, wine.id) == 0 or every stake in wine.stakes {
+      stake.collected + given(stock, wine.id, stake.heir) >= stake.gift.bottles
+    })
+}
+
+pub spec fn reserved_for(outcomes: [Outcome], heir: Int) -> Int {
+  outcomes.sum(outcome => if outcome.stake.heir == heir { outcome.filling.reserved } else { 0 })
+}
+
+// Bottles that were collected count toward the gift, and aren't set aside again.
+pub spec fn count_collected(outcomes: [Outcome]) -> Bool {
+  every outcome in outcomes {
+    outcome.filling.reserved <= max(outcome.filling.awarded - outcome.stake.collected, 0)
+  }
+}
+
 // Returns the outcome of each gift, and the wine's lots with the gifts' bottles allotted.
 pub fn Wine.fill_gifts(self) -> (List<Outcome>, List<Lot>) {
   claim are_outcomes_of(result.0, self)
   claim shrink_fairly(result.0, self)
+  claim count_collected(result.0)
+  claim come_first(result.0, self, result.1)
+  claim has_only_gifts(result.1) and are_of_wine(result.1, @id)
   claim every bottle: Bottle { copies(result.1, bottle) == copies(@stock, bottle) }
   claim total_value(result.1) + @collected_value() - awarded_value(result.0) == @remainder_value()
 
@@ -76,5 +102,13 @@ pub fn Wine.fill_gifts(self) -> (List<Outcome>, List<Lot>) {
   prove total_value(@stock) == @value * free(@stock)
   prove awarded_value(outcomes) == @value * outcomes.sum(outcome => outcome.filling.awarded)
   prove outcomes.sum(outcome => outcome.filling.awarded) == min(@bottles(), @promised())
+  prove has_only_gifts(@stock) and are_of_wine(@stock, @id)
+  prove has_only_gifts(stock) and are_of_wine(stock, @id)
+  proof lots.all_taken_are_given(stock)
+  prove every heir: Int { taken_by(@stock, heir) == 0 }
+  prove every heir: Int { given(stock, @id, heir) == taken_by(stock, heir) }
+  prove every heir: Int { reserved_for(outcomes, heir) == taken_by(stock, heir) }
+  prove every heir: Int { taken_by(stock, heir) >= 0 }
+  prove spare(stock, @id) == free(stock) >= 0
   (outcomes, stock)
 }
