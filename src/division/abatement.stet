@@ -55,6 +55,17 @@ pub fn abate(stock: Size, demands: [Demand]) -> List<Int> {
   kept
 }
 
+// `kept` is what `abate` returns. The limits are those of a Size and a List.
+pub spec fn is_abated(stock: Int, demands: [Demand], kept: [Int]) -> Bool {
+  0 <= stock <= 1 << 56
+    and demands.size <= 1 << 48
+    and abated(stock, demands) is some(each)
+    and each == kept
+}
+
+// To a proof, this is none if the call doesn't return.
+fn abated(stock: Size, demands: [Demand]) -> List<Int>? { abate(stock, demands) }
+
 pub spec fn keeps_order(demands: [Demand], kept: [Int]) -> Bool {
   kept.size == demands.size and every i in 0..demands.size {
     every j in 0..demands.size {

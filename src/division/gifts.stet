@@ -1,5 +1,5 @@
 // Fills the specific gifts of one wine.
-import ./abatement { Demand, keeps_order, keeps_proportion }
+import ./abatement { Demand, is_abated, keeps_order, keeps_proportion }
 import ./lots { Bottle, Lot, copies, free, only_gives, taken_by, total_value }
 import ./picking { Pick }
 
@@ -45,6 +45,13 @@ pub fn fill(edit stock: List<Lot>, stakes: [Stake], collected_by_others: Size) -
   claim result.sum(filling => filling.awarded) == min(
     free(old stock) + stakes.sum(stake => stake.collected) + collected_by_others,
     stakes.sum(stake => stake.gift.bottles),
+  )
+
+  // The awards depend on how many bottles there are, and not on who has them.
+  claim is_abated(
+    free(old stock) + stakes.sum(stake => stake.collected) + collected_by_others,
+    stakes.map(stake => stake.gift),
+    result.map(filling => filling.awarded),
   )
 
   // Collected bottles count as stock, so that a handover can't change what anyone is awarded.

@@ -1,4 +1,6 @@
 // Divides a cellar among its heirs: first the gifts, then the remainder, and last the cash.
+part handovers
+
 import ./lots {
   Bottle, BottleValue, Lot, copies, are_of_wine, free_value, given, has_only_gifts, spare,
   total_value, value_given, value_taken_by,
@@ -44,6 +46,12 @@ pub fn propose(weights: [Int], wines: [Wine]) -> Proposal {
   claim every heir, account in result.accounts {
     shares.is_fair(account.remainder, remainder_value(wines), weights[heir], weights.sum())
   }
+
+  claim shares.is_apportioned(
+    remainder_value(wines),
+    weights,
+    result.accounts.map(account => account.remainder),
+  )
 
   // Each heir ends up with exactly their entitlement.
   claim every account in result.accounts {

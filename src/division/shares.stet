@@ -22,6 +22,18 @@ pub spec fn is_fair(part: Int, total: Int, weight: Int, all_weights: Int) -> Boo
   (part - 1) * all_weights < total * weight < (part + 1) * all_weights
 }
 
+// `parts` is what `apportion` returns. The limits are those of an Int and a List.
+pub spec fn is_apportioned(total: Int, weights: [Int], parts: [Int]) -> Bool {
+  0 <= total <= Int.max_value()
+    and weights.size <= 1 << 48
+    and (every weight in weights { 0 <= weight <= Int.max_value() })
+    and apportioned(total, weights) is some(each)
+    and each == parts
+}
+
+// To a proof, this is none if the call doesn't return.
+fn apportioned(total: Int, weights: [Int]) -> List<Int>? { apportion(total, weights) }
+
 test apportion {
   100, [1, 1, 1] => [34, 33, 33]
   1, [1, 11]     => [0, 1]

@@ -1,5 +1,5 @@
 // One wine's part in a division.
-import ./abatement { Demand, keeps_order, keeps_proportion }
+import ./abatement { is_abated, keeps_order, keeps_proportion }
 import ./gifts { Filling, Stake }
 import ./lots {
   Bottle, BottleValue, Lot, are_of_wine, copies, free, given, has_only_gifts, spare, taken_by,
@@ -49,6 +49,7 @@ pub spec fn shrink_fairly(outcomes: [Outcome], wine: Wine) -> Bool {
   promised = outcomes.map(outcome => outcome.stake.gift)
   awarded = outcomes.map(outcome => outcome.filling.awarded)
   awarded.sum() == min(wine.bottles(), wine.promised())
+    and is_abated(wine.bottles(), promised, awarded)
     and keeps_order(promised, awarded)
     and keeps_proportion(promised, awarded)
     and every outcome in outcomes { outcome.filling.awarded <= outcome.stake.gift.bottles }
