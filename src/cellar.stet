@@ -7,7 +7,7 @@ import server/http
 import ./access { Steward }
 import ./division/abatement { Demand }
 import ./division/gifts { Stake }
-import ./division/lots { BottleValue, Lot }
+import ./division/lots { BottleValue, Lot, value_taken_by }
 import ./division/proposal { Proposal }
 import ./division/wine { Wine }
 import ./stock
@@ -15,13 +15,21 @@ import ./stock
 pub data Heir is Row { id: Int, name: Text, share: Int }
 pub data UnvaluedWine is Json { wine_id: Int, name: Text }
 
-pub data Division {
-  heirs: List<Heir>,  // The proposal knows each by their position here.
-  wines: List<Wine>,  // Likewise.
-  wine_names: Map<Int, Text>,
-  awaiting_valuation: List<UnvaluedWine>,
-  proposal: Proposal,
+pub type Division {
+  pub readonly heirs: List<Heir>,  // The proposal knows each by their position here.
+  pub readonly wines: List<Wine>,  // Likewise.
+  pub readonly wine_names: Map<Int, Text>,
+  pub readonly awaiting_valuation: List<UnvaluedWine>,
+  pub readonly proposal: Proposal,
 }
+  // What the claims about the replies rely on.
+  claim @proposal.accounts.size == @heirs.size
+  claim @proposal.accounts.sum(account => account.payment) == 0
+  claim every heir, account in @proposal.accounts {
+    account.allotted == value_taken_by(@proposal.stock, heir)
+      and account.collected + account.allotted + account.payment
+        == account.gifts + account.remainder
+  }
 
 // The routes that divide a cellar need these, since they read all of it.
 pub const limits = http.Options { cpu: 10s }

@@ -5,7 +5,7 @@ import server/http
 import server/verbs { Verbs }
 import ./access { ListReader, Steward }
 import ./cellar { Division, UnvaluedWine }
-import ./division/lots { Basis, Taker }
+import ./division/lots { Basis, Lot, Taker, value_taken_by }
 
 pub fn add_routes(edit router: http.Router<Text>) {
   router.with(cellar.limits, group => {
@@ -25,6 +25,10 @@ data Account is Json {
   payment_cents: Int,
 }
 
+spec fn Account.balances(self) -> Bool {
+  @collected_cents + @to_collect_cents + @payment_cents == @gifts_cents + @remainder_cents
+}
+
 fn account_of(division: Division, heir: Size) -> Account {
   account = division.proposal.accounts[heir]
   Account {
@@ -41,6 +45,11 @@ fn account_of(division: Division, heir: Size) -> Account {
 data Summary is Json { accounts: List<Account>, awaiting_valuation: List<UnvaluedWine> }
 
 fn show_proposal(steward: Steward, request: http.Request) -> Summary {
+  claim if succeeds { result.accounts.sum(account => account.payment_cents) == 0 }
+  claim if succeeds {
+    every account in result.accounts { account.balances() }
+  }
+
   division = cellar.divide(steward, request)
   Summary {
     accounts: List.filled_by(division.heirs.size, heir => account_of(division, heir)),
@@ -52,6 +61,10 @@ data WineLabel is Json { id: Int, name: Text, value_cents: Int }
 
 // Bottles to collect from one case, or loose ones if there's no `case_number`.
 data Line is Json { wine: WineLabel, basis: Basis, case_number: Int?, bottles: List<Int> }
+
+spec fn value_of(lines: [Line]) -> Int {
+  lines.sum(line => line.wine.value_cents * line.bottles.size)
+}
 
 data GiftLine is Json { wine: WineLabel, promised: Int, awarded: Int }
 data CollectedLine is Json { wine: WineLabel, count: Int }
@@ -65,6 +78,13 @@ data Collection is Json {
 }
 
 fn show_collection(reader: ListReader, request: http.Request) -> Collection {
+  // It's the account of the heir who was asked for, and the listed bottles are worth what it says.
+  claim if succeeds {
+    result.account.heir_id == reader.heir_id
+      and result.account.balances()
+      and value_of(result.to_collect) == result.account.to_collect_cents
+  }
+
   division = cellar.divide(reader.as_steward(), request)
   heir = error.found(division.heirs.find_where(each => each.id == reader.heir_id))
 
@@ -100,18 +120,30 @@ fn collected_by(division: Division, heir: Size) -> List<CollectedLine> {
 }
 
 fn lines_for(division: Division, heir: Size) -> List<Line> {
+  claim value_of(result) == value_taken_by(division.proposal.stock, heir)
+
   var lines = List<Line>()
-  for lot in division.proposal.stock {
-    for basis in Basis.all {
-      bottles = lot.bottles_for(Taker { heir, basis })
-      if bottles.is_empty() { continue }
-      wine = label(division, lot.wine_id, lot.value)
-      lines.push(Line { wine, basis, case_number: lot.case_number, bottles })
-    }
+  for at, lot in division.proposal.stock {
+    invariant value_of(lines) == value_taken_by(division.proposal.stock[..at], heir)
+
+    prove lot.taken_by(heir)
+      == lot.takers.count(each => each == Taker { heir, basis: :gift })
+        + lot.takers.count(each => each == Taker { heir, basis: :remainder })
+    add_line(edit lines, division, lot, Taker { heir, basis: :gift })
+    add_line(edit lines, division, lot, Taker { heir, basis: :remainder })
   }
 
   lines.sort_by(line => (line.wine.id, line.bottles[0]))
   lines
+}
+
+fn add_line(edit lines: List<Line>, division: Division, lot: Lot, taker: Taker) {
+  claim value_of(lines) == value_of(old lines) + lot.value * lot.takers.count(each => each == taker)
+
+  bottles = lot.bottles_for(taker)
+  if bottles.is_empty() { return }
+  wine = label(division, lot.wine_id, lot.value)
+  lines.push(Line { wine, basis: taker.basis, case_number: lot.case_number, bottles })
 }
 
 fn label(division: Division, id: Int, value_cents: Int) -> WineLabel {
