@@ -1,5 +1,6 @@
 import ./abatement { Demand }
 import ./gifts { Stake }
+import ./plain
 
 type Few = Int where 0 <= it <= 14
 type Order = Int where 1 <= it <= 3
@@ -51,6 +52,25 @@ test "gifts come first, and the remainder goes by shares" (sample: Sample, share
       < weights.sum()
     expect account.collected == sample.sum(wine => wine.stakes[heir].collected * wine.value)
   }
+}
+
+test "each heir's entitlement is right, down to the odd bottle and cent" (
+  sample: Sample,
+  shares_of: [Few; 3],
+) {
+  var gift_values = [0; 3], left_over = 0
+  for wine in sample {
+    bottles = wine.loose + wine.cases.sum() + wine.stakes.sum(stake => stake.collected)
+    promised = wine.stakes.map(stake => plain.Gift { bottles: stake.promised, order: stake.order })
+    awards = plain.award(bottles, promised)
+    for heir, awarded in awards { gift_values[heir] += awarded * wine.value }
+    left_over += (bottles - awards.sum()) * wine.value
+  }
+
+  weights: List<Int> = [shares_of[0], shares_of[1] + 1, shares_of[2]]
+  remainders = plain.split(left_over, weights)
+  expect entitlements(propose(weights, cellar(sample)))
+    == List.filled_by(3, heir => (gift_values[heir], remainders[heir]))
 }
 
 test "handovers change nobody's entitlement" (sample: Sample) {

@@ -1,0 +1,26 @@
+// Slow, plain versions of the rules in NOTES.md, for tests to compare with. They mustn't call the
+// division's code, or one slip would change both.
+
+// An odd unit goes to whoever lost most by rounding, and in a tie to the first.
+pub fn split(total: Int, weights: [Int]) -> List<Int> {
+  whole = weights.sum()
+  var parts = weights.map(weight => total * weight / whole)
+  while parts.sum() < total {
+    losses = List.filled_by(parts.size, i => total * weights[i] - parts[i] * whole)
+    parts[losses.find_where(loss => losses.max() == loss) else panic("there's a weight")] += 1
+  }
+
+  parts
+}
+
+pub data Gift { bottles: Int, order: Int }
+
+// Fills the gifts that shrink last, and then the next, until the bottles run out.
+pub fn award(bottles: Int, gifts: [Gift]) -> List<Int> {
+  List.filled_by(gifts.size, i => {
+    order = gifts[i].order
+    left = bottles - gifts.filter(gift => gift.order > order).sum(gift => gift.bottles)
+    peers = gifts.map(gift => if gift.order == order { gift.bottles } else { 0 })
+    if max(left, 0) >= peers.sum() { peers[i] } else { split(max(left, 0), peers)[i] }
+  })
+}
