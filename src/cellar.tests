@@ -1,6 +1,7 @@
 // Runs generated histories on the server and on a plain list of bottles, written from the spec.
 import keys { KeyChecks }
-import server/scenarios { kill, start }
+import server/scenarios { Reply, kill, start }
+import ./division/plain { Gift }
 import ./scenes { Estate, open_estate, with_server }
 
 with scenarios, Keys, KeyChecks = scenes.fake_keys()
@@ -8,43 +9,67 @@ with scenarios, Keys, KeyChecks = scenes.fake_keys()
 type OfTwo = Int where 1 <= it <= 2
 type OfThree = Int where 1 <= it <= 3
 type Few = Int where 2 <= it <= 6
-type Number = Int where 1 <= it <= 12
+type Share = Int where 0 <= it <= 3
+type Number = Int where 1 <= it <= 19
 type Fate = held | sold | lost | with_heir(OfThree)
 
 type Action =
   | find(wine: OfTwo, case_size: Few)
+  | void_find(find: OfThree)
   | move(bottle: Number, fate: Fate)
   | value(wine: OfTwo, cents: BottleValue)
   | give(heir: OfThree, wine: OfTwo, bottles: Few, order: OfTwo)
+  | remove_gift(heir: OfThree, wine: OfTwo)
+  | set_share(heir: OfThree, share: Share)
   | crash
 
 type Actions = List<Action> where it.size <= 14
 
-data ModelBottle { wine: Int, fate: Fate = :held, left_by: Int = 0 }
+// ## The model
 
-// Bottles, wines and heirs are all numbered from 1.
+data ModelBottle {
+  number: Int,
+  wine: Int,
+  case_number: Int?,
+  found_by: Int,
+  fate: Fate = :held,
+  left_by: Int = 0,
+}
+
+// Bottles, cases, finds, wines and heirs are all numbered from 1.
 data Model {
   bottles: List<ModelBottle> = [],
+  last_number: Int = 0,
+  finds: List<Int> = [],  // Their ids. Each has one case.
   values: Map<Int, Int> = Map(),
-  promised: Map<(Int, Int), Int> = Map(),  // By heir and wine.
+  gifts: Map<(Int, Int), Gift> = Map(),  // By heir and wine.
+  shares: List<Int> = [2, 1, 0],
 }
+
+const heir_names: List<Text> = ["ann", "bo", "cy"]
+const wine_ids: List<Int> = [1, 2]
 
 fn Model.act(edit self, estate: Estate, action: Action) {
   match action {
-    :find(wine, case_size) => {
-      expect estate.find(wine, [case_size], loose: 1).status() == 201
-      @bottles.grow_by(case_size + 1, ModelBottle { wine })
-    }
-    :move(number, fate) => if number <= @bottles.size {
-      @bottles[number - 1].move(estate, number, fate)
-    }
+    :find(wine, case_size) => @find(estate, wine, case_size)
+    :void_find(find) => if @finds.get(find - 1) is some(id) { @void_find(estate, id) }
+    :move(number, fate) => @move(estate, number, fate)
     :value(wine, cents) => {
       expect estate.value(wine, cents).status() == 204
       @values[wine] = cents
     }
     :give(heir, wine, bottles, order) => {
       expect estate.give(heir, wine, bottles, order).status() == 204
-      @promised[(heir, wine)] = bottles
+      @gifts[(heir, wine)] = Gift { bottles, order }
+    }
+    :remove_gift(heir, wine) => {
+      status = estate.executor.delete("{estate.path}/heirs/{heir}/gifts/{wine}").status()
+      removed = @gifts.swap_remove((heir, wine))
+      expect status == if removed is none { 404 } else { 204 }
+    }
+    :set_share(heir, share) => {
+      @shares[heir - 1] = share
+      expect estate.executor.put("{estate.path}/heirs/{heir}", @heir_body(heir)).status() == 204
     }
     :crash => {
       kill()
@@ -53,90 +78,265 @@ fn Model.act(edit self, estate: Estate, action: Action) {
   }
 }
 
-fn ModelBottle.move(edit self, estate: Estate, number: Int, fate: Fate) {
+fn Model.heir_body(self, heir: Int) -> Text {
+  json.object().text("name", heir_names[heir - 1]).int("share", @shares[heir - 1]).finish()
+}
+
+fn Model.find(edit self, estate: Estate, wine: Int, case_size: Int) {
+  reply = estate.find(wine, [case_size], loose: 1)
+  expect reply.status() == 201
+  found_by = reply.int_at("id")
+  @finds.push(found_by)
+  for i in 0..=case_size {
+    @last_number += 1
+    case_number: Int? = if i < case_size { @finds.size } else { none }
+    @bottles.push(ModelBottle { number: @last_number, wine, case_number, found_by })
+  }
+}
+
+fn Model.void_find(edit self, estate: Estate, id: Int) {
+  found = @bottles.filter(bottle => bottle.found_by == id)
+  can_void = not found.is_empty() and found.all(bottle => bottle.fate is :held)
+  expect estate.void(id).status() == if can_void { 200 } else { 409 }
+  if can_void { @bottles.retain(bottle => bottle.found_by != id) }
+}
+
+fn Model.move(edit self, estate: Estate, number: Int, fate: Fate) {
   reply = match fate {
-    :held => {
-      if @fate is not :held { expect estate.void(@left_by).status() == 200 }
-      @fate = :held
-      return
-    }
+    :held => return @put_back(estate, number)
     :sold => estate.sell([number])
     :lost => estate.lose([number])
     :with_heir(heir) => estate.hand_over(heir, [number])
   }
 
-  expect reply.status() == if @fate is :held { 201 } else { 409 }
-  if @fate is :held {
-    self = ModelBottle { wine: @wine, fate, left_by: reply.int_at("id") }
+  edit bottle = @bottles.first_where(each => each.number == number) else {
+    expect reply.status() == 404
+    return
   }
+
+  expect reply.status() == if bottle.fate is :held { 201 } else { 409 }
+  if bottle.fate is :held { (bottle.fate, bottle.left_by) = (fate, reply.int_at("id")) }
 }
 
-fn Model.value_of(self, bottle: ModelBottle) -> Int {
-  @values.get(bottle.wine) else panic("both wines are valued")
+fn Model.put_back(edit self, estate: Estate, number: Int) {
+  edit bottle = @bottles.first_where(each => each.number == number) else return
+  if bottle.fate is not :held { expect estate.void(bottle.left_by).status() == 200 }
+  bottle.fate = :held
+}
+
+// ## What each heir is entitled to
+
+fn Model.count(self, wine: Int, fate: Fate) -> Int {
+  @bottles.count(bottle => bottle.wine == wine and bottle.fate == fate)
+}
+
+fn Model.to_divide(self, wine: Int) -> Int {
+  @bottles.count(bottle => bottle.wine == wine and bottle.fate is :held | :with_heir(_))
+}
+
+fn Model.gift(self, heir: Int, wine: Int) -> Gift {
+  @gifts.get((heir, wine)) else Gift { bottles: 0, order: 0 }
+}
+
+fn Model.awards(self, wine: Int) -> List<Int> {
+  plain.award(@to_divide(wine), [1, 2, 3].map(heir => @gift(heir, wine)))
+}
+
+// The held bottles go to what's left of each award. If they're too few, the order applies again.
+fn Model.set_aside(self, wine: Int) -> List<Int> {
+  awards = @awards(wine)
+  plain.award(
+    @count(wine, :held),
+    [1, 2, 3].map(heir => {
+      lacking = max(awards[heir - 1] - @count(wine, :with_heir(heir)), 0)
+      Gift { ..@gift(heir, wine), bottles: lacking }
+    }),
+  )
+}
+
+// A wine with no valuation adds nothing.
+fn Model.worth(self, bottles_of: fn(Int) -> Int) -> Int {
+  @values.map((wine, cents) => cents * bottles_of(wine)).sum()
+}
+
+// ## Checking the replies
+
+data SeenWine is Json { id: Int, value_cents: Int }
+data SeenLine is Json { wine: SeenWine, basis: Text, case_number: Int?, bottles: List<Int> }
+data SeenGift is Json { wine: SeenWine, promised: Int, awarded: Int }
+data SeenCollected is Json { wine: SeenWine, count: Int }
+
+data SeenList is Json {
+  to_collect: List<SeenLine>,
+  gifts: List<SeenGift>,
+  collected: List<SeenCollected>,
 }
 
 fn Model.check_lists(self, estate: Estate) {
-  var listed = List<Int>(), payments = 0, entitlements = 0
-  for heir in 1..=3 {
-    reply = estate.collection(estate.executor, heir)
-    lines = json.decode<List<ModelLine>>(reply.json_at("to_collect"))
-    numbers = lines.flat_map(line => copy line.bottles)
-    collected = @bottles.filter(bottle => bottle.fate == :with_heir(heir))
-    received = collected + numbers.map(number => @bottles[number - 1])
-
-    payment = reply.int_at("account.payment_cents")
-    entitlement = reply.int_at("account.gifts_cents") + reply.int_at("account.remainder_cents")
-    expect received.sum(bottle => @value_of(bottle)) + payment == entitlement
-    for wine in 1..=2 {
-      if @can_fill_gifts(wine) {
-        expect received.count(bottle => bottle.wine == wine) >= (@promised.get((heir, wine)) else 0)
-      }
-    }
-
-    listed.extend(numbers)
-    payments += payment
-    entitlements += entitlement
+  summary = estate.executor.get("{estate.path}/proposal")
+  replies = [1, 2, 3].map(heir => estate.collection(estate.executor, heir))
+  if @shares.sum() == 0 {
+    expect (replies + [summary]).all(reply => reply.status() == 409 and reply.contains("no_shares"))
+    return
   }
 
-  all_numbers = List.filled_by(@bottles.size, i => i + 1)
-  expect listed.sorted() == all_numbers.filter(number => @bottles[number - 1].fate is :held)
-  expect payments == 0
-  expect entitlements == @bottles
-    .filter(bottle => bottle.fate is :held | :with_heir(_))
-    .sum(bottle => @value_of(bottle))
+  var listed = List<Int>()
+  for i, reply in replies {
+    expect reply.json_at("account") == summary.json_at("accounts.{i}")
+    expect reply.json_at("awaiting_valuation") == summary.json_at("awaiting_valuation")
+    list = json.decode<SeenList>(reply.body)
+    @check_lines(list.to_collect)
+    @check_gifts(i + 1, list)
+    @check_account(i + 1, reply, list.to_collect)
+    for line in list.to_collect { listed.extend(line.bottles) }
+  }
+
+  held = @bottles.filter(bottle => bottle.fate is :held and @values.has(bottle.wine))
+  expect listed.sorted() == held.map(bottle => bottle.number)
+  expect replies.sum(reply => reply.int_at("account.payment_cents")) == 0
+
+  named = json.decode<List<UnvaluedWine>>(summary.json_at("awaiting_valuation"))
+  expect named.map(each => each.wine_id) == wine_ids.filter(id => {
+    not @values.has(id) and (@to_divide(id) > 0 or @gifts.any((key, _) => key.1 == id))
+  })
 }
 
-data ModelLine is Json { bottles: List<Int> }
+fn Model.check_lines(self, lines: [SeenLine]) {
+  for line in lines {
+    expect @values.get(line.wine.id) == line.wine.value_cents
+    for bottle in @bottles.filter(each => line.bottles.has(each.number)) {
+      expect (line.wine.id, line.case_number) == (bottle.wine, bottle.case_number)
+    }
+  }
+}
+
+fn count_of(lines: [SeenLine], wine: Int) -> Int {
+  lines.filter(line => line.wine.id == wine).sum(line => line.bottles.size)
+}
+
+fn Model.check_gifts(self, heir: Int, list: SeenList) {
+  var gifts = List<SeenGift>(), collected = List<SeenCollected>()
+  for id in wine_ids {
+    wine = SeenWine { id, value_cents: @values.get(id) else continue }
+    (promised, count) = (@gift(heir, id).bottles, @count(id, :with_heir(heir)))
+    if promised > 0 {
+      gifts.push(SeenGift { wine, promised, awarded: @awards(id)[heir - 1] })
+    }
+
+    if count > 0 { collected.push(SeenCollected { wine, count }) }
+
+    expect count_of(list.to_collect.filter(line => line.basis == "gift"), id)
+      == @set_aside(id)[heir - 1]
+    if @can_fill_gifts(id) { expect count + count_of(list.to_collect, id) >= promised }
+  }
+
+  expect list.gifts == gifts and list.collected == collected
+}
 
 // Whether the held bottles of a wine can cover all that the heirs have yet to get of its gifts.
 fn Model.can_fill_gifts(self, wine: Int) -> Bool {
-  bottles = @bottles.filter(bottle => bottle.wine == wine)
-  lacking = [1, 2, 3].sum(heir => {
-    collected = bottles.count(bottle => bottle.fate == :with_heir(heir))
-    max((@promised.get((heir, wine)) else 0) - collected, 0)
+  @count(wine, :held) >= [1, 2, 3].sum(heir => {
+    max(@gift(heir, wine).bottles - @count(wine, :with_heir(heir)), 0)
   })
-
-  bottles.count(bottle => bottle.fate is :held) >= lacking
 }
 
-test "the lists agree with a plain list of bottles, whatever has happened" (actions: Actions) {
-  set_time_limit(120s)
+fn Model.check_account(self, heir: Int, reply: Reply, lines: [SeenLine]) {
+  gifts = @worth(wine => @awards(wine)[heir - 1])
+  remainder = plain.split(@worth(wine => @to_divide(wine) - @awards(wine).sum()), @shares)[heir - 1]
+  collected = @worth(wine => @count(wine, :with_heir(heir)))
+  to_collect = @worth(wine => count_of(lines, wine))
+
+  columns: List<Str> = ["gifts", "remainder", "collected", "to_collect", "payment"]
+  expect columns.map(column => reply.int_at("account.{column}_cents"))
+    == [gifts, remainder, collected, to_collect, gifts + remainder - collected - to_collect]
+  expect reply.text_at("account.name") == heir_names[heir - 1]
+}
+
+fn Model.check_stock(self, estate: Estate) {
+  reply = estate.clerk.get("{estate.path}/stock")
+  columns: List<Str> = ["held", "sold", "lost", "handed_over"]
+  for i, wine in wine_ids {
+    held = @count(wine, :held)
+    expect columns.map(column => reply.int_at("items.{i}.{column}"))
+      == [held, @count(wine, :sold), @count(wine, :lost), @to_divide(wine) - held]
+  }
+}
+
+// ## Histories
+
+fn run_history(opening: [Action], actions: [Action]) {
   with_server(() => {
     estate = open_estate()
-    _ = (estate.add_heir("ann", 2), estate.add_heir("bo", 1), estate.add_heir("cy", 0))
-    _ = (estate.add_wine("Latour"), estate.add_wine("Port"))
     var model = Model {}
-    opening: List<Action> = [
-      :value(1, 999),
-      :value(2, 70),
-      :find(1, 6),
-      :find(2, 4),
-      :give(3, 1, 4, 1),
-    ]
+    for heir in 1..=3 {
+      _ = estate.executor.post("{estate.path}/heirs", model.heir_body(heir))
+    }
+
+    _ = (estate.add_wine("Latour"), estate.add_wine("Port"))
     for action in opening { model.act(estate, action) }
     for action in actions {
       model.act(estate, action)
       model.check_lists(estate)
+      model.check_stock(estate)
     }
   })
+}
+
+test "the lists agree with a plain list of bottles, whatever has happened" (actions: Actions) {
+  set_time_limit(120s)
+  run_history([:value(1, 999), :value(2, 70), :find(1, 6), :find(2, 4), :give(3, 1, 4, 1)], actions)
+}
+
+// Wine 1 has bottles 1 to 7, and 11 are promised. Wine 2 has bottles 8 to 12, and no valuation.
+const short_and_unvalued: List<Action> = [
+  :value(1, 999),
+  :find(1, 6),
+  :find(2, 4),
+  :give(1, 1, 3, 1),
+  :give(2, 1, 4, 2),
+  :give(3, 1, 4, 1),
+  :give(2, 2, 3, 1),
+  :move(8, :with_heir(3)),
+]
+
+test "the lists agree with a plain list, when one wine is short and one unvalued" (
+  actions: Actions,
+) {
+  set_time_limit(120s)
+  run_history(short_and_unvalued, actions)
+}
+
+test "the lists agree with a plain list, in states that chance seldom reaches" {
+  set_time_limit(120s)
+  run_history(short_and_unvalued, [
+    // Two gifts tie for an odd bottle. Then Cy collects more than his share of the shortage.
+    :give(3, 1, 3, 1),
+    :move(1, :with_heir(3)),
+    :move(2, :with_heir(3)),
+    :move(3, :with_heir(3)),
+    :move(4, :with_heir(3)),
+
+    // Cy loses his gift, and has to pay for what the others' gifts need.
+    :remove_gift(3, 1),
+    :remove_gift(3, 1),
+    :move(5, :sold),
+    :move(6, :lost),
+    :move(7, :lost),
+    :value(2, 71),
+
+    // Nobody has a share, and then only Cy does.
+    :set_share(1, 0),
+    :set_share(2, 0),
+    :set_share(3, 3),
+
+    // A find is voided once its bottles are back, which leaves a gift with no wine.
+    :void_find(2),
+    :move(8, :held),
+    :void_find(2),
+    :void_find(2),
+    :move(9, :sold),
+    :crash,
+    :find(2, 6),
+    :value(2, 0),
+  ])
 }
