@@ -1,9 +1,10 @@
 import keys { KeyChecks }
+import sim
 import tasks
 import server/db { Db }
-import server/scenarios
+import server/scenarios { Reply }
 import server/test_db
-import ./scenes { Estate, open_estate, with_server }
+import ./scenes { Estate, open_estate, with_server, with_three_clerks }
 
 with scenarios, Keys, KeyChecks = scenes.fake_keys()
 
@@ -40,21 +41,6 @@ test "a movement with one bad bottle moves none" {
     expect estate.sell([]).status() == 400
     expect estate.hand_over(open_estate("otto").add_heir("cy", 1).id, [2]).status() == 404
     expect estate.sell([2]).status() == 201
-  })
-}
-
-test "when a bottle is sold, lost and handed over at once, only one of those happens" {
-  with_server(() => {
-    estate = estate_with_a_case()
-    ann = estate.add_heir("ann", 1)
-    statuses = simulate(only: [], () => tasks.map_index(3, i => match i {
-      0 => estate.sell([1, 2]).status()
-      1 => estate.lose([2, 3]).status()
-      else => estate.hand_over(ann.id, [4, 2]).status()
-    }))
-
-    expect statuses.sorted() == [201, 409, 409]
-    expect test_db.rows("select 1 from bottle where left_by is not null").size == 2
   })
 }
 
@@ -107,21 +93,6 @@ test "a find can only be voided while its bottles are held, and its numbers aren
   })
 }
 
-test "a find that's voided as its bottle is sold ends one way or the other" {
-  with_server(() => {
-    estate = estate_with_a_case()
-    statuses = simulate(only: [], () => {
-      tasks.map_index(2, i => if i == 0 {
-        estate.void(1).status()
-      } else {
-        estate.sell([1]).status()
-      })
-    })
-
-    expect statuses == [200, 404] or statuses == [409, 201]
-  })
-}
-
 test "only a clerk records or voids a movement" {
   with_server(() => {
     var estate = estate_with_a_case()
@@ -131,5 +102,98 @@ test "only a clerk records or voids a movement" {
       replies = [estate.sell([1]), estate.lose([1]), estate.hand_over(ann.id, [1]), estate.void(1)]
       expect replies.all(reply => reply.status() == 403)
     }
+  })
+}
+
+// ## Races
+// A simulation gets only about 15 orders, so each race is simulated once for each lag between its
+// requests. A request takes about 85 ms of simulated time, so the lags cover each way that two can
+// overlap, with either one first.
+
+fn each_lag() -> Int { each(-10..=10) * 9 }
+
+// Sends each request `lag_ms` after the last, or before it if that's negative.
+fn race(count: Size, lag_ms: Int, send: concurrent fn(Int) -> Reply) -> List<Reply> {
+  simulate(only: [], () => tasks.map_index(count, i => {
+    turn = if lag_ms < 0 { count - 1 - i } else { i }
+    sim.sleep(1ms * (turn * lag_ms.abs()))
+    send(i)
+  }))
+}
+
+// The state of each bottle that isn't held, by its number.
+fn departed(estate: Estate) -> List<(Int, Text)> {
+  reply = estate.clerk.get("{estate.path}/bottles")
+  List
+    .filled_by(
+      reply.int_at("items.size"),
+      i => (reply.int_at("items.{i}.number"), reply.text_at("items.{i}.state")),
+    )
+    .filter(((_, state)) => state != "held")
+}
+
+test "when a bottle is sold, lost and handed over at once, only one of those happens" {
+  lag = each_lag()
+  with_three_clerks(desks => {
+    statuses = race(3, lag, i => match i {
+      0 => desks[0].sell([1, 2])
+      1 => desks[1].lose([2, 3])
+      else => desks[2].hand_over(1, [4, 2])
+    }).map(reply => reply.status())
+
+    expect statuses.sorted() == [201, 409, 409]
+    winners: List<List<(Int, Text)>> = [
+      [(1, "sold"), (2, "sold")],
+      [(2, "lost"), (3, "lost")],
+      [(2, "handed_over"), (4, "handed_over")],
+    ]
+    expect winners.find(departed(desks[0])) == statuses.find(201)
+  })
+}
+
+test "a find that's voided as its bottle is sold ends one way or the other" {
+  lag = each_lag()
+  with_three_clerks(desks => {
+    replies = race(2, lag, i => if i == 0 { desks[0].void(1) } else { desks[1].sell([1]) })
+    stock = desks[0].clerk.get("{desks[0].path}/stock")
+    ending = (
+      replies[0].status(),
+      replies[1].status(),
+      stock.int_at("items.0.held"),
+      stock.int_at("items.0.sold"),
+    )
+    expect ending == (200, 404, 0, 0) or ending == (409, 201, 5, 1)
+  })
+}
+
+test "a loss that two clerks void as its bottle is sold is voided once, and the sale isn't undone" {
+  lag = each_lag()
+  with_three_clerks(desks => {
+    loss = desks[0].lose([1]).int_at("id")
+    statuses = race(3, lag, i => if i == 1 { desks[i].sell([1]) } else { desks[i].void(loss) })
+      .map(reply => reply.status())
+    expect [statuses[0], statuses[2]].sorted() == [200, 409]
+    gone = departed(desks[0])
+    expect (statuses[1] == 201 and gone == [(1, "sold")])
+      or (statuses[1] == 409 and gone.is_empty())
+  })
+}
+
+test "a proposal that's read during a handover counts each bottle once" {
+  lag = each_lag()
+  with_three_clerks(desks => {
+    estate = desks[0]
+    replies = race(2, lag, i => if i == 0 {
+      estate.hand_over(1, [1, 2])
+    } else {
+      estate.executor.get("{estate.path}/proposal")
+    })
+
+    expect replies[0].status() == 201
+    seen = (
+      replies[1].int_at("accounts.0.collected_cents"),
+      replies[1].int_at("accounts.0.to_collect_cents"),
+    )
+    expect seen == (0, 600) or seen == (200, 400)
   })
 }

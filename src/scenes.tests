@@ -2,6 +2,7 @@
 // simulated network and clock.
 import json
 import keys { FakeKeys }
+import sql
 import server/db { Schema }
 import server/scenarios { Reply, TestClient, as_user }
 import server/test_db
@@ -42,6 +43,32 @@ pub fn open_estate(name: Str = "vera") -> Estate {
   expect estate.appoint(executor, `{"part":"executor"}`).status() == 204
   expect estate.appoint(clerk, `{"part":"clerk"}`).status() == 204
   estate
+}
+
+// Starts with an estate that has one heir, and one find of bottles 1 to 6. The scene gets it as
+// each of its three clerks sees it. Making it takes no requests, since a race is run hundreds of
+// times.
+pub fn with_three_clerks(scene: fn([Estate])) {
+  rows: Sql = """
+    insert into estate (name, last_bottle, last_case) values ('vera', 6, 1);
+    insert into account (name, role, token_hash)
+      select name, 'member', sha256(name::bytea) from unnest(array['eve', 'cal', 'cam', 'cat']) name;
+    insert into member (estate_id, account_id, part)
+      values (1, 2, 'executor'), (1, 3, 'clerk'), (1, 4, 'clerk'), (1, 5, 'clerk');
+    insert into heir (estate_id, name, share) values (1, 'ann', 1);
+    insert into wine (estate_id, name, value_cents) values (1, 'Latour', 100);
+    insert into movement (estate_id, kind, bottles, wine_id, note, recorded_by)
+      values (1, 'found', array[1, 2, 3, 4, 5, 6], 1, '', 3);
+    insert into bottle (estate_id, number, wine_id, case_number) select 1, generate_series(1, 6), 1, 1
+    """
+  test_db.run(main.main, database.Migrations.steps, inserts: [rows], () => {
+    names: List<Str> = ["cal", "cam", "cat"]
+    scene(names.map(name => Estate {
+      path: "/estates/1",
+      executor: with_token("eve", "eve"),
+      clerk: with_token(name, name),
+    }))
+  })
 }
 
 pub fn Estate.appoint(self, account: Account, body: Str) -> Reply {
