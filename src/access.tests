@@ -1,23 +1,58 @@
 import keys { KeyChecks }
 import server/access_test { Customer }
-import server/scenarios
+import server/scenarios { TestClient }
 import server/test_db
-import ./scenes { add_account, admin, open_estate, with_server }
+import ./scenes { Estate, add_account, admin, open_estate, with_server }
 
 with scenarios, Keys, KeyChecks = scenes.fake_keys()
+
+fn record_movements(estate: Estate, name: Str, wine: Int, heir_id: Int) {
+  // The test knows whose a bottle is by its number, so each estate skips to a run of its own.
+  skipped = if name == access_test.names[0] { 100 } else { 200 }
+  _ = estate.void(estate.find(wine, [], loose: skipped).int_at("id"))
+  _ = estate.find(wine, [6], loose: 24)
+  _ = (estate.hand_over(heir_id, [skipped + 29]), estate.sell([skipped + 30]))
+
+  // A bottle only leaves once, so these are voided, for the test to send again.
+  for (route, body) in [
+    ("sales", two_bottles(skipped + 23, name).int("proceeds_cents", 9).finish()),
+    ("losses", two_bottles(skipped + 25, name).finish()),
+    ("handovers", two_bottles(skipped + 27, name).int("heir_id", heir_id).finish()),
+  ] {
+    reply = estate.clerk.post("{estate.path}/{route}", body)
+    expect estate.void(reply.int_at("id")).status() == 200
+  }
+}
+
+fn two_bottles(first: Int, name: Str) -> json.Writer {
+  json.object().put("bottles", [first, first + 1]).text("note", "{name}'s affair")
+}
+
+// The test can't make up a cursor, so it has to be shown one for each list.
+fn turn_page(client: TestClient, path: Str) {
+  next = client.get("{path}?limit=1").text_at("next")
+  expect client.get("{path}?after={next}").status() == 200
+}
 
 fn set_up_estate(name: Str) -> Customer {
   estate = open_estate(name)
   (heir, spare) = (estate.add_heir("{name}-heir", 1), add_account("{name}-spare"))
   _ = (estate.add_heir("{name}-cousin", 1), estate.appoint(spare, `{"part":"clerk"}`))
-  wine = estate.add_wine("{name}'s claret")
-  _ = (estate.value(wine, 100), estate.give(heir.id, wine, 2, shrink_order: 1))
-  _ = (estate.find(wine, [6], loose: 6), estate.hand_over(heir.id, [3]))
-  _ = estate.clerk.post("{estate.path}/sales", `{"bottles":[2,7],"proceeds_cents":9,"note":"fees"}`)
-  _ = (estate.void(estate.lose([1]).int_at("id")), estate.collection(heir.client, heir.id))
+  wines = [estate.add_wine("{name}'s claret"), estate.add_wine("{name}'s port")]
+  for wine in wines {
+    _ = (estate.value(wine, 100), estate.give(heir.id, wine, 2, shrink_order: 1))
+  }
+
+  record_movements(estate, name, wines[0], heir.id)
+  _ = estate.collection(heir.client, heir.id)
+  for list in ["bottles", "gifts", "heirs", "movements", "stock", "wines"] {
+    turn_page(estate.executor, "{estate.path}/{list}")
+  }
 
   Customer {
     people: [estate.executor, estate.clerk, heir.client],
+    staff: [admin()],
+    staff_only: ["/accounts/*", "/estates", "/estates/:estate_id/members/*"],
     never_changes: [
       ([estate.executor, heir.client], "select * from bottle"),
       ([estate.executor, heir.client], "select * from movement"),
@@ -29,7 +64,10 @@ fn set_up_estate(name: Str) -> Customer {
       ([estate.clerk, heir.client], "select * from gift"),
       ([estate.executor, estate.clerk, heir.client], "select * from member"),
     ],
-    never_sees: [([heir.client], "select name from heir where id <> {heir.id}")],
+    never_sees: [
+      ([heir.client], "select name from heir where id <> {heir.id}"),
+      ([heir.client], "select note from movement"),
+    ],
     refused: [
       (heir.client, "/estates/:estate_id/* except /estates/:estate_id/heirs/:heir_id/collection"),
     ],
@@ -42,15 +80,10 @@ fn set_up_estate(name: Str) -> Customer {
 // This finds each route by itself, including any that's added later.
 test "each route keeps estates apart, and each part to its own work" {
   set_time_limit(5m)
-  access_test.run(with_server, set_up_estate, read_rows: test_db.rows, [
-    // Only staff can call these, which the next test checks.
-    :untested("/accounts/*"),
-    :untested("/estates"),
-    :untested("/estates/:estate_id/members/*"),
-  ])
+  access_test.run(with_server, set_up_estate, read_rows: test_db.rows)
 }
 
-// Every estate has a bottle 1, so the test above can't always tell whose a number is.
+// Unlike those in the test above, these two estates use the same numbers.
 test "a bottle's number only reaches the caller's own estate" {
   with_server(() => {
     (estate, other) = (open_estate(), open_estate("otto"))
