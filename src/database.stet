@@ -149,5 +149,31 @@ pub Migrations is db.Schema {
           foreign key (estate_id, heir_id) references heir (estate_id, id))
         """,
     ),
+    db_rules.on_update(
+      "movement_is_only_voided",
+      "movement",
+      """
+        (new.id, new.estate_id, new.kind, new.bottles, new.wine_id, new.heir_id,
+          new.proceeds_cents, new.note, new.recorded_by, new.recorded_at)
+        is not distinct from
+        (old.id, old.estate_id, old.kind, old.bottles, old.wine_id, old.heir_id,
+          old.proceeds_cents, old.note, old.recorded_by, old.recorded_at)
+        """,
+    ),
+    db_rules.on_delete("movement_stays_on_record", "movement", "false"),
+    // This replaces departure_has_its_bottles, which only counted them. Keeping both would slow a
+    // large movement, as each rule that reads the bottles does.
+    db_rules.always(
+      "departure_has_what_it_lists",
+      "movement",
+      """
+        (select array_agg(number order by number) from bottle
+          where estate_id = movement.estate_id and left_by = movement.id)
+        is not distinct from
+        case when kind <> 'found' and voided_at is null
+          then (select array_agg(listed order by listed) from unnest(movement.bottles) listed) end
+        """,
+    ),
+    db_rules.drop("departure_has_its_bottles"),
   ]
 }
