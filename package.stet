@@ -8,4 +8,6 @@ limits src/main.stet
   // One file says which rows a statement can reach. Plain SQL can reach any (stet doc POSTGRES).
   only src/access may use server/tables
   only src/statements may use src/access.ListReader.as_steward
+  only src/access, src/estates may use http.SignedIn.admit
+  nobody may use http.Anyone.admit
   nobody may use db.unchecked

@@ -1,5 +1,6 @@
 import keys { KeyChecks }
 import server/access_test { Customer }
+import server/request_search
 import server/scenarios { TestClient }
 import server/test_db
 import ./scenes { Estate, add_account, admin, open_estate, with_server }
@@ -81,6 +82,14 @@ fn set_up_estate(name: Str) -> Customer {
 test "each route keeps estates apart, and each part to its own work" {
   set_time_limit(5m)
   access_test.run(with_server, set_up_estate, read_rows: test_db.rows)
+}
+
+// All 128 of the search's seeds would take the gate some minutes.
+type Seed = u8 where it < 12
+
+test "no request panics, or breaks one of the database's rules" (seed: Seed) {
+  set_time_limit(5m)
+  request_search.run(with_server, seed, set_up_estate, requests: 150)
 }
 
 // Unlike those in the test above, these two estates use the same numbers.
