@@ -30,6 +30,8 @@ pub fn abate(stock: Size, demands: [Demand]) -> List<Int> {
       List.filled_by(kept.size, i => if demands[i].shrink_order == order { kept[i] } else { 0 })
     excess = kept.sum() - stock
     left = shares.apportion(max(tier.sum() - excess, 0), tier)
+
+    // This order had everything until now, and no other order changes.
     spec before = kept
     prove every i in 0..demands.size {
       tier[i] == if demands[i].shrink_order == order { demands[i].bottles } else { 0 }

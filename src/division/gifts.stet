@@ -67,6 +67,10 @@ pub fn fill(edit stock: List<Lot>, stakes: [Stake], collected_by_others: Size) -
   reserved = abatement.abate(held, outstanding)
 
   picks = List.filled_by(stakes.size, i => Pick { heir: stakes[i].heir, bottles: reserved[i] })
+  prove every i in 0..stakes.size { picking.wanted(picks, stakes[i].heir) >= reserved[i] } by {
+    picking.each_is_wanted(picks, i)
+  }
+
   picking.pick(edit stock, picks)
 
   // If a bottle is left, neither the reservations nor the awards can have been cut.
@@ -81,6 +85,9 @@ pub fn fill(edit stock: List<Lot>, stakes: [Stake], collected_by_others: Size) -
   }
 
   prove every heir: Int { taken_by(old stock, heir) >= 0 }
+
+  // This step saves a long search.
+  prove every i in 0..stakes.size { taken_by(stock, stakes[i].heir) >= reserved[i] }
 
   List.filled_by(stakes.size, i => Filling { awarded: awarded[i], reserved: reserved[i] })
 }

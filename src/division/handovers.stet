@@ -74,9 +74,6 @@ proof fn compare_proposals(
       handovers_change_no_remainder(before[at], after[at])
     }
   }
-
-  prove first.accounts.map(account => account.remainder)
-    == second.accounts.map(account => account.remainder)
 }
 
 proof fn handovers_change_no_gift(
@@ -98,8 +95,6 @@ proof fn handovers_change_no_gift(
   }
 
   prove first.map(outcome => outcome.stake.gift) == second.map(outcome => outcome.stake.gift)
-  prove first.map(outcome => outcome.filling.awarded)
-    == second.map(outcome => outcome.filling.awarded)
   prove every i in 0..first.size { first[i].value_to(heir) == second[i].value_to(heir) }
 }
 

@@ -127,10 +127,6 @@ pub proof fn all_taken_are_given(lots: [Lot]) {
   claim every lot in lots {
     every heir: Int { lot.given(heir) == lot.taken_by(heir) }
   }
-
-  prove every lot in lots {
-    every taker in lot.takers { taker.basis is :gift }
-  }
 }
 
 // Some bottles may have been set aside for gifts, but that's all.

@@ -49,6 +49,11 @@ pub spec fn wanted(picks: [Pick], heir: Int) -> Int {
   picks.sum(each => if each.heir == heir { each.bottles } else { 0 })
 }
 
+pub proof fn each_is_wanted(picks: [Pick], at: Int) {
+  require 0 <= at < picks.size
+  claim wanted(picks, picks[at].heir) >= picks[at].bottles
+}
+
 // Whatever the picks no longer want has been allotted to their heirs, and nothing else has changed.
 spec fn is_moved(old_stock: [Lot], old_picks: [Pick], stock: [Lot], picks: [Pick]) -> Bool {
   free(stock) - total(picks) == free(old_stock) - total(old_picks)

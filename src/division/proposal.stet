@@ -2,7 +2,7 @@
 part handovers
 
 import ./lots {
-  Bottle, BottleValue, Lot, copies, are_of_wine, free_value, given, has_only_gifts, spare,
+  Bottle, BottleValue, Lot, are_of_wine, copies, free_value, given, has_only_gifts, spare,
   total_value, value_given, value_taken_by,
 }
 import ./remainder
@@ -47,6 +47,7 @@ pub fn propose(weights: [Int], wines: [Wine]) -> Proposal {
     shares.is_fair(account.remainder, remainder_value(wines), weights[heir], weights.sum())
   }
 
+  // Even the odd cents depend on nothing else.
   claim shares.is_apportioned(
     remainder_value(wines),
     weights,
@@ -132,20 +133,13 @@ fn fill_gifts(wines: [Wine]) -> (List<List<Outcome>>, List<Lot>) {
 
   var outcomes = List<List<Outcome>>(), all_stock = List<Lot>()
   for at, wine in wines {
-    invariant honors_gifts(outcomes, wines[..at])
-    invariant has_only_gifts(all_stock)
+    // Each wine has an id of its own, so its lots can't disturb the gifts of those before it.
     invariant every i in 0..at { come_first(outcomes[i], wines[i], all_stock) }
     invariant every lot in all_stock { at > 0 and lot.wine_id <= wines[at - 1].id }
     invariant value_after_gifts(wines[..at], outcomes, all_stock) == remainder_value(wines[..at])
-    invariant every bottle: Bottle {
-      copies(all_stock, bottle) == wines[..at].sum(each => copies(each.stock, bottle))
-    }
 
     (filled, stock) = wine.fill_gifts()
     proof other_wines_dont_matter(filled, wine, stock, all_stock)
-    prove every i in 0..at { come_first(outcomes[i], wines[i], all_stock + stock) } by {
-      other_wines_dont_matter(outcomes[i], wines[i], all_stock, stock)
-    }
 
     outcomes.push(filled)
     all_stock.append(stock)
@@ -159,7 +153,6 @@ proof fn other_wines_dont_matter(outcomes: [Outcome], wine: Wine, stock: [Lot], 
   claim come_first(outcomes, wine, stock + others) and come_first(outcomes, wine, others + stock)
 
   prove spare(others, wine.id) == 0
-  prove every heir: Int { given(others, wine.id, heir) == 0 }
 }
 
 spec fn value_after_gifts(wines: [Wine], outcomes: [List<Outcome>], stock: [Lot]) -> Int {

@@ -96,13 +96,18 @@ pub fn Wine.fill_gifts(self) -> (List<Outcome>, List<Lot>) {
     Outcome { value: @value, stake: stakes[i], filling: fillings[i] }
   })
 
+  // What `fill` claims of its stakes holds of the outcomes.
   prove outcomes.map(outcome => outcome.stake.gift) == stakes.map(stake => stake.gift)
   prove outcomes.map(outcome => outcome.filling.awarded) == fillings.map(filling => filling.awarded)
   prove stakes.sum(stake => stake.gift.bottles) == @promised()
+
+  // All of the bottles have one value, so a count of them gives their worth.
   proof sum_scaled(@stock, @value, lot => lot.free(), lot => lot.value * lot.bottles.size)
   prove total_value(@stock) == @value * free(@stock)
   prove awarded_value(outcomes) == @value * outcomes.sum(outcome => outcome.filling.awarded)
   prove outcomes.sum(outcome => outcome.filling.awarded) == min(@bottles(), @promised())
+
+  // Only this wine's gifts have been allotted, so what's taken is given, and what's free is spare.
   prove has_only_gifts(@stock) and are_of_wine(@stock, @id)
   prove has_only_gifts(stock) and are_of_wine(stock, @id)
   proof lots.all_taken_are_given(stock)
@@ -111,5 +116,6 @@ pub fn Wine.fill_gifts(self) -> (List<Outcome>, List<Lot>) {
   prove every heir: Int { reserved_for(outcomes, heir) == taken_by(stock, heir) }
   prove every heir: Int { taken_by(stock, heir) >= 0 }
   prove spare(stock, @id) == free(stock) >= 0
+
   (outcomes, stock)
 }
