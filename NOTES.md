@@ -14,6 +14,8 @@ The spec is silent on these. Each has the answer that the service gives today.
    bottle, and not the one on the day of the handover.
 5. **What about a wine with no valuation yet?** It's left out of the division, with its gifts and its
    handovers, and the proposal and every collection list name it, so that nobody takes them as final.
+6. **May one estate tell how busy the others are?** It can. The ids of wines, heirs and movements run
+   across all estates, so a gap in them shows how many were added elsewhere, though not what they are.
 
 ## Rules that must always hold
 1. Every bottle is held, sold, lost or handed over, exactly once.
