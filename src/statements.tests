@@ -100,3 +100,22 @@ test "once the lists are collected, only the cash is left" {
     expect accounts(estate) == [[0, 152, 202, 0, -50], [0, 151, 101, 0, 50]]
   })
 }
+
+test "two heirs who each have a gift from two cases get a case each" {
+  (to_ann, to_bo) = each((6, 6), (1, 1), (3, 0))
+  with_server(() => {
+    estate = open_estate()
+    (ann, bo, wine) = (estate.add_heir("ann", 1), estate.add_heir("bo", 1), estate.add_wine("Port"))
+    _ = (estate.value(wine, 100), estate.find(wine, [12, 12]))
+    _ = estate.give(ann.id, wine, to_ann, shrink_order: 1)
+    if to_bo > 0 { _ = estate.give(bo.id, wine, to_bo, shrink_order: 1) }
+
+    for heir in [ann, bo] {
+      list = estate.collection(heir.client, heir.id)
+      lines = json.decode<List<Line>>(list.json_at("to_collect"))
+      expect Set.of(lines.map(line => line.case_number)).size == 1
+      expect lines.sum(line => line.bottles.size) == 12
+      expect list.int_at("account.payment_cents") == 0
+    }
+  })
+}
