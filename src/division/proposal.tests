@@ -99,3 +99,40 @@ test "an heir who took another's gift pays for it" {
 }
 
 expect propose([1, 1], []).accounts.all(account => account.payment == 0)
+
+type OfThree = Int where 0 <= it <= 2
+data PlannedCase { wine: OfThree, heir: OfThree, as_gift: Few }
+type Plan = List<PlannedCase> where it.size <= 12
+
+// The will is worked out from a division that splits no case and needs no cash, so there is one.
+// The cases are alike, since with unlike ones it can take a search of every division to find it.
+test "like cases stay whole, whenever whole cases give each heir their gifts and their share" (
+  plan: Plan,
+  extra_bottles: Few,
+  extra_cents: Few,
+) {
+  (size, value) = (2 + extra_bottles, 1 + extra_cents)
+  cases = plan + [PlannedCase { wine: 0, heir: 0, as_gift: 0 }]  // Someone has to have a share.
+  var promised = [[0; 3]; 3], weights = [0; 3]
+  for case in cases {
+    promised[case.wine][case.heir] += min(case.as_gift, size)
+    weights[case.heir] += size - min(case.as_gift, size)
+  }
+
+  wines = List.filled_by(3, id => {
+    stakes = List.filled_by(3, heir => {
+      Stake { heir, gift: Demand { bottles: promised[id][heir], shrink_order: 1 }, collected: 0 }
+    })
+
+    count = cases.count(case => case.wine == id)
+    stock = List.filled_by(count, number => Lot(id, value, number, List.filled(size, 0)))
+    Wine { id, value, stakes, stock }
+  })
+
+  proposal = propose(weights, wines)
+  for lot in proposal.stock {
+    expect lot.takers.all(taker => taker.heir == lot.takers[0].heir)
+  }
+
+  expect proposal.accounts.all(account => account.payment == 0)
+}
