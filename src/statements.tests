@@ -110,12 +110,12 @@ test "two heirs who each have a gift from two cases get a case each" {
     _ = estate.give(ann.id, wine, to_ann, shrink_order: 1)
     if to_bo > 0 { _ = estate.give(bo.id, wine, to_bo, shrink_order: 1) }
 
-    for heir in [ann, bo] {
+    for (heir, more_given) in [(ann, to_ann - to_bo), (bo, to_bo - to_ann)] {
       list = estate.collection(heir.client, heir.id)
       lines = json.decode<List<Line>>(list.json_at("to_collect"))
       expect Set.of(lines.map(line => line.case_number)).size == 1
       expect lines.sum(line => line.bottles.size) == 12
-      expect list.int_at("account.payment_cents") == 0
+      expect list.int_at("account.payment_cents") == 50 * more_given
     }
   })
 }

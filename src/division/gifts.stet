@@ -12,8 +12,14 @@ pub data Filling {
 }
 
 // Returns a filling for each stake, and allots the bottles that those reserve. Heirs who
-// aren't in `stakes` have collected `collected_by_others` bottles between them.
-pub fn fill(edit stock: List<Lot>, stakes: [Stake], collected_by_others: Size) -> List<Filling> {
+// aren't in `stakes` have collected `collected_by_others` bottles between them. `room` is as for
+// `pick`, and only affects which bottles are chosen.
+pub fn fill(
+  edit stock: List<Lot>,
+  stakes: [Stake],
+  collected_by_others: Size,
+  edit room: List<Int>,
+) -> List<Filling> {
   claim result.size == stakes.size
   claim every bottle: Bottle { copies(stock, bottle) == copies(old stock, bottle) }
   claim total_value(stock) == total_value(old stock)
@@ -71,7 +77,7 @@ pub fn fill(edit stock: List<Lot>, stakes: [Stake], collected_by_others: Size) -
     picking.each_is_wanted(picks, i)
   }
 
-  picking.pick(edit stock, picks)
+  picking.pick(edit stock, picks, edit room)
 
   // If a bottle is left, neither the reservations nor the awards can have been cut.
   prove if free(stock) > 0 {

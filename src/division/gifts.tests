@@ -7,7 +7,8 @@ fn filled(held: Int, heirs: [(Size, Int, Size)]) -> List<(Int, Int)> {
     Stake { heir, gift: Demand { bottles, shrink_order }, collected }
   })
 
-  fill(edit stock, stakes, collected_by_others: 0)
+  var room = List.filled(heirs.size, 0)
+  fill(edit stock, stakes, collected_by_others: 0, edit room)
     .map(filling => (filling.awarded, filling.reserved))
 }
 

@@ -3,9 +3,12 @@ import ./lots { Bottle, Lot, Taker, copies, free, only_gives, taken_by, total_va
 
 pub data Pick { heir: Size, bottles: Size }
 
-// Whole cases go first, from the largest down. What's still needed comes from the loose bottles,
-// and then from the largest cases, so that few are opened.
-pub fn pick(edit stock: List<Lot>, take picks: List<Pick>) {
+// Whole cases go first, from the largest down. If the loose bottles can't cover what's still
+// needed, an heir opens a case of their own when they have room for the rest of it. The others get
+// the loose bottles, and then share the largest cases, so that few are split.
+//
+// `room` is the value that each heir can still take from the remainder.
+pub fn pick(edit stock: List<Lot>, take picks: List<Pick>, edit room: List<Int>) {
   proved require total(picks) <= free(stock)
   claim free(stock) == free(old stock) - total(old picks)
   claim every heir: Int {
@@ -25,6 +28,19 @@ pub fn pick(edit stock: List<Lot>, take picks: List<Pick>) {
     }
   }
 
+  loose = stock.sum(lot => if lot.is_case() { 0 } else { lot.free() })
+  for at in 0..picks.size {
+    invariant is_moved(old stock, old picks, stock, picks) and only_gives(old stock, stock)
+
+    if picks.sum(each => each.bottles) <= loose { break }
+    Pick { heir, bottles } = picks[at]
+    if bottles > 0 and case_to_keep(stock, bottles, room[heir]) is some(i) {
+      fill(edit picks[at], edit stock[i])
+      room[heir] -= stock[i].value * stock[i].free()
+    }
+  }
+
+  stock.sort_by(lot => not lot.takers.is_empty())
   for i in 0..stock.size {
     invariant is_moved(old stock, old picks, stock, picks) and only_gives(old stock, stock)
     invariant total(picks) == 0 or every j in 0..i { stock[j].free() == 0 }
@@ -69,6 +85,14 @@ spec fn is_moved(old_stock: [Lot], old_picks: [Pick], stock: [Lot], picks: [Pick
 fn closest_fit(picks: [Pick], case_size: Int) -> Int? {
   at = try picks.find_min_by(each => (each.bottles < case_size, each.bottles))
   if picks[at].bottles >= case_size { at } else { none }
+}
+
+// Finds the smallest untouched case that has this many bottles, if the rest of it fits in `room`.
+// The cases are in order from the largest down.
+fn case_to_keep(stock: [Lot], bottles: Int, room: Int) -> Int? {
+  stock.find_last_where(lot => {
+    lot.is_case() and lot.takers.is_empty() and 0 < lot.value * (lot.free() - bottles) <= room
+  })
 }
 
 fn fill(edit pick: Pick, edit lot: Lot) {

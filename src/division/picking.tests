@@ -1,8 +1,17 @@
 // Returns how many bottles each gift gets from each lot: the loose bottles, and then each case.
-fn picked(loose: Int, cases: [Int], gifts: [Size]) -> List<List<Int>> {
+fn picked(
+  loose: Int,
+  cases: [Int],
+  gifts: [Size],
+  take room: List<Int> = [0, 0],
+) -> List<List<Int>> {
   var stock = List.filled_by(cases.size, i => Lot(1, 100, i, List.filled(cases[i], 0)))
   stock.push(Lot(1, 100, none, List.filled(loose, 0)))
-  pick(edit stock, List.filled_by(gifts.size, heir => Pick { heir, bottles: gifts[heir] }))
+  pick(
+    edit stock,
+    List.filled_by(gifts.size, heir => Pick { heir, bottles: gifts[heir] }),
+    edit room,
+  )
   stock.sort_by(lot => lot.case_number else -1)
   List.filled_by(gifts.size, heir => {
     stock.map(lot => lot.bottles_for(Taker { heir, basis: :gift }).size)
@@ -22,4 +31,14 @@ test picked {
 
   // Two small gifts open one case between them.
   0, [6, 12], [5, 5]      => [[0, 0, 5], [0, 0, 5]]
+}
+
+test "an heir who has room for the rest of a case opens one of their own" {
+  expect picked(0, [6, 12], [5, 5], room: [100, 700]) == [[0, 5, 0], [0, 0, 5]]
+  expect picked(0, [6, 12], [5, 5], room: [99, 99]) == [[0, 0, 5], [0, 0, 5]]
+
+  // Another gift leaves that case alone, and loose bottles still come first if they're enough.
+  expect picked(0, [12, 12], [1, 1], room: [0, 1100]) == [[0, 1, 0], [0, 0, 1]]
+  expect picked(4, [6], [3], room: [300]) == [[3, 0]]
+  expect picked(2, [6], [3, 2], room: [300, 0]) == [[0, 3], [2, 0]]
 }

@@ -74,16 +74,15 @@ pub fn propose(weights: [Int], wines: [Wine]) -> Proposal {
   }
 
   heirs = weights.size
-  var (outcomes, stock) = fill_gifts(wines)
+  remainders = shares.apportion(wines.sum(wine => wine.value_left_by_gifts()), weights)
+  var (outcomes, stock) = fill_gifts(wines, room_in(remainders, wines))
   gift_values = tally_gifts(outcomes, heirs)
   collected = tally_collected(wines, heirs)
   reserved = tally_allotted(stock, heirs)
 
-  // Collected bottles are still part of what's divided.
-  whole = collected.sum() + reserved.sum() + stock.sum(lot => lot.value * lot.free())
+  // The entitlements come to the worth of all the bottles, including those that were collected.
   prove reserved.sum() + free_value(stock) == total_value(stock)
-  prove whole - gift_values.sum() == remainder_value(wines)
-  remainders = shares.apportion(whole - gift_values.sum(), weights)
+  prove gift_values.sum() + remainders.sum() == collected.sum() + total_value(stock)
 
   var owed = List.filled_by(heirs, heir => {
     gift_values[heir] + remainders[heir] - collected[heir] - reserved[heir]
@@ -117,8 +116,20 @@ spec fn honors_gifts(outcomes: [List<Outcome>], wines: [Wine]) -> Bool {
   }
 }
 
+// Returns each heir's part of the remainder, less what they've collected that they weren't
+// promised.
+fn room_in(take remainders: List<Int>, wines: [Wine]) -> List<Int> {
+  for wine in wines {
+    for stake in wine.stakes {
+      remainders[stake.heir] -= wine.value * max(stake.collected - stake.gift.bottles, 0)
+    }
+  }
+
+  remainders
+}
+
 // Returns the outcome of every gift, and all of the lots, with the gifts' bottles allotted.
-fn fill_gifts(wines: [Wine]) -> (List<List<Outcome>>, List<Lot>) {
+fn fill_gifts(wines: [Wine], take room: List<Int>) -> (List<List<Outcome>>, List<Lot>) {
   proved require every j in 0..wines.size {
     every i in 0..j { wines[i].id < wines[j].id }
   }
@@ -138,7 +149,7 @@ fn fill_gifts(wines: [Wine]) -> (List<List<Outcome>>, List<Lot>) {
     invariant every lot in all_stock { at > 0 and lot.wine_id <= wines[at - 1].id }
     invariant value_after_gifts(wines[..at], outcomes, all_stock) == remainder_value(wines[..at])
 
-    (filled, stock) = wine.fill_gifts()
+    (filled, stock) = wine.fill_gifts(edit room)
     proof other_wines_dont_matter(filled, wine, stock, all_stock)
 
     outcomes.push(filled)

@@ -3,8 +3,9 @@ import ./lots { Bottle, Lot, Taker, copies, free_value, given, spare, value_give
 
 // `owed` is the value that each heir should still get. What's left of it afterward is paid in cash.
 //
-// The most valuable cases and bottles go first, each to whoever is owed most, so that the cheap
-// ones are left to close the gaps.
+// First, the rest of a case that one gift has opened goes to that heir, if they're owed its value.
+// Then the most valuable cases and bottles go, each to whoever is owed most, so that the cheap ones
+// are left to close the gaps.
 pub fn divide(edit stock: List<Lot>, edit owed: List<Int>, shares: [Int]) {
   proved require owed.size == shares.size > 0 and owed.sum() == free_value(stock)
   claim every lot in stock { lot.free() == 0 }
@@ -13,6 +14,16 @@ pub fn divide(edit stock: List<Lot>, edit owed: List<Int>, shares: [Int]) {
   claim keeps_gifts(old stock, stock)
   claim is_charged(old stock, old owed, stock, owed)
   claim spares_the_paid(old owed, owed)
+
+  for i in 0..stock.size {
+    invariant every bottle: Bottle { copies(stock, bottle) == copies(old stock, bottle) }
+    invariant owed.sum() == free_value(stock)
+    invariant keeps_gifts(old stock, stock)
+    invariant is_charged(old stock, old owed, stock, owed)
+    invariant spares_the_paid(old owed, owed)
+
+    complete_case(edit stock[i], edit owed)
+  }
 
   stock.sort_by(lot => -piece_value(lot))
   for i in 0..stock.size {
@@ -47,6 +58,15 @@ pub spec fn is_charged(old_stock: [Lot], old_owed: [Int], stock: [Lot], owed: [I
 pub spec fn spares_the_paid(old_owed: [Int], owed: [Int]) -> Bool {
   owed.size == old_owed.size and every heir in 0..owed.size {
     if old_owed[heir] <= 0 { owed[heir] == old_owed[heir] }
+  }
+}
+
+fn complete_case(edit lot: Lot, edit owed: List<Int>) {
+  heir = lot.takers.first()?.heir else return
+  rest = lot.value * lot.free()
+  if lot.is_case() and lot.takers.all(taker => taker.heir == heir) and 0 < rest <= owed[heir] {
+    lot.allot(Taker { heir, basis: :remainder }, lot.free())
+    owed[heir] -= rest
   }
 }
 

@@ -42,3 +42,18 @@ test "worthless bottles go to an heir who has a share" {
   divide(edit stock, edit owed, [0, 1])
   expect stock[0].takers.all(taker => taker.heir == 1) and stock[0].free() == 0
 }
+
+// Heir 1 has a gift of two of its twelve bottles.
+fn opened_case(value: BottleValue) -> Lot {
+  var lot = case(value, 12)
+  lot.allot(Taker { heir: 1, basis: :gift }, 2)
+  lot
+}
+
+test "the rest of a case goes with its gift, if that heir is owed its value" {
+  expect divided([opened_case(100), case(200, 5)], [1000, 1000]) == ([[5, 0], [0, 10]], [0, 0])
+  expect divided([opened_case(100)], [1000, 0]) == ([[10], [0]], [0, 0])
+
+  // An heir who only has a gift doesn't get the rest just because it's valued at nothing.
+  expect divided([opened_case(0)], [0, 0]) == ([[10], [0]], [0, 0])
+}

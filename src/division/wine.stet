@@ -75,8 +75,15 @@ pub spec fn count_collected(outcomes: [Outcome]) -> Bool {
   }
 }
 
+pub fn Wine.value_left_by_gifts(self) -> Int {
+  claim result == @remainder_value()
+
+  wanted = @stakes.sum(stake => stake.gift.bottles) - @stakes.sum(stake => stake.collected)
+  @value * max(@stock.sum(lot => lot.free()) - wanted, 0)
+}
+
 // Returns the outcome of each gift, and the wine's lots with the gifts' bottles allotted.
-pub fn Wine.fill_gifts(self) -> (List<Outcome>, List<Lot>) {
+pub fn Wine.fill_gifts(self, edit room: List<Int>) -> (List<Outcome>, List<Lot>) {
   claim are_outcomes_of(result.0, self)
   claim shrink_fairly(result.0, self)
   claim count_collected(result.0)
@@ -91,7 +98,7 @@ pub fn Wine.fill_gifts(self) -> (List<Outcome>, List<Lot>) {
   collected_by_others = @stakes.sum(stake => stake.collected) - stakes.sum(stake => stake.collected)
 
   var stock = @stock
-  fillings = gifts.fill(edit stock, stakes, collected_by_others)
+  fillings = gifts.fill(edit stock, stakes, collected_by_others, edit room)
   outcomes = List.filled_by(stakes.size, i => {
     Outcome { value: @value, stake: stakes[i], filling: fillings[i] }
   })
