@@ -1,0 +1,89 @@
+#!/usr/bin/env python3
+"""Times the built server on a large estate that Postgres has no statistics for.
+
+Postgres only analyzes a table again once a tenth of it has changed. So in a practice with many
+estates, it plans for a new one as if that had a handful of rows, however large it gets.
+"""
+import http.client
+import json
+import os
+import shutil
+import subprocess
+import sys
+import time
+
+MOST_SECONDS = 8  # A request takes under a second, and a bad plan takes it to its limit of 30.
+ADMIN, CLERK = "the admin's token for this script", "the clerk's token for this script"
+ESTATE = 3001
+connection = http.client.HTTPConnection("127.0.0.1", int(os.environ["PORT"]), timeout=60)
+
+# The rows are written directly, as so many requests would take minutes. Every fifth bottle of the
+# new estate has been handed over by itself.
+ROWS = f"""
+    alter table wine set (autovacuum_enabled = false);
+    alter table bottle set (autovacuum_enabled = false);
+    alter table movement set (autovacuum_enabled = false);
+
+    insert into estate (name, last_bottle) select 'Old', 3 from generate_series(1, {ESTATE - 1});
+    insert into wine (estate_id, name) select id, 'Port' from estate;
+    insert into movement (estate_id, kind, bottles, wine_id, note, recorded_by)
+      select estate_id, 'found', array[1, 2, 3], id, '', 1 from wine;
+    insert into bottle (estate_id, number, wine_id) select estate_id, generate_series(1, 3), id from wine;
+    analyze wine, bottle, movement;
+
+    insert into estate (name, last_bottle) values ('New', 100000);
+    insert into account (name, role, token_hash) values ('Carl', 'member', sha256($${CLERK}$$));
+    insert into member (estate_id, account_id, part) values ({ESTATE}, 2, 'clerk');
+    insert into heir (estate_id, name, share) values ({ESTATE}, 'Ann', 1);
+    insert into wine (estate_id, name, value_cents)
+      select {ESTATE}, 'Wine ' || n, 100 from generate_series(1, 2000) n;
+    with handover as (
+      insert into movement (estate_id, kind, bottles, heir_id, note, recorded_by)
+      select {ESTATE}, 'handed_over', array[n], 1, '', 2 from generate_series(5, 100000, 5) n
+      returning id, bottles[1] as number)
+    insert into bottle (estate_id, number, wine_id, left_by)
+      select {ESTATE}, number, {ESTATE} + (number - 1) / 50, handover.id
+      from generate_series(1, 100000) number left join handover using (number)
+"""
+
+
+def call(method, path, body=None):
+    began = time.monotonic()
+    headers = {"authorization": f"Bearer {CLERK}", "content-type": "application/json"}
+    connection.request(method, f"/estates/{ESTATE}/{path}", body and json.dumps(body), headers)
+    reply = connection.getresponse()
+    text = reply.read()
+    seconds = time.monotonic() - began
+    print(f"{seconds:6.2f} s  {method} {path}")
+    assert reply.status < 300 and seconds < MOST_SECONDS, (path, reply.status, seconds)
+    return json.loads(text)
+
+
+def wait_for_server():
+    for _ in range(300):
+        try:
+            connection.request("GET", "/healthz")
+            return connection.getresponse().read()
+        except OSError:
+            connection.close()
+            time.sleep(0.1)
+    sys.exit("the server didn't start")
+
+
+def check():
+    wait_for_server()
+    subprocess.run(["psql", "-qX", os.environ["DATABASE_URL"], "-c", ROWS], check=True)
+    assert call("GET", "proposal")["accounts"][0]["collected_cents"] == 2_000_000
+
+
+if not shutil.which("psql"):
+    with open(os.environ["SKIP_FILE"], "w") as reason:
+        reason.write("psql isn't installed")
+    sys.exit()
+
+server = subprocess.Popen([os.environ["PROGRAM"]], env={**os.environ, "ADMIN_TOKEN": ADMIN})
+try:
+    check()
+finally:
+    server.terminate()
+    server.wait()
