@@ -74,6 +74,20 @@ def check():
     wait_for_server()
     subprocess.run(["psql", "-qX", os.environ["DATABASE_URL"], "-c", ROWS], check=True)
     assert call("GET", "proposal")["accounts"][0]["collected_cents"] == 2_000_000
+    assert call("GET", "heirs/1/collection")["account"]["to_collect_cents"] == 8_000_000
+    assert call("GET", "stock")["items"][-1]["handed_over"] == 10
+    for listing, count in [
+        ("bottles", 1000), ("bottles?state=held", 1000), ("bottles?state=lost", 0),
+        ("bottles?case_number=1", 0), (f"bottles?wine_id={ESTATE + 1999}", 50),
+        ("movements", 1000), ("wines", 1000), ("heirs", 1), ("gifts", 0),
+    ]:
+        assert len(call("GET", listing)["items"]) == count, listing
+
+    find = call("POST", "finds", {"wine_id": ESTATE, "loose": 10_000})
+    for route, terms in [("sales", {"proceeds_cents": 1}), ("losses", {}), ("handovers", {"heir_id": 1})]:
+        departure = call("POST", route, {"bottles": find["loose"], **terms})
+        call("POST", f"movements/{departure['id']}/void", {"reason": "A slip"})
+    call("POST", f"movements/{find['id']}/void", {"reason": "A slip"})
 
 
 if not shutil.which("psql"):
