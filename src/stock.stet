@@ -24,11 +24,15 @@ pub data Bottle is Json, Row {
   heir_id: Int?,
 }
 
+// The `limit` makes Postgres look up each bottle's movement by its id. Given a plain join, it
+// compares every bottle with every movement, in an estate that's newer than its statistics.
 pub fn bottles(steward: Steward) -> sql.Rows<Bottle> {
   """
     select bottle.number, bottle.wine_id, bottle.case_number,
-      coalesce(movement.kind, 'held') as state, movement.heir_id
-    from {steward.bottles()} left join {steward.movements()} on movement.id = bottle.left_by
+      coalesce(departure.kind, 'held') as state, departure.heir_id
+    from {steward.bottles()} left join lateral (
+      select kind, heir_id from {steward.movements()} where movement.id = bottle.left_by limit 1
+    ) departure on true
     """
 }
 
