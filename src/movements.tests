@@ -105,6 +105,25 @@ test "only a clerk records or voids a movement" {
   })
 }
 
+// ## A long journal
+
+// Finds of 399,998 bottles were voided an hour ago, which is two short of a day's quota.
+const voided_finds: Sql = """
+  insert into movement (estate_id, kind, bottles, wine_id, note, recorded_by, voided_at)
+  select 1, 'found', array_agg(number), 1, '', 3, now()
+  from generate_series(7, 400004) number group by (number - 7) / 10000 order by min(number);
+  update estate set last_bottle = 400004
+  """
+
+test "a clerk can't get around the quota of bottles by voiding finds" {
+  with_three_clerks(voided_finds, desks => {
+    estate = desks[0]
+    expect estate.void(estate.find(1, [], loose: 2).int_at("id")).status() == 200
+    refusal = estate.void(estate.find(1, [], loose: 1).int_at("id"))
+    expect refusal.status() == 409 and refusal.contains("over_quota")
+  })
+}
+
 // ## Races
 // A simulation gets only about 15 orders, so each race is simulated once for each lag between its
 // requests. A request takes about 85 ms of simulated time, so the lags cover each way that two can

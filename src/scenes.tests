@@ -48,7 +48,7 @@ pub fn open_estate(name: Str = "vera") -> Estate {
 // Starts with an estate that has one heir, and one find of bottles 1 to 6. The scene gets it as
 // each of its three clerks sees it. Making it takes no requests, since a race is run hundreds of
 // times.
-pub fn with_three_clerks(scene: fn([Estate])) {
+pub fn with_three_clerks(more_rows: Sql = "select", scene: fn([Estate])) {
   rows: Sql = """
     insert into estate (name, last_bottle, last_case) values ('vera', 6, 1);
     insert into account (name, role, token_hash)
@@ -61,7 +61,7 @@ pub fn with_three_clerks(scene: fn([Estate])) {
       values (1, 'found', array[1, 2, 3, 4, 5, 6], 1, '', 3);
     insert into bottle (estate_id, number, wine_id, case_number) select 1, generate_series(1, 6), 1, 1
     """
-  test_db.run(main.main, database.Migrations.steps, inserts: [rows], () => {
+  test_db.run(main.main, database.Migrations.steps, inserts: [rows, more_rows], () => {
     names: List<Str> = ["cal", "cam", "cat"]
     scene(names.map(name => Estate {
       path: "/estates/1",
