@@ -2,7 +2,7 @@ import keys { KeyChecks }
 import sim
 import tasks
 import server/db { Db }
-import server/scenarios { Reply }
+import server/scenarios { Reply, move_clock }
 import server/test_db
 import ./scenes { Estate, open_estate, with_server, with_three_clerks }
 
@@ -121,6 +121,33 @@ test "a clerk can't get around the quota of bottles by voiding finds" {
     expect estate.void(estate.find(1, [], loose: 2).int_at("id")).status() == 200
     refusal = estate.void(estate.find(1, [], loose: 1).int_at("id"))
     expect refusal.status() == 409 and refusal.contains("over_quota")
+  })
+}
+
+// A bottle is found once and leaves once, so only voids let the journal outgrow the cellar.
+test "each kind of void counts toward the day's quota, which holds up nothing else" {
+  kind = each(Kind.all)
+  with_three_clerks(voided_finds, desks => {
+    estate = desks[0]
+    recorded = match kind {
+      :found => estate.find(1, [3])
+      :sold => estate.sell([1, 2, 3])
+      :lost => estate.lose([1, 2, 3])
+      :handed_over => estate.hand_over(1, [1, 2, 3])
+    }
+
+    for desk in desks {
+      expect desk.void(recorded.int_at("id")).contains("over_quota")
+    }
+
+    expect estate.hand_over(1, [4]).status() == 201
+    other = open_estate("otto")
+    expect other.void(other.find(other.add_wine("Port"), [6]).int_at("id")).status() == 200
+
+    move_clock(22h)
+    expect estate.void(recorded.int_at("id")).status() == 409
+    move_clock(2h)
+    expect estate.void(recorded.int_at("id")).status() == 200
   })
 }
 

@@ -65,6 +65,14 @@ def fill_cellar(estate, executor, clerk, heirs):
     return values
 
 
+def read_journal(estate, clerk):
+    after = ""
+    while after is not None:
+        page = call(clerk, "GET", f"{estate}/movements?after={after}")
+        yield from page["items"]
+        after = page.get("next")
+
+
 def check():
     wait_for_server()
     estate = "/estates/%d" % call(ADMIN, "POST", "/estates", {"name": "A great house"})["id"]
@@ -96,6 +104,12 @@ def check():
         assert collection["account"] == account and held.issuperset(numbers)
         assert sum(values[number] for number in numbers) == account["to_collect_cents"]
         held -= set(numbers)
+
+    # The quota of voids has room to undo all of it.
+    for movement in reversed(list(read_journal(estate, clerk))):
+        if "voided_at" not in movement:
+            call(clerk, "POST", f"{estate}/movements/{movement['id']}/void", {"reason": "Wrong estate"})
+    assert call(clerk, "GET", f"{estate}/bottles")["items"] == []
 
 
 server = subprocess.Popen([os.environ["PROGRAM"]], env={**os.environ, "ADMIN_TOKEN": ADMIN})
