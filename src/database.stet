@@ -175,5 +175,12 @@ pub Migrations is db.Schema {
         """,
     ),
     db_rules.drop("departure_has_its_bottles"),
+    db.step(
+      "index_voids",
+      """
+        create index concurrently if not exists movement_by_void on movement (estate_id, voided_at)
+        where voided_at is not null
+        """,
+    ),
   ]
 }

@@ -20,6 +20,10 @@ pub const max_bottles = 200_000
 pub const max_gifts = 20_000
 pub const max_wines = 20_000
 
+// Voided movements are kept, so this limits how fast an estate's records can grow. It's enough to
+// undo every bottle's find and departure.
+pub const max_voided_in_a_day = 2 * max_bottles
+
 pub fn check_quota(wanted: Int, quota: Int, things: Literal) {
   if wanted > quota {
     fail error.conflict("an estate can have {quota} {things}", code: "over_quota")

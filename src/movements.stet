@@ -94,6 +94,16 @@ fn void_movement(clerk: Clerk, edit tx: Tx, id: Int, voiding: Voiding) -> Moveme
     fail error.conflict("it's void already", code: "already_void")
   }
 
+  voided = row.required(tx.one<Int>("""
+    select coalesce(sum(cardinality(bottles)), 0) from {clerk.movements()}
+    where voided_at > now() - {24h}
+    """))
+  fields.check_quota(
+    voided + movement.bottles.size,
+    fields.max_voided_in_a_day,
+    "bottles in the movements that it voids in 24 hours",
+  )
+
   if movement.kind is :found {
     require_held(clerk, edit tx, movement.bottles)
     tx.execute(
