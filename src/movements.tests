@@ -151,6 +151,13 @@ test "each kind of void counts toward the day's quota, which holds up nothing el
   })
 }
 
+test "a page of large movements is cut short" {
+  with_three_clerks(voided_finds, desks => {
+    reply = desks[0].clerk.get("{desks[0].path}/movements")
+    expect reply.status() == 200 and reply.body.size < 1_000_000
+  })
+}
+
 // ## Races
 // A simulation gets only about 15 orders, so each race is simulated once for each lag between its
 // requests. A request takes about 85 ms of simulated time, so the lags cover each way that two can
