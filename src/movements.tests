@@ -158,6 +158,30 @@ test "a page of large movements is cut short" {
   })
 }
 
+data SeenMovement is Json { id: Int, bottles: List<Int> }
+data SeenPage is Json { items: List<SeenMovement>, next: Text? }
+
+test "whatever the limit, the journal's pages have each movement once, and 100,000 bottles at most" {
+  limit = each(1, 10, 11, 1000)
+  with_three_clerks(voided_finds, desks => {
+    estate = desks[0]
+    _ = (estate.sell([1]), estate.lose([2, 3]))
+
+    var seen = List<SeenMovement>(), after = ""
+    loop {
+      reply = estate.clerk.get("{estate.path}/movements?limit={limit}&after={after}")
+      page = json.decode<SeenPage>(reply.body)
+      expect 1 <= page.items.size <= limit
+      expect page.items.sum(movement => movement.bottles.size) <= 100_000
+      seen.extend(page.items)
+      after = page.next else break
+    }
+
+    expect seen.map(movement => movement.id) == List.filled_by(43, i => i + 1)
+    expect seen.sum(movement => movement.bottles.size) == 400_007
+  })
+}
+
 // ## Races
 // A simulation gets only about 15 orders, so each race is simulated once for each lag between its
 // requests. A request takes about 85 ms of simulated time, so the lags cover each way that two can
