@@ -53,3 +53,4 @@ The spec is silent on these. Each has the answer that the service gives today.
 - An estate can have 200,000 bottles, 20,000 wines, 20,000 gifts and 100 heirs. More is a 409,
   `over_quota`. A movement has up to 10,000 bottles, and a bottle is worth 0 to 1,000,000,000 cents.
 - An estate can void movements of 400,000 bottles in any 24 hours. More is a 409, `over_quota`.
+- A page of the journal lists at most 100,000 bottles, so it can be short and still have a `next`.

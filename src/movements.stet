@@ -37,8 +37,23 @@ data Movement is Json, Row {
   void_reason: Text?,
 }
 
+const max_bottles_on_a_page = 10 * max_bottles_moved
+
+data MovementSize is Row { id: Int, bottles: Int }
+
 fn list_movements(steward: Steward, edit tx: Tx, paging: Paging) -> Page<Movement> {
-  tx.page<Movement>(steward.movements(), "id", paging.page())
+  sizes: sql.Rows<MovementSize> =
+    "select id, cardinality(bottles) as bottles from {steward.movements()}"
+  var wanted = paging.page(), bottles = 0
+  for at, movement in tx.page<MovementSize>(sizes, "id", paging.page()).items {
+    bottles += movement.bottles
+    if bottles > max_bottles_on_a_page {
+      wanted.limit = at
+      break
+    }
+  }
+
+  tx.page<Movement>(steward.movements(), "id", wanted)
 }
 
 type Numbers = List<Int> where 1 <= it.size <= max_bottles_moved
