@@ -39,3 +39,14 @@ test "another estate's executor can't reach a wine" {
     }
   })
 }
+
+test "a wine is listed once, however its name is typed" {
+  typed = each("Château Οινος ", " château οινος", "Cha\u{302}teau Οινος", "CHÂTEAU ΟΙΝΟΣ")
+  with_server(() => {
+    estate = open_estate()
+    (_, other) = (estate.add_wine("Château Οινος"), estate.add_wine("Chateau Οινος"))
+    body = json.object().text("name", typed).finish()
+    expect estate.executor.post("{estate.path}/wines", body).status() == 409
+    expect estate.executor.put("{estate.path}/wines/{other}", body).status() == 409
+  })
+}
