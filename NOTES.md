@@ -29,7 +29,8 @@ The spec is silent on these. Each has the answer that the service gives today.
 
 ## Other rules
 - Bottles of one wine are interchangeable and have one value, so each vintage and size is its own wine.
-  Two wines of an estate can't have names that differ only by case.
+  Two wines of an estate can't have names that differ only by case, by spaces at either end, or by
+  how an accent was typed.
 - A gift is a number of bottles of one wine, and an heir has at most one gift of each wine. The
   shrink order only compares gifts of the same wine, and a shrunken gift isn't made up.
 - Gifts with the same order shrink in proportion. An odd bottle or cent goes to whoever lost most by

@@ -5,6 +5,7 @@ import error
 import json { Json }
 import keys
 import sql { Row }
+import unicode
 import server/auth
 import server/db { Tx }
 import server/http { SignedIn, Staff }
@@ -194,11 +195,13 @@ pub fn Executor.wines(self) -> sql.Writable<Wines> { Wines.writable(@estate) }
 
 // These two return statements and not rows, so that a clerk can't write a valuation.
 pub fn Steward.add_wine(self, name: Str) -> sql.Statement<sql.Returning<Int>> {
-  "insert into {Wines.writable(@estate)} (name) values ({name}) returning id"
+  key = unicode.name_key(name)
+  "insert into {Wines.writable(@estate)} (name, name_key) values ({name}, {key}) returning id"
 }
 
 pub fn Steward.rename_wine(self, id: Int, name: Str) -> sql.Statement {
-  "update {Wines.writable(@estate)} set name = {name} where id = {id}"
+  key = unicode.name_key(name)
+  "update {Wines.writable(@estate)} set name = {name}, name_key = {key} where id = {id}"
 }
 
 // ## Heirs and their gifts

@@ -182,5 +182,20 @@ pub Migrations is db.Schema {
         where voided_at is not null
         """,
     ),
+    // The update is as near as SQL gets to `unicode.name_key`. Where an estate already has twins,
+    // only the first gets a key.
+    db.step(
+      "add_wine_name_key",
+      """
+        alter table wine add name_key text;
+        update wine set name_key = earliest.key
+        from (
+          select min(id) as id,
+            replace(replace(lower(normalize(btrim(name))), 'ς', 'σ'), 'ß', 'ss') as key
+          from wine group by estate_id, key) earliest
+        where wine.id = earliest.id;
+        create unique index wine_by_name_key on wine (estate_id, name_key)
+        """,
+    ),
   ]
 }

@@ -18,7 +18,13 @@ pub fn fake_keys() -> FakeKeys {
 
 pub fn with_server(scene: fn()) { test_db.run(main.main, database.Migrations.steps, scene) }
 
-fn with_token(name: Str, token: Str) -> TestClient {
+// Starts the server on a database that has these rows, and has run only the first `done`
+// migrations.
+pub fn with_upgrade(done: Size, rows: Sql, scene: fn()) {
+  test_db.run(main.main, database.Migrations.steps[..done], inserts: [rows], scene)
+}
+
+pub fn with_token(name: Str, token: Str) -> TestClient {
   as_user(name).with_header("authorization", "Bearer {token}")
 }
 
