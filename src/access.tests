@@ -130,3 +130,11 @@ test "a new token ends the last one" {
     expect ann.client.get("/my/estates").status() == 401
   })
 }
+
+test "the admin's token is only replaced by its setting" {
+  rows: Sql = "update account set token_hash = sha256('a second token') where id = 1"
+  scenes.with_upgrade(20, rows, () => {
+    expect admin().post("/accounts/1/token", "").status() == 409
+    expect scenes.with_token("thief", "a second token").get("/estates").status() == 401
+  })
+}
