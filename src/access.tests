@@ -138,3 +138,22 @@ test "the admin's token is only replaced by its setting" {
     expect scenes.with_token("thief", "a second token").get("/estates").status() == 401
   })
 }
+
+test "an account of any kind has just one token that works, after a request to replace it" {
+  id = each(1, 2, 3)
+  rows: Sql = """
+    insert into account (name, role, token_hash)
+    values ('sue', 'staff', sha256('token 2')), ('ann', 'member', sha256('token 3'))
+    """
+  scenes.with_upgrade(20, rows, () => {
+    var holders: List<TestClient> = [
+      if id == 1 { admin() } else { scenes.with_token("old", "token {id}") },
+    ]
+    reply = admin().post("/accounts/{id}/token", "")
+    if reply.status() == 201 {
+      holders.push(scenes.with_token("new", reply.text_at("token")))
+    }
+
+    expect holders.count(holder => holder.get("/my/estates").status() == 200) == 1
+  })
+}
