@@ -197,5 +197,12 @@ pub Migrations is db.Schema {
         create unique index wine_by_name_key on wine (estate_id, name_key)
         """,
     ),
+    db.step(
+      "end_stored_admin_token",
+      """
+        update account set token_hash = null where id = 1;
+        alter table account add constraint admin_token_is_a_setting check (id <> 1 or token_hash is null)
+        """,
+    ),
   ]
 }
