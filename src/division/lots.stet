@@ -42,6 +42,11 @@ pub spec fn Lot.given(self, heir: Int) -> Int {
 // How many bottles aren't set aside for a gift.
 pub spec fn Lot.spare(self) -> Int { @bottles.size - @takers.count(taker => taker.basis is :gift) }
 
+// The value of one bottle, or of a quarter of the case if that's more.
+pub spec fn Lot.most_overshoot(self) -> Int {
+  if @case_number is none { @value } else { max(@value, @value * @bottles.size / 4) }
+}
+
 pub fn Lot.allot(edit self, taker: Taker, count: Int) {
   require 0 <= count <= @free()
   claim @free() == (old self).free() - count

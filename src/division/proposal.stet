@@ -66,6 +66,12 @@ pub fn propose(weights: [Int], wines: [Wine]) -> Proposal {
     }
   }
 
+  // Nobody is made to buy more of the remainder than one bottle, or a quarter of one case.
+  claim every heir, account in result.accounts {
+    account.allotted == value_given(result.stock, heir)
+      or remainder.is_small_debt(-account.payment, result.stock)
+  }
+
   // The accounts agree with the bottles.
   claim every heir, account in result.accounts {
     account.allotted == value_taken_by(result.stock, heir)

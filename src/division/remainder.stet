@@ -14,6 +14,7 @@ pub fn divide(edit stock: List<Lot>, edit owed: List<Int>, shares: [Int]) {
   claim keeps_gifts(old stock, stock)
   claim is_charged(old stock, old owed, stock, owed)
   claim spares_the_paid(old owed, owed)
+  claim limits_debts(stock, old owed, owed)
 
   for i in 0..stock.size {
     invariant every bottle: Bottle { copies(stock, bottle) == copies(old stock, bottle) }
@@ -21,6 +22,7 @@ pub fn divide(edit stock: List<Lot>, edit owed: List<Int>, shares: [Int]) {
     invariant keeps_gifts(old stock, stock)
     invariant is_charged(old stock, old owed, stock, owed)
     invariant spares_the_paid(old owed, owed)
+    invariant limits_debts(stock, old owed, owed)
 
     complete_case(edit stock[i], edit owed)
   }
@@ -33,6 +35,7 @@ pub fn divide(edit stock: List<Lot>, edit owed: List<Int>, shares: [Int]) {
     invariant keeps_gifts(old stock, stock)
     invariant is_charged(old stock, old owed, stock, owed)
     invariant spares_the_paid(old owed, owed)
+    invariant limits_debts(stock, old owed, owed)
 
     prove every lot in stock { lot.value * lot.free() >= 0 }
     divide_lot(edit stock[i], edit owed, shares)
@@ -61,6 +64,17 @@ pub spec fn spares_the_paid(old_owed: [Int], owed: [Int]) -> Bool {
   }
 }
 
+// Nobody who was allotted something of value is left to pay more than one lot can put them over by.
+spec fn limits_debts(stock: [Lot], old_owed: [Int], owed: [Int]) -> Bool {
+  owed.size == old_owed.size and every heir in 0..owed.size {
+    owed[heir] == old_owed[heir] or is_small_debt(-owed[heir], stock)
+  }
+}
+
+pub spec fn is_small_debt(debt: Int, stock: [Lot]) -> Bool {
+  any lot in stock { debt <= lot.most_overshoot() }
+}
+
 fn complete_case(edit lot: Lot, edit owed: List<Int>) {
   heir = lot.takers.first()?.heir else return
   rest = lot.value * lot.free()
@@ -84,6 +98,9 @@ fn divide_lot(edit lot: Lot, edit owed: List<Int>, shares: [Int]) {
   claim owed.sum() == (old owed).sum() - lot.value * (old lot).free()
   claim is_charged([old lot], old owed, [lot], owed)
   claim spares_the_paid(old owed, owed)
+  claim every heir in 0..owed.size {
+    owed[heir] == (old owed)[heir] or -owed[heir] <= lot.most_overshoot()
+  }
 
   while lot.free() > 0 {
     invariant owed.sum() - lot.value * lot.free() == (old owed).sum() - lot.value * (old lot).free()
