@@ -16,6 +16,21 @@ The spec is silent on these. Each has the answer that the service gives today.
    handovers, and the proposal and every collection list name it, so that nobody takes them as final.
 6. **May one estate tell how busy the others are?** It can. The ids of wines, heirs and movements run
    across all estates, so a gap in them shows how many were added elsewhere, though not what they are.
+7. **Should the lists hold still while heirs collect them?** They don't. When one heir collects exactly
+   their list, the others' bottles and cash can change, and that heir can even get another bottle. With
+   a case of 12 and shares of 1, 2 and 2, the lists are 2, 5 and 5, and once the second has collected,
+   the others get 3 and 4. No entitlement changes, so settle the cash last. The alternative is for the
+   executor to fix a proposal, which the service would save.
+8. **How hard should it try to keep cases together?** It follows the rules below, and doesn't search.
+   So with unlike cases it can miss a better choice: a gift of 12 from cases of 11, 6 and 6 takes the
+   11 and opens a 6. It can't tell a sealed case from an opened one, either.
+9. **May staff act as someone else?** They can. Staff hand out every token, so they can make one for an
+   executor or a clerk and use it, and the journal then names that clerk. The alternative is for people
+   to sign in with something that staff never see.
+10. **Who gets a wine that's valued at 0?** One heir gets all that its gifts leave, as it evens nothing
+   out. The alternative is to divide such bottles by the shares.
+11. **Should an account's requests be limited?** They aren't. Hundreds at once on the largest estate
+   delay other estates by some seconds, and can take 2 GB. A limit would refuse some of them with 429.
 
 ## Rules that must always hold
 1. Every bottle is held, sold, lost or handed over, exactly once.
