@@ -31,6 +31,8 @@ The spec is silent on these. Each has the answer that the service gives today.
    out. The alternative is to divide such bottles by the shares.
 11. **Should an account's requests be limited?** They aren't. Hundreds at once on the largest estate
    delay other estates by some seconds, and can take 2 GB. A limit would refuse some of them with 429.
+12. **Will anything but this service write to the database?** It's assumed not. The database would let
+   a bottle be struck off though its find isn't void. A rule for that slows large finds by half or more.
 
 ## Rules that must always hold
 1. Every bottle is held, sold, lost or handed over, exactly once.
@@ -45,7 +47,7 @@ The spec is silent on these. Each has the answer that the service gives today.
 ## Other rules
 - Bottles of one wine are interchangeable and have one value, so each vintage and size is its own wine.
   Two wines of an estate can't have names that differ only by case, by spaces at either end, or by
-  how an accent was typed.
+  how an accent was typed. Any other difference, even in the spaces inside, makes another wine.
 - A gift is a number of bottles of one wine, and an heir has at most one gift of each wine. The
   shrink order only compares gifts of the same wine, and a shrunken gift isn't made up.
 - Gifts with the same order shrink in proportion. An odd bottle or cent goes to whoever lost most by
