@@ -175,13 +175,6 @@ pub Migrations is db.Schema {
         """,
     ),
     db_rules.drop("departure_has_its_bottles"),
-    db.step(
-      "index_voids",
-      """
-        create index concurrently if not exists movement_by_void on movement (estate_id, voided_at)
-        where voided_at is not null
-        """,
-    ),
     // The update is as near as SQL gets to `unicode.name_key`. Where an estate already has twins,
     // only the first gets a key.
     db.step(

@@ -57,7 +57,7 @@ test "wines from before names had keys are kept, even twins, and get no new twin
     insert into member (estate_id, account_id, part) values (1, 1, 'clerk');
     insert into wine (estate_id, name) values (1, 'Großes Gewächs '), (1, 'Großes Gewächs')
     """
-  scenes.with_upgrade(20, rows, () => {
+  scenes.with_upgrade(19, rows, () => {
     clerk = scenes.admin()
     expect clerk.post("/estates/1/wines", `{"name":"Grosses Gewächs"}`).status() == 409
     expect clerk.put("/estates/1/wines/2", `{"name":"Großes Gewächs 2019"}`).status() == 204
