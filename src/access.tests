@@ -85,7 +85,7 @@ test "each route keeps estates apart, and each part to its own work" {
 }
 
 // All 128 of the search's seeds would take the gate some minutes.
-type Seed = u8 where it < 12
+type Seed = u8 where it < 20
 
 test "no request panics, or breaks one of the database's rules" (seed: Seed) {
   set_time_limit(5m)
