@@ -23,7 +23,7 @@ def call(token, method, path, body=None, status=None):
     connection.request(method, path, None if body is None else json.dumps(body), headers)
     reply = connection.getresponse()
     text = reply.read()
-    route = method + " " + "".join(c for c in path if not c.isdigit())
+    route = method + " " + "".join(c for c in path.split("?after=")[0] if not c.isdigit())
     slowest[route] = max(slowest.get(route, 0), time.monotonic() - began)
     assert reply.status == status if status else reply.status < 300, (path, reply.status, text)
     return json.loads(text) if text else None
