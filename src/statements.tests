@@ -119,3 +119,41 @@ test "two heirs who each have a gift from two cases get a case each" {
     }
   })
 }
+
+// ## Which cases a gift comes from
+
+// Starts with one wine at 10,000 cents. Ann, who is heir 1, has no share, and Bo has all of it.
+fn with_cases(cases: [Int], loose: Int = 0, scene: fn(Estate)) {
+  with_server(() => {
+    estate = open_estate()
+    _ = (estate.add_heir("ann", 0), estate.add_heir("bo", 1), estate.add_wine("Latour"))
+    _ = (estate.value(1, 10_000), estate.find(1, cases, loose))
+    scene(estate)
+    expect accounts(estate).all(figures => figures.last() == 0)
+  })
+}
+
+fn lines_of(estate: Estate, heir_id: Int) -> List<Line> {
+  json.decode<List<Line>>(estate.collection(estate.executor, heir_id).json_at("to_collect"))
+}
+
+// The case and the number of bottles on each line of a list. Loose bottles are case 0.
+fn listed(estate: Estate, heir_id: Int) -> List<(Int, Int)> {
+  lines_of(estate, heir_id).map(line => (line.case_number else 0, line.bottles.size))
+}
+
+test "a gift takes two small cases, if they make it up and a larger one doesn't" {
+  with_cases([12, 6, 6], estate => {
+    _ = (estate.lose([1]), estate.give(1, 1, 12, shrink_order: 1))
+    expect listed(estate, 1) == [(2, 6), (3, 6)]
+    expect listed(estate, 2) == [(1, 11)]
+  })
+}
+
+test "a gift is made up of cases and a loose bottle" {
+  with_cases([6, 4, 4], loose: 1, estate => {
+    _ = estate.give(1, 1, 9, shrink_order: 1)
+    expect listed(estate, 1) == [(2, 4), (3, 4), (0, 1)]
+    expect listed(estate, 2) == [(1, 6)]
+  })
+}
