@@ -24,3 +24,10 @@ pub fn award(bottles: Int, gifts: [Gift]) -> List<Int> {
     if max(left, 0) >= peers.sum() { peers[i] } else { split(max(left, 0), peers)[i] }
   })
 }
+
+// Whether some of the cases, and up to `spare` other bottles, come to exactly `bottles`. It tries
+// every choice of cases.
+pub fn make_up(bottles: Int, cases: [Int], spare: Int) -> Bool {
+  first = cases.first() else return 0 <= bottles <= spare
+  make_up(bottles, cases[1..], spare) or make_up(bottles - first, cases[1..], spare)
+}

@@ -1,0 +1,60 @@
+// Which cases the gifts split, in drawn estates and once the remainder has gone out too.
+import random { Rng }
+import ./abatement { Demand }
+import ./gifts { Stake }
+import ./lots { Lot }
+import ./plain
+import ./proposal { propose }
+import ./wine { Wine }
+
+const heirs = 3
+
+// Some gifts shrink, and some heirs have collected more than they were left.
+fn draw_wine(edit rng: Rng, id: Int) -> Wine {
+  value = rng.between(1, 4)
+  var stock = List.filled_by(rng.below(6), number => {
+    Lot(id, value, number, List.filled(rng.between(1, 12), 0))
+  })
+
+  stock.push(Lot(id, value, none, List.filled(rng.below(3), 0)))
+  stakes = List.filled_by(heirs, heir => {
+    bottles = if rng.chance(0.4) { rng.between(1, 24) } else { 0 }
+    collected = if rng.chance(0.2) { rng.between(1, 12) } else { 0 }
+    Stake { heir, gift: Demand { bottles, shrink_order: rng.below(2) }, collected }
+  })
+
+  Wine { id, value, stakes, stock }
+}
+
+// Calls `check` with the lots of each wine in 200 estates, and what its unfilled gifts need.
+fn for_drawn_wines(seed: u64, check: fn([Lot], [Int])) {
+  var rng = random.new(seed)
+  for _ in 0..200 {
+    wines = List.filled_by(rng.between(1, 4), id => draw_wine(edit rng, id))
+    proposal = propose([rng.below(3), rng.below(3), 1], wines)
+    for id, outcomes in proposal.outcomes {
+      needs = outcomes.map(outcome => outcome.filling.reserved).filter(bottles => bottles > 0)
+      check(proposal.stock.filter(lot => lot.wine_id == id), needs)
+    }
+  }
+}
+
+fn is_split_by_gift(lot: Lot) -> Bool {
+  lot.is_case()
+    and lot.takers.any(taker => taker.basis is :gift)
+    and lot.takers.any(taker => taker.heir != lot.takers[0].heir)
+}
+
+fn sizes(stock: [Lot], is_wanted: fn(Lot) -> Bool) -> List<Int> {
+  stock.filter(lot => is_wanted(lot)).map(lot => lot.bottles.size)
+}
+
+test "a wine's only gift splits no case, if cases and loose bottles make it up" (seed: u64) {
+  for_drawn_wines(seed, (stock, needs) => {
+    [need] = needs else return
+    loose = sizes(stock, lot => not lot.is_case()).sum()
+    if plain.make_up(need, sizes(stock, lot => lot.is_case()), loose) {
+      expect not stock.any(lot => is_split_by_gift(lot))
+    }
+  })
+}
