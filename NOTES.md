@@ -53,8 +53,10 @@ The spec is silent on these. Each has the answer that the service gives today.
 - Gifts with the same order shrink in proportion. An odd bottle or cent goes to whoever lost most by
   rounding, and in a tie to the heir who was entered first.
 - Collecting early doesn't save a gift from shrinking. The heir pays for what they have beyond it.
-- A gift takes whole cases that fit it, and then loose bottles. If those are too few, an heir who is
-  owed the rest of a case opens one of their own and keeps it. Other gifts share the largest cases.
+- A wine's only gift splits no case if some cases and loose bottles make it up, or if its heir is owed
+  the rest of a case that it opens. Only gifts that still need bottles count.
+- Each of several gifts takes cases that fit it, and then loose bottles. If those are too few, an heir
+  who is owed the rest of a case opens one of their own and keeps it. The others share the largest.
 - The rest of the remainder goes out from the most valuable case or loose bottle down, each to whoever
   is owed most. A tie goes to the larger share. What's left of a case still counts as a case.
 - A proposal isn't saved, and reserves nothing. Any change to the estate can change every list, and

@@ -1,11 +1,13 @@
 // Chooses which bottles of one wine go to its gifts.
 import ./lots { Bottle, Lot, Taker, copies, free, only_gives, taken_by, total_value }
+import ./totals { Totals }
 
 pub data Pick { heir: Size, bottles: Size }
 
-// Whole cases go first, from the largest down. If the loose bottles can't cover what's still
-// needed, an heir opens a case of their own when they have room for the rest of it. The others get
-// the loose bottles, and then share the largest cases, so that few are split.
+// If there's only one gift to fill, a search chooses its cases. Otherwise entire cases go first,
+// from the largest down. If the loose bottles can't cover what's still needed, an heir opens a case
+// of their own when they have room for the rest of it. The others get the loose bottles, and then
+// share the largest cases, so that few are split.
 //
 // `room` is the value that each heir can still take from the remainder.
 pub fn pick(edit stock: List<Lot>, take picks: List<Pick>, edit room: List<Int>) {
@@ -20,6 +22,16 @@ pub fn pick(edit stock: List<Lot>, take picks: List<Pick>, edit room: List<Int>)
   claim only_gives(old stock, stock)
 
   stock.sort_by(lot => (lot.is_case(), -lot.free()))
+  if only_unfilled(picks) is some(at) {
+    Pick { heir, bottles } = picks[at]
+    for i in cases_for_only_gift(stock, bottles, room[heir]) {
+      invariant is_moved(old stock, old picks, stock, picks) and only_gives(old stock, stock)
+
+      fill(edit picks[at], edit stock[i])
+      room[heir] -= stock[i].value * stock[i].free()
+    }
+  }
+
   for edit lot in stock {
     invariant is_moved(old stock, old picks, stock, picks) and only_gives(old stock, stock)
 
@@ -28,7 +40,7 @@ pub fn pick(edit stock: List<Lot>, take picks: List<Pick>, edit room: List<Int>)
     }
   }
 
-  loose = stock.sum(lot => if lot.is_case() { 0 } else { lot.free() })
+  loose = loose_bottles(stock)
   for at in 0..picks.size {
     invariant is_moved(old stock, old picks, stock, picks) and only_gives(old stock, stock)
 
@@ -79,6 +91,29 @@ spec fn is_moved(old_stock: [Lot], old_picks: [Pick], stock: [Lot], picks: [Pick
     }
     and every bottle: Bottle { copies(stock, bottle) == copies(old_stock, bottle) }
     and total_value(stock) == total_value(old_stock)
+}
+
+fn only_unfilled(picks: [Pick]) -> Int? {
+  if picks.count(each => each.bottles > 0) != 1 { return none }
+  picks.find_where(each => each.bottles > 0)
+}
+
+// Returns the positions of cases that make up the gift with the loose bottles, or else of cases
+// that go over it by no more than the heir has room for. Neither splits a case.
+fn cases_for_only_gift(stock: [Lot], bottles: Int, room: Int) -> List<Int> {
+  sizes = stock.map(lot => if lot.is_case() { lot.free() } else { 0 })
+  totals = Totals(sizes, limit: bottles + (sizes.max() else 0))
+  under = totals.largest_up_to(bottles)
+  if bottles - under <= loose_bottles(stock) { return totals.cases_for(under) }
+  if totals.smallest_above(bottles) is some(over) and stock[0].value * (over - bottles) <= room {
+    return totals.cases_for(over)
+  }
+
+  []
+}
+
+fn loose_bottles(stock: [Lot]) -> Int {
+  stock.sum(lot => if lot.is_case() { 0 } else { lot.free() })
 }
 
 // Finds the smallest pick that has room for a whole case.

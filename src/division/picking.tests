@@ -42,3 +42,8 @@ test "an heir who has room for the rest of a case opens one of their own" {
   expect picked(4, [6], [3], room: [300]) == [[3, 0]]
   expect picked(2, [6], [3, 2], room: [300, 0]) == [[0, 3], [2, 0]]
 }
+
+test "an only gift that no cases make up takes those that leave its heir least to keep" {
+  expect picked(0, [12, 7, 7], [13], room: [100]) == [[0, 0, 6, 7]]
+  expect picked(0, [12, 7, 7], [12], room: [500]) == [[0, 12, 0, 0]]
+}
