@@ -157,3 +157,55 @@ test "a gift is made up of cases and a loose bottle" {
     expect listed(estate, 2) == [(1, 6)]
   })
 }
+
+test "a small gift comes from the opened case, and not the whole one" {
+  with_cases([12, 12], estate => {
+    _ = (estate.lose([1, 2]), estate.give(1, 1, 3, shrink_order: 1))
+    expect listed(estate, 1) == [(1, 3)]
+    expect listed(estate, 2) == [(1, 7), (2, 12)]
+  })
+}
+
+test "a gift takes whole cases entire, and its odd bottle from the opened one" {
+  with_cases([12, 6, 6], estate => {
+    _ = (estate.lose([1]), estate.give(1, 1, 13, shrink_order: 1))
+    expect listed(estate, 1) == [(1, 1), (2, 6), (3, 6)]
+    expect listed(estate, 2) == [(1, 10)]
+  })
+}
+
+test "a handover opens a case, and voiding a loss makes one whole again" {
+  with_cases([12, 12], estate => {
+    _ = estate.give(1, 1, 3, shrink_order: 1)
+    _ = (estate.void(estate.lose([1]).int_at("id")), estate.hand_over(2, [13]))
+    expect listed(estate, 1) == [(2, 3)]
+    expect listed(estate, 2) == [(1, 12), (2, 8)]
+  })
+}
+
+test "two small gifts share the opened case" {
+  with_cases([12, 12], estate => {
+    cy = estate.add_heir("cy", 0)
+    _ = estate.lose([1])
+    _ = (estate.give(1, 1, 3, shrink_order: 1), estate.give(cy.id, 1, 4, shrink_order: 1))
+    expect listed(estate, 1) == [(1, 3)] and listed(estate, cy.id) == [(1, 4)]
+    expect listed(estate, 2) == [(1, 4), (2, 12)]
+  })
+}
+
+test "an heir who owes for a shrunken gift doesn't open a whole case that they can't keep" {
+  with_server(() => {
+    estate = open_estate()
+    (ann, bo) = (estate.add_heir("ann", 1), estate.add_heir("bo", 1))
+    (latour, port_wine) = (estate.add_wine("Latour"), estate.add_wine("Port"))
+    _ = (estate.value(latour, 100), estate.find(latour, [12, 6]), estate.lose([1]))
+    _ = estate.give(ann.id, latour, 3, shrink_order: 1)
+
+    // Her part of the remainder is 7 bottles, but she has collected 6 that go to Bo's gift.
+    _ = (estate.value(port_wine, 100), estate.find(port_wine, [6]))
+    _ = (estate.give(ann.id, port_wine, 6, 1), estate.give(bo.id, port_wine, 6, 2))
+    _ = estate.hand_over(ann.id, [19, 20, 21, 22, 23, 24])
+    expect listed(estate, ann.id).all(line => line.0 == 1)
+    expect listed(estate, bo.id).has((2, 6))
+  })
+}
