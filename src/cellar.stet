@@ -45,7 +45,7 @@ pub fn divide(steward: Steward, request: http.Request) -> Division {
 }
 
 data WineRow is Row { id: Int, name: Text, value_cents: BottleValue? }
-data LotRow is Row { wine_id: Int, case_number: Int?, bottles: List<Int> }
+data LotRow is Row { wine_id: Int, case_number: Int?, bottles: List<Int>, has_gaps: Bool }
 
 data StakeRow is Row {
   wine_id: Int,
@@ -64,9 +64,11 @@ fn read_records(steward: Steward, edit tx: Tx) -> Records {
     heirs: tx.all<Heir>("select id, name, share from {steward.heirs()} order by id"),
     wines: tx.all<WineRow>("select id, name, value_cents from {steward.wines()} order by id"),
     lots: tx.all<LotRow>("""
-      select wine_id, case_number, array_agg(number order by number) as bottles
-      from {steward.bottles()} where left_by is null
-      group by wine_id, case_number order by wine_id, case_number
+      select wine_id, case_number, bool_or(left_by is not null) as has_gaps,
+        coalesce(array_agg(number order by number) filter (where left_by is null), array[]::bigint[])
+          as bottles
+      from {steward.bottles()}
+      group by wine_id, case_number having bool_or(left_by is null) order by wine_id, case_number
       """),
     stakes: tx.all<StakeRow>("""
       select wine_id, heir_id, sum(promised)::bigint as promised, max(shrink_order) as shrink_order,
@@ -100,7 +102,7 @@ fn Records.divide(self) -> Division {
       id: wine.id,
       value,
       stakes: stakes.map(stake => stake.with_heir_in(positions)),
-      stock: lots.map(lot => Lot(wine.id, value, lot.case_number, lot.bottles)),
+      stock: lots.map(lot => Lot(wine.id, value, lot.case_number, lot.bottles, lot.has_gaps)),
     })
   }
 

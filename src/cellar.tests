@@ -180,7 +180,7 @@ fn Model.check_lists(self, estate: Estate) {
     return
   }
 
-  var listed = List<Int>()
+  var lines = List<List<SeenLine>>()
   for i, reply in replies {
     expect reply.json_at("account") == summary.json_at("accounts.{i}")
     expect reply.json_at("awaiting_valuation") == summary.json_at("awaiting_valuation")
@@ -188,9 +188,12 @@ fn Model.check_lists(self, estate: Estate) {
     @check_lines(list.to_collect)
     @check_gifts(i + 1, list)
     @check_account(i + 1, reply, list.to_collect)
-    for line in list.to_collect { listed.extend(line.bottles) }
+    lines.push(list.to_collect)
   }
 
+  for wine, _ in @values { @check_cases(wine, lines) }
+
+  listed = lines.flat_map(of_heir => of_heir.flat_map(line => copy line.bottles))
   held = @bottles.filter(bottle => bottle.fate is :held and @values.has(bottle.wine))
   expect listed.sorted() == held.map(bottle => bottle.number)
   expect replies.sum(reply => reply.int_at("account.payment_cents")) == 0
@@ -208,6 +211,29 @@ fn Model.check_lines(self, lines: [SeenLine]) {
       expect (line.wine.id, line.case_number) == (bottle.wine, bottle.case_number)
     }
   }
+}
+
+// `lists` has each heir's lines.
+fn Model.check_cases(self, wine: Int, lists: [List<SeenLine>]) {
+  var held = List<Int>(), whole = List<Int>(), splits_any = false, splits_whole = false
+  cased = @bottles.filter(bottle => bottle.wine == wine and bottle.case_number is not none)
+  for case_number, found in cased.group_by(bottle => bottle.case_number) {
+    in_case = lists.map(lines => lines.filter(line => line.case_number == case_number))
+    is_split_by_gift = in_case.count(lines => not lines.is_empty()) > 1
+      and in_case.any(lines => lines.any(line => line.basis == "gift"))
+    held.push(found.count(bottle => bottle.fate is :held))
+    splits_any = splits_any or is_split_by_gift
+    if found.all(bottle => bottle.fate is :held) {
+      whole.push(found.size)
+      splits_whole = splits_whole or is_split_by_gift
+    }
+  }
+
+  (needs, all_held) = (@set_aside(wine).filter(bottles => bottles > 0), @count(wine, :held))
+  if needs.sum() <= all_held - whole.sum() { expect not splits_whole }
+  [need] = needs else return
+  if plain.make_up(need, held, spare: all_held - held.sum()) { expect not splits_any }
+  if plain.make_up(need, whole, spare: all_held - whole.sum()) { expect not splits_whole }
 }
 
 fn count_of(lines: [SeenLine], wine: Int) -> Int {
@@ -339,4 +365,12 @@ test "the lists agree with a plain list, in states that chance seldom reaches" {
     :find(2, 6),
     :value(2, 0),
   ])
+}
+
+test "the lists agree with a plain list, as cases are opened and made whole again" (
+  actions: Actions,
+) {
+  set_time_limit(120s)
+  opening: List<Action> = [:value(1, 999), :find(1, 6), :find(1, 6), :give(3, 1, 3, 1)]
+  run_history(opening, [Action.move(8, :sold)] + actions)
 }

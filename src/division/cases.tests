@@ -13,7 +13,7 @@ const heirs = 3
 fn draw_wine(edit rng: Rng, id: Int) -> Wine {
   value = rng.between(1, 4)
   var stock = List.filled_by(rng.below(6), number => {
-    Lot(id, value, number, List.filled(rng.between(1, 12), 0))
+    Lot(id, value, number, List.filled(rng.between(1, 12), 0), has_gaps: rng.chance(0.4))
   })
 
   stock.push(Lot(id, value, none, List.filled(rng.below(3), 0)))
@@ -55,6 +55,29 @@ test "a wine's only gift splits no case, if cases and loose bottles make it up" 
     loose = sizes(stock, lot => not lot.is_case()).sum()
     if plain.make_up(need, sizes(stock, lot => lot.is_case()), loose) {
       expect not stock.any(lot => is_split_by_gift(lot))
+    }
+  })
+}
+
+test "a wine's only gift splits no whole case, if an opened one would do" (seed: u64) {
+  for_drawn_wines(seed, (stock, needs) => {
+    [need] = needs else return
+    others = sizes(stock, lot => not lot.is_whole_case()).sum()
+    if plain.make_up(need, sizes(stock, lot => lot.is_whole_case()), others) {
+      expect not stock.any(lot => lot.is_whole_case() and is_split_by_gift(lot))
+    }
+  })
+}
+
+test "gifts share no whole case, if the opened ones and loose bottles are enough" (seed: u64) {
+  for_drawn_wines(seed, (stock, needs) => {
+    taken_entire = sizes(stock, lot => {
+      lot.is_whole_case()
+        and lot.takers.all(taker => taker == lot.takers[0] and taker.basis is :gift)
+    })
+
+    if needs.sum() - taken_entire.sum() <= sizes(stock, lot => not lot.is_whole_case()).sum() {
+      expect not stock.any(lot => lot.is_whole_case() and is_split_by_gift(lot))
     }
   })
 }

@@ -15,6 +15,7 @@ pub type Lot {
   pub readonly value: BottleValue,
   pub readonly case_number: Int?,
   pub readonly bottles: List<Int>,
+  pub readonly has_gaps: Bool,  // Some bottle that was found in it is no longer held.
   pub readonly takers: List<Taker> = [],
 }
   claim @takers.size <= @bottles.size
@@ -24,11 +25,15 @@ pub fn Lot.new(
   value: BottleValue,
   case_number: Int?,
   take bottles: List<Int>,
+  has_gaps: Bool = false,
 ) -> Lot {
-  Lot { wine_id, value, case_number, bottles }
+  Lot { wine_id, value, case_number, bottles, has_gaps }
 }
 
 pub fn Lot.is_case(self) -> Bool { @case_number is not none }
+
+// A case that isn't whole is called opened.
+pub fn Lot.is_whole_case(self) -> Bool { @is_case() and not @has_gaps }
 
 // How many bottles have no taker yet.
 pub fn Lot.free(self) -> Int { @bottles.size - @takers.size }
