@@ -21,9 +21,6 @@ The spec is silent on these. Each has the answer that the service gives today.
    a case of 12 and shares of 1, 2 and 2, the lists are 2, 5 and 5, and once the second has collected,
    the others get 3 and 4. No entitlement changes, so settle the cash last. The alternative is for the
    executor to fix a proposal, which the service would save.
-8. **How hard should it try to keep cases together?** It follows the rules below, and doesn't search.
-   So with unlike cases it can miss a better choice: a gift of 12 from cases of 11, 6 and 6 takes the
-   11 and opens a 6. It can't tell a sealed case from an opened one, either.
 9. **May staff act as someone else?** They can. Staff hand out every token, so they can make one for an
    executor or a clerk and use it, and the journal then names that clerk. The alternative is for people
    to sign in with something that staff never see.
@@ -43,6 +40,9 @@ The spec is silent on these. Each has the answer that the service gives today.
 5. My bottles and my payment come to exactly my entitlement, and the payments add up to exactly zero.
 6. Only clerks record movements, and only the executor enters valuations, gifts and shares. An heir
    sees only their own list, and nobody sees into an estate that they have no part in.
+7. When mine is a wine's only gift, it splits no case if it needn't, and no whole case if an opened
+   one would do.
+8. Which bottles are chosen changes nobody's entitlement.
 
 ## Other rules
 - Bottles of one wine are interchangeable and have one value, so each vintage and size is its own wine.
@@ -53,10 +53,6 @@ The spec is silent on these. Each has the answer that the service gives today.
 - Gifts with the same order shrink in proportion. An odd bottle or cent goes to whoever lost most by
   rounding, and in a tie to the heir who was entered first.
 - Collecting early doesn't save a gift from shrinking. The heir pays for what they have beyond it.
-- A wine's only gift splits no case if some cases and loose bottles make it up, or if its heir is owed
-  the rest of a case that it opens. Only gifts that still need bottles count.
-- Each of several gifts takes cases that fit it, and then loose bottles. If those are too few, an heir
-  who is owed the rest of a case opens one of their own and keeps it. The others share the largest.
 - The rest of the remainder goes out from the most valuable case or loose bottle down, each to whoever
   is owed most. A tie goes to the larger share. What's left of a case still counts as a case.
 - A proposal isn't saved, and reserves nothing. Any change to the estate can change every list, and

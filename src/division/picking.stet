@@ -7,7 +7,7 @@ pub data Pick { heir: Size, bottles: Size }
 // If there's only one gift to fill, a search chooses its cases. Otherwise entire cases go first,
 // from the largest down. If the loose bottles can't cover what's still needed, an heir opens a case
 // of their own when they have room for the rest of it. The others get the loose bottles, and then
-// share the largest cases, so that few are split.
+// share the opened cases if those are enough, or else the largest, so that few are split.
 //
 // `room` is the value that each heir can still take from the remainder.
 pub fn pick(edit stock: List<Lot>, take picks: List<Pick>, edit room: List<Int>) {
@@ -21,7 +21,7 @@ pub fn pick(edit stock: List<Lot>, take picks: List<Pick>, edit room: List<Int>)
   claim total_value(stock) == total_value(old stock)
   claim only_gives(old stock, stock)
 
-  stock.sort_by(lot => (lot.is_case(), -lot.free()))
+  stock.sort_by(lot => (lot.is_case(), -lot.free(), not lot.is_whole_case()))
   if only_unfilled(picks) is some(at) {
     Pick { heir, bottles } = picks[at]
     for i in cases_for_only_gift(stock, bottles, room[heir]) {
@@ -52,7 +52,10 @@ pub fn pick(edit stock: List<Lot>, take picks: List<Pick>, edit room: List<Int>)
     }
   }
 
-  stock.sort_by(lot => not lot.takers.is_empty())
+  // Sparing a whole case matters more than letting an heir keep an opened one.
+  can_spare_whole_cases = picks.sum(each => each.bottles)
+    <= stock.sum(lot => if lot.is_whole_case() { 0 } else { lot.free() })
+  stock.sort_by(lot => (can_spare_whole_cases and lot.is_whole_case(), not lot.takers.is_empty()))
   for i in 0..stock.size {
     invariant is_moved(old stock, old picks, stock, picks) and only_gives(old stock, stock)
     invariant total(picks) == 0 or every j in 0..i { stock[j].free() == 0 }
@@ -98,18 +101,21 @@ fn only_unfilled(picks: [Pick]) -> Int? {
   picks.find_where(each => each.bottles > 0)
 }
 
-// Returns the positions of cases that make up the gift with the loose bottles, or else of cases
-// that go over it by no more than the heir has room for. Neither splits a case.
+// Returns the positions of the cases that a wine's only gift starts with.
 fn cases_for_only_gift(stock: [Lot], bottles: Int, room: Int) -> List<Int> {
   sizes = stock.map(lot => if lot.is_case() { lot.free() } else { 0 })
   totals = Totals(sizes, limit: bottles + (sizes.max() else 0))
+
+  // No case is split if loose bottles cover the rest, or if the heir can keep what's over.
   under = totals.largest_up_to(bottles)
   if bottles - under <= loose_bottles(stock) { return totals.cases_for(under) }
   if totals.smallest_above(bottles) is some(over) and stock[0].value * (over - bottles) <= room {
     return totals.cases_for(over)
   }
 
-  []
+  // Some case has to be. Leaving as little as possible gives the opened ones their best chance.
+  of_whole = Totals(stock.map(lot => if lot.is_whole_case() { lot.free() } else { 0 }), bottles)
+  of_whole.cases_for(of_whole.largest_up_to(bottles))
 }
 
 fn loose_bottles(stock: [Lot]) -> Int {

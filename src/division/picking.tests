@@ -1,11 +1,13 @@
 // Returns how many bottles each gift gets from each lot: the loose bottles, and then each case.
+// The first `opened` cases have lost a bottle.
 fn picked(
   loose: Int,
   cases: [Int],
   gifts: [Size],
   take room: List<Int> = [0, 0],
+  opened: Int = 0,
 ) -> List<List<Int>> {
-  var stock = List.filled_by(cases.size, i => Lot(1, 100, i, List.filled(cases[i], 0)))
+  var stock = List.filled_by(cases.size, i => Lot(1, 100, i, List.filled(cases[i], 0), i < opened))
   stock.push(Lot(1, 100, none, List.filled(loose, 0)))
   pick(
     edit stock,
@@ -46,4 +48,17 @@ test "an heir who has room for the rest of a case opens one of their own" {
 test "an only gift that no cases make up takes those that leave its heir least to keep" {
   expect picked(0, [12, 7, 7], [13], room: [100]) == [[0, 0, 6, 7]]
   expect picked(0, [12, 7, 7], [12], room: [500]) == [[0, 12, 0, 0]]
+}
+
+test "gifts share the opened cases if those are enough, and otherwise the largest" {
+  expect picked(1, [5, 4, 12], [3, 3], opened: 2) == [[1, 2, 0, 0], [0, 3, 0, 0]]
+  expect picked(0, [5, 12], [4, 4], opened: 1) == [[0, 0, 4], [0, 0, 4]]
+
+  // A gift that fits either kind leaves the opened case for the other.
+  expect picked(0, [6, 6], [6, 2], opened: 1) == [[0, 0, 6], [0, 2, 0]]
+}
+
+test "an heir doesn't keep the opened case, if that would make another gift split a whole one" {
+  expect picked(0, [11, 12], [3, 4], room: [800, 0], opened: 1) == [[0, 3, 0], [0, 4, 0]]
+  expect picked(0, [11, 12], [3, 4], room: [800, 800], opened: 1) == [[0, 3, 0], [0, 0, 4]]
 }
