@@ -60,8 +60,35 @@ pub fn fill(
     result.map(filling => filling.awarded),
   )
 
+  fillings = fillings_from(stock.sum(lot => lot.free()), stakes, collected_by_others)
+  picks = List.filled_by(stakes.size, i => {
+    Pick { heir: stakes[i].heir, bottles: fillings[i].reserved }
+  })
+
+  prove every i in 0..stakes.size {
+    picking.wanted(picks, stakes[i].heir) >= fillings[i].reserved
+  } by {
+    picking.each_is_wanted(picks, i)
+  }
+
+  picking.pick(edit stock, picks, edit room)
+
+  prove every heir: Int { taken_by(old stock, heir) >= 0 }
+
+  // This step saves a long search.
+  prove every i in 0..stakes.size { taken_by(stock, stakes[i].heir) >= fillings[i].reserved }
+
+  fillings
+}
+
+// Works out how many bottles each stake gets, before any are chosen.
+pub fn fillings_from(held: Size, stakes: [Stake], collected_by_others: Size) -> List<Filling> {
+  claim result.size == stakes.size
+  claim if result.sum(filling => filling.reserved) < held {
+    every i, stake in stakes { stake.collected + result[i].reserved >= stake.gift.bottles }
+  }
+
   // Collected bottles count as stock, so that a handover can't change what anyone is awarded.
-  held = stock.sum(lot => lot.free())
   pool = held + stakes.sum(stake => stake.collected) + collected_by_others
   awarded = abatement.abate(pool, stakes.map(stake => stake.gift))
 
@@ -72,28 +99,16 @@ pub fn fill(
 
   reserved = abatement.abate(held, outstanding)
 
-  picks = List.filled_by(stakes.size, i => Pick { heir: stakes[i].heir, bottles: reserved[i] })
-  prove every i in 0..stakes.size { picking.wanted(picks, stakes[i].heir) >= reserved[i] } by {
-    picking.each_is_wanted(picks, i)
-  }
-
-  picking.pick(edit stock, picks, edit room)
-
   // If a bottle is left, neither the reservations nor the awards can have been cut.
-  prove if free(stock) > 0 {
+  prove if reserved.sum() < held {
     every i in 0..stakes.size { reserved[i] == outstanding[i].bottles }
   }
 
   prove awarded.sum()
     <= outstanding.sum(demand => demand.bottles) + stakes.sum(stake => stake.collected)
-  prove if free(stock) > 0 {
+  prove if reserved.sum() < held {
     every i in 0..stakes.size { awarded[i] == stakes[i].gift.bottles }
   }
-
-  prove every heir: Int { taken_by(old stock, heir) >= 0 }
-
-  // This step saves a long search.
-  prove every i in 0..stakes.size { taken_by(stock, stakes[i].heir) >= reserved[i] }
 
   List.filled_by(stakes.size, i => Filling { awarded: awarded[i], reserved: reserved[i] })
 }

@@ -38,6 +38,14 @@ pub fn Lot.is_whole_case(self) -> Bool { @is_case() and not @has_gaps }
 // How many bottles have no taker yet.
 pub fn Lot.free(self) -> Int { @bottles.size - @takers.size }
 
+// Finds the heir who gets the rest of this case: the only one to have taken from it, if they're
+// owed its value.
+pub fn Lot.keeper(self, owed: [Int]) -> Size? {
+  heir = try @takers.first()?.heir
+  is_theirs = @is_case() and @takers.all(taker => taker.heir == heir)
+  if is_theirs and 0 < @value * @free() <= owed[heir] { heir } else { none }
+}
+
 pub spec fn Lot.taken_by(self, heir: Int) -> Int { @takers.count(taker => taker.heir == heir) }
 
 pub spec fn Lot.given(self, heir: Int) -> Int {

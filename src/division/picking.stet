@@ -9,7 +9,8 @@ pub data Pick { heir: Size, bottles: Size }
 // of their own when they have room for the rest of it. The others get the loose bottles, and then
 // share the opened cases if those are enough, or else the largest, so that few are split.
 //
-// `room` is the value that each heir can still take from the remainder.
+// `room` is the value that each heir can still take from the remainder. It goes down by what
+// they'll keep of this wine, just as what they're owed will when `remainder.divide` begins.
 pub fn pick(edit stock: List<Lot>, take picks: List<Pick>, edit room: List<Int>) {
   proved require total(picks) <= free(stock)
   claim free(stock) == free(old stock) - total(old picks)
@@ -28,7 +29,6 @@ pub fn pick(edit stock: List<Lot>, take picks: List<Pick>, edit room: List<Int>)
       invariant is_moved(old stock, old picks, stock, picks) and only_gives(old stock, stock)
 
       fill(edit picks[at], edit stock[i])
-      room[heir] -= stock[i].value * stock[i].free()
     }
   }
 
@@ -48,7 +48,6 @@ pub fn pick(edit stock: List<Lot>, take picks: List<Pick>, edit room: List<Int>)
     Pick { heir, bottles } = picks[at]
     if bottles > 0 and case_to_keep(stock, bottles, room[heir]) is some(i) {
       fill(edit picks[at], edit stock[i])
-      room[heir] -= stock[i].value * stock[i].free()
     }
   }
 
@@ -67,6 +66,10 @@ pub fn pick(edit stock: List<Lot>, take picks: List<Pick>, edit room: List<Int>)
 
       fill(edit picks[at], edit stock[i])
     }
+  }
+
+  for lot in stock {
+    if lot.keeper(room) is some(heir) { room[heir] -= lot.value * lot.free() }
   }
 
   prove total(picks) == 0

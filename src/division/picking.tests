@@ -62,3 +62,14 @@ test "an heir doesn't keep the opened case, if that would make another gift spli
   expect picked(0, [11, 12], [3, 4], room: [800, 0], opened: 1) == [[0, 3, 0], [0, 4, 0]]
   expect picked(0, [11, 12], [3, 4], room: [800, 800], opened: 1) == [[0, 3, 0], [0, 0, 4]]
 }
+
+test "an heir's room only goes down by a case that they do keep" {
+  var stock: List<Lot> = [Lot(1, 100, 1, List.filled(11, 0), has_gaps: true)]
+  var room: List<Int> = [800, 0]
+  pick(edit stock, [Pick { heir: 0, bottles: 3 }, Pick { heir: 1, bottles: 4 }], edit room)
+  expect room == [800, 0]
+
+  stock = [Lot(1, 100, 1, List.filled(11, 0), has_gaps: true)]
+  pick(edit stock, [Pick { heir: 0, bottles: 4 }], edit room)
+  expect room == [100, 0]
+}

@@ -1,6 +1,7 @@
 // Divides a cellar among its heirs: first the gifts, then the remainder, and last the cash.
 part handovers
 
+import ./gifts { Stake }
 import ./lots {
   Bottle, BottleValue, Lot, are_of_wine, copies, free_value, given, has_only_gifts, spare,
   total_value, value_given, value_taken_by,
@@ -122,12 +123,14 @@ spec fn honors_gifts(outcomes: [List<Outcome>], wines: [Wine]) -> Bool {
   }
 }
 
-// Returns each heir's part of the remainder, less what they've collected that they weren't
-// promised.
+// Returns what each heir will still be owed once the gifts' bottles are set aside. It has to be
+// exact, or an heir could open a case and then not get the rest of it.
 fn room_in(take remainders: List<Int>, wines: [Wine]) -> List<Int> {
   for wine in wines {
-    for stake in wine.stakes {
-      remainders[stake.heir] -= wine.value * max(stake.collected - stake.gift.bottles, 0)
+    held = wine.stock.sum(lot => lot.free())
+    for i, filling in gifts.fillings_from(held, wine.stakes, collected_by_others: 0) {
+      Stake { heir, collected, .. } = wine.stakes[i]
+      remainders[heir] += wine.value * (filling.awarded - filling.reserved - collected)
     }
   }
 

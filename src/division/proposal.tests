@@ -136,3 +136,14 @@ test "like cases stay whole, whenever whole cases give each heir their gifts and
 
   expect proposal.accounts.all(account => account.payment == 0)
 }
+
+test "an heir's room is just what their gifts and handovers leave them owed" (sample: Sample) {
+  wines = cellar(sample)
+  proposal = propose([3, 0, 1], wines)
+  room = room_in(proposal.accounts.map(account => account.remainder), wines)
+  for heir, account in proposal.accounts {
+    given =
+      proposal.stock.sum(lot => lot.value * lot.bottles_for(lots.Taker { heir, basis: :gift }).size)
+    expect room[heir] == account.gifts + account.remainder - account.collected - given
+  }
+}

@@ -76,12 +76,9 @@ pub spec fn is_small_debt(debt: Int, stock: [Lot]) -> Bool {
 }
 
 fn complete_case(edit lot: Lot, edit owed: List<Int>) {
-  heir = lot.takers.first()?.heir else return
-  rest = lot.value * lot.free()
-  if lot.is_case() and lot.takers.all(taker => taker.heir == heir) and 0 < rest <= owed[heir] {
-    lot.allot(Taker { heir, basis: :remainder }, lot.free())
-    owed[heir] -= rest
-  }
+  heir = lot.keeper(owed) else return
+  owed[heir] -= lot.value * lot.free()
+  lot.allot(Taker { heir, basis: :remainder }, lot.free())
 }
 
 // The value of what's handed out at once: all that's free of a case, or one loose bottle.
