@@ -209,3 +209,35 @@ test "an heir who owes for a shrunken gift doesn't open a whole case that they c
     expect listed(estate, bo.id).has((2, 6))
   })
 }
+
+// ## Wines that are valued at 0
+
+test "three equal heirs each get a third of a wine that's valued at 0" {
+  with_server(() => {
+    estate = open_estate()
+    _ = (estate.add_heir("ann", 1), estate.add_heir("bo", 1), estate.add_heir("cy", 1))
+    wine = estate.add_wine("Vin de table")
+    _ = (estate.value(wine, 0), estate.find(wine, List.filled(10, 12)))
+    for heir in 1..=3 {
+      expect listed(estate, heir) == [(heir, 12), (heir + 3, 12), (heir + 6, 12), (10, 4)]
+    }
+
+    expect accounts(estate).all(figures => figures == [0, 0, 0, 0, 0])
+  })
+}
+
+test "wines at 0 are divided together, apart from the others, and early bottles count" {
+  with_server(() => {
+    estate = open_estate()
+    _ = (estate.add_heir("ann", 2), estate.add_heir("bo", 1), estate.add_heir("cy", 0))
+    for n in 1..=7 {
+      wine = estate.add_wine("Wine {n}")
+      _ = (estate.value(wine, if n == 7 { 10_000 } else { 0 }), estate.find(wine, [], loose: 1))
+    }
+
+    _ = estate.hand_over(2, [1])
+    expect [1, 2, 3].map(heir => lines_of(estate, heir).map(line => line.wine.value_cents))
+      == [[0, 0, 0, 0, 10_000], [0], []]
+    expect accounts(estate) == [[0, 6667, 0, 10_000, -3333], [0, 3333, 0, 0, 3333], [0, 0, 0, 0, 0]]
+  })
+}
