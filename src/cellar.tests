@@ -192,6 +192,7 @@ fn Model.check_lists(self, estate: Estate) {
   }
 
   for wine, _ in @values { @check_cases(wine, lines) }
+  @check_wines_at_zero(lines)
 
   listed = lines.flat_map(of_heir => of_heir.flat_map(line => copy line.bottles))
   held = @bottles.filter(bottle => bottle.fate is :held and @values.has(bottle.wine))
@@ -234,6 +235,18 @@ fn Model.check_cases(self, wine: Int, lists: [List<SeenLine>]) {
   [need] = needs else return
   if plain.make_up(need, held, spare: all_held - held.sum()) { expect not splits_any }
   if plain.make_up(need, whole, spare: all_held - whole.sum()) { expect not splits_whole }
+}
+
+// They go by number. No case here has over 6 bottles, so keeping one together is worth one at most.
+fn Model.check_wines_at_zero(self, lists: [List<SeenLine>]) {
+  wines = wine_ids.filter(id => @values.get(id) == 0)
+  parts = plain.split(wines.sum(wine => @to_divide(wine) - @awards(wine).sum()), @shares)
+  for i, lines in lists {
+    due = parts[i] + wines.sum(wine => @awards(wine)[i] - @count(wine, :with_heir(i + 1)))
+    for_gifts = wines.sum(wine => @set_aside(wine)[i])
+    most = if for_gifts >= due { for_gifts } else { due + 1 }
+    expect wines.sum(wine => count_of(lines, wine)) <= most
+  }
 }
 
 fn count_of(lines: [SeenLine], wine: Int) -> Int {
@@ -373,4 +386,10 @@ test "the lists agree with a plain list, as cases are opened and made whole agai
   set_time_limit(120s)
   opening: List<Action> = [:value(1, 999), :find(1, 6), :find(1, 6), :give(3, 1, 3, 1)]
   run_history(opening, [Action.move(8, :sold)] + actions)
+}
+
+test "the lists agree with a plain list, when wines are valued at 0" (actions: Actions) {
+  set_time_limit(120s)
+  opening: List<Action> = [:value(1, 0), :value(2, 0), :find(1, 6), :find(2, 4), :give(3, 1, 2, 1)]
+  run_history(opening, [Action.move(8, :with_heir(2))] + actions)
 }

@@ -1,4 +1,5 @@
 import keys { KeyChecks }
+import random
 import server/scenarios
 import ./scenes { Estate, open_estate, with_server }
 
@@ -239,5 +240,50 @@ test "wines at 0 are divided together, apart from the others, and early bottles 
     expect [1, 2, 3].map(heir => lines_of(estate, heir).map(line => line.wine.value_cents))
       == [[0, 0, 0, 0, 10_000], [0], []]
     expect accounts(estate) == [[0, 6667, 0, 10_000, -3333], [0, 3333, 0, 0, 3333], [0, 0, 0, 0, 0]]
+  })
+}
+
+// Enters the same four wines, heirs, gifts and movements for any one seed. `values` has the
+// valuations, and the result has each heir's list.
+fn lists_with(name: Str, seed: u64, values: [Int?]) -> List<Collection> {
+  var rng = random.new(seed)
+  estate = open_estate(name)
+  heirs = [rng.below(3), rng.below(3), 1].map(share => estate.add_heir(name, share).id)
+  for n, value in values {
+    wine = estate.add_wine("Wine {n}")
+    if value is some(cents) { _ = estate.value(wine, cents) }
+    cases = List.filled_by(rng.between(1, 3), _ => rng.between(2, 12))
+    first = estate.find(wine, cases, rng.below(3)).int_at("cases.0.bottles.0")
+    if rng.chance(0.5) { _ = estate.lose([first]) }
+    if rng.chance(0.5) { _ = estate.hand_over(heirs[rng.below(3)], [first + 1]) }
+    for heir in heirs {
+      if rng.chance(0.3) {
+        _ = estate.give(heir, wine, rng.between(1, 12), rng.between(1, 2))
+      }
+    }
+  }
+
+  heirs.map(heir => json.decode<Collection>(estate.collection(estate.executor, heir).body))
+}
+
+// Each line of a list, with its wine's name. The ids differ between estates.
+fn entries(list: Collection) -> List<(Text, Text)> {
+  list.to_collect.map(line => (copy line.wine.name, "{line.basis} {line.bottles}"))
+    + list.gifts.map(line => (copy line.wine.name, "{line.awarded} of {line.promised}"))
+    + list.collected.map(line => (copy line.wine.name, "collected {line.count}"))
+}
+
+test "wines at 0 go out as they would alone at one cent, and change nothing else" (seed: u64) {
+  set_time_limit(120s)
+  with_server(() => {
+    together = lists_with("both", seed, [0, 3, 0, 700])
+    at_one_cent = lists_with("everyday", seed, [1, none, 1, none])
+    others = lists_with("fine", seed, [none, 3, none, 700])
+    for heir, list in together {
+      expect entries(list).sorted() == (entries(at_one_cent[heir]) + entries(others[heir])).sorted()
+      expect list.account
+        == Account { ..others[heir].account, heir_id: list.account.heir_id, name: "both" }
+      expect list.to_collect.map(line => line.wine.id).is_sorted()
+    }
   })
 }

@@ -4,8 +4,9 @@ import ./plain
 
 type Few = Int where 0 <= it <= 14
 type Order = Int where 1 <= it <= 3
+type Cents = BottleValue where it > 0
 data SampleStake { promised: Few, order: Order, collected: Few }
-data SampleWine { value: BottleValue, loose: Few, cases: [Few; 3], stakes: [SampleStake; 3] }
+data SampleWine { value: Cents, loose: Few, cases: [Few; 3], stakes: [SampleStake; 3] }
 type Sample = List<SampleWine> where it.size <= 5
 
 fn cellar(sample: [SampleWine]) -> List<Wine> {

@@ -6,9 +6,11 @@ import ./lots {
   total_value,
 }
 
-// `stock` has the wine's held bottles, none of which is allotted yet.
+// `stock` has the wine's held bottles, none of which is allotted yet. It has to have some value, or
+// nobody would be owed less for getting it, and one heir would get it all.
 pub data Wine { id: Int, value: BottleValue, stakes: List<Stake>, stock: List<Lot> }
-  where stock.all(lot => lot.wine_id == id and lot.value == value and lot.takers.is_empty())
+  where value > 0,
+    stock.all(lot => lot.wine_id == id and lot.value == value and lot.takers.is_empty())
 
 // The bottles that there are to divide, which include those that were collected early.
 pub spec fn Wine.bottles(self) -> Int { free(@stock) + @stakes.sum(stake => stake.collected) }
