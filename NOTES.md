@@ -24,8 +24,6 @@ The spec is silent on these. Each has the answer that the service gives today.
 9. **May staff act as someone else?** They can. Staff hand out every token, so they can make one for an
    executor or a clerk and use it, and the journal then names that clerk. The alternative is for people
    to sign in with something that staff never see.
-10. **Who gets a wine that's valued at 0?** One heir gets all that its gifts leave, as it evens nothing
-   out. The alternative is to divide such bottles by the shares.
 11. **Should an account's requests be limited?** They aren't. Hundreds at once on the largest estate
    delay other estates by some seconds, and can take 2 GB. A limit would refuse some of them with 429.
 12. **Will anything but this service write to the database?** It's assumed not. The database would let
@@ -43,6 +41,7 @@ The spec is silent on these. Each has the answer that the service gives today.
 7. When mine is a wine's only gift, it splits no case if it needn't, and no whole case if an opened
    one would do.
 8. Which bottles are chosen changes nobody's entitlement.
+9. Bottles valued at 0 go by the shares, and never change anyone's payment.
 
 ## Other rules
 - Bottles of one wine are interchangeable and have one value, so each vintage and size is its own wine.

@@ -15,18 +15,30 @@ import ./stock
 pub data Heir is Row { id: Int, name: Text, share: Int }
 pub data UnvaluedWine is Json { wine_id: Int, name: Text }
 
+// Wines that are divided together, and apart from any others.
+pub data Pool { wines: List<Wine>, proposal: Proposal, is_by_count: Bool }
+
+// Converts a value that the pool's proposal uses to the one that the executor entered.
+pub fn Pool.in_cents(self, value: Int) -> Int {
+  if @is_by_count { 0 } else { value }
+}
+
 pub type Division {
-  pub readonly heirs: List<Heir>,  // The proposal knows each by their position here.
-  pub readonly wines: List<Wine>,  // Likewise.
+  pub readonly heirs: List<Heir>,  // A proposal knows each by their position here.
   pub readonly wine_names: Map<Int, Text>,
   pub readonly awaiting_valuation: List<UnvaluedWine>,
-  pub readonly proposal: Proposal,
+  pub readonly by_value: Pool,
+
+  // The wines that are valued at 0. Each bottle counts as 1, so its accounts are in bottles, and
+  // nobody pays them.
+  pub readonly by_count: Pool,
 }
   // What the claims about the replies rely on.
-  claim @proposal.accounts.size == @heirs.size
-  claim @proposal.accounts.sum(account => account.payment) == 0
-  claim every heir, account in @proposal.accounts {
-    account.allotted == value_taken_by(@proposal.stock, heir)
+  claim @by_count.is_by_count and not @by_value.is_by_count
+  claim @by_value.proposal.accounts.size == @heirs.size
+  claim @by_value.proposal.accounts.sum(account => account.payment) == 0
+  claim every heir, account in @by_value.proposal.accounts {
+    account.allotted == value_taken_by(@by_value.proposal.stock, heir)
       and account.collected + account.allotted + account.payment
         == account.gifts + account.remainder
   }
@@ -88,17 +100,19 @@ fn Records.divide(self) -> Division {
   lots_by_wine = @lots.group_by(lot => lot.wine_id)
   stakes_by_wine = @stakes.group_by(stake => stake.wine_id)
 
-  var wines = List<Wine>(), awaiting_valuation = List<UnvaluedWine>()
+  var by_value = List<Wine>(), by_count = List<Wine>(), awaiting_valuation = List<UnvaluedWine>()
   for wine in @wines {
     lots = lots_by_wine.get(wine.id) else []
     stakes = stakes_by_wine.get(wine.id) else []
     if lots.is_empty() and stakes.is_empty() { continue }
-    value = wine.value_cents else {
+    cents = wine.value_cents else {
       awaiting_valuation.push(UnvaluedWine { wine_id: wine.id, name: wine.name })
       continue
     }
 
-    wines.push(Wine {
+    value = if cents == 0 { 1 } else { cents }
+    edit pool = if cents == 0 { by_count } else { by_value }
+    pool.push(Wine {
       id: wine.id,
       value,
       stakes: stakes.map(stake => stake.with_heir_in(positions)),
@@ -106,12 +120,21 @@ fn Records.divide(self) -> Division {
     })
   }
 
+  shares = @heirs.map(heir => heir.share)
   Division {
     heirs: @heirs,
     wine_names: Map.of(@wines, wine => (wine.id, copy wine.name)),
     awaiting_valuation,
-    proposal: proposal.propose(@heirs.map(heir => heir.share), wines),
-    wines,
+    by_value: Pool {
+      proposal: proposal.propose(shares, by_value),
+      wines: by_value,
+      is_by_count: false,
+    },
+    by_count: Pool {
+      proposal: proposal.propose(shares, by_count),
+      wines: by_count,
+      is_by_count: true,
+    },
   }
 }
 

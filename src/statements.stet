@@ -4,7 +4,7 @@ import json { Json }
 import server/http
 import server/verbs { Verbs }
 import ./access { ListReader, Steward }
-import ./cellar { Division, UnvaluedWine }
+import ./cellar { Division, Pool, UnvaluedWine }
 import ./division/lots { Basis, Lot, Taker, value_taken_by }
 
 pub fn add_routes(edit router: http.Router<Text>) {
@@ -30,7 +30,7 @@ spec fn Account.balances(self) -> Bool {
 }
 
 fn account_of(division: Division, heir: Size) -> Account {
-  account = division.proposal.accounts[heir]
+  account = division.by_value.proposal.accounts[heir]
   Account {
     heir_id: division.heirs[heir].id,
     name: division.heirs[heir].name,
@@ -88,22 +88,29 @@ fn show_collection(reader: ListReader, request: http.Request) -> Collection {
   division = cellar.divide(reader.as_steward(), request)
   heir = error.found(division.heirs.find_where(each => each.id == reader.heir_id))
 
+  Division { by_value, by_count, .. } = division
+  var to_collect = lines_for(division, by_value, heir) + lines_for(division, by_count, heir)
+  var gifts = gifts_of(division, by_value, heir) + gifts_of(division, by_count, heir)
+  var collected = collected_by(division, by_value, heir) + collected_by(division, by_count, heir)
+  to_collect.sort_by(line => (line.wine.id, line.bottles[0]))
+  gifts.sort_by(line => line.wine.id)
+  collected.sort_by(line => line.wine.id)
+
   Collection {
     account: account_of(division, heir),
-    to_collect: lines_for(division, heir),
-    gifts: gifts_of(division, heir),
-    collected: collected_by(division, heir),
+    to_collect,
+    gifts,
+    collected,
     awaiting_valuation: division.awaiting_valuation,
   }
 }
 
-fn gifts_of(division: Division, heir: Size) -> List<GiftLine> {
+fn gifts_of(division: Division, pool: Pool, heir: Size) -> List<GiftLine> {
   var lines = List<GiftLine>()
-  for at, wine in division.wines {
-    outcome =
-      division.proposal.outcomes[at].first_where(each => each.stake.heir == heir) else continue
+  for at, wine in pool.wines {
+    outcome = pool.proposal.outcomes[at].first_where(each => each.stake.heir == heir) else continue
     lines.push(GiftLine {
-      wine: label(division, wine.id, wine.value),
+      wine: label(division, wine.id, pool.in_cents(wine.value)),
       promised: outcome.stake.gift.bottles,
       awarded: outcome.filling.awarded,
     })
@@ -112,37 +119,42 @@ fn gifts_of(division: Division, heir: Size) -> List<GiftLine> {
   lines
 }
 
-fn collected_by(division: Division, heir: Size) -> List<CollectedLine> {
-  division.wines.filter_map(wine => {
+fn collected_by(division: Division, pool: Pool, heir: Size) -> List<CollectedLine> {
+  pool.wines.filter_map(wine => {
     stake = try wine.stakes.first_where(each => each.heir == heir and each.collected > 0)
-    CollectedLine { wine: label(division, wine.id, wine.value), count: stake.collected }
+    CollectedLine {
+      wine: label(division, wine.id, pool.in_cents(wine.value)),
+      count: stake.collected,
+    }
   })
 }
 
-fn lines_for(division: Division, heir: Size) -> List<Line> {
-  claim value_of(result) == value_taken_by(division.proposal.stock, heir)
+fn lines_for(division: Division, pool: Pool, heir: Size) -> List<Line> {
+  claim value_of(result)
+    == if pool.is_by_count { 0 } else { value_taken_by(pool.proposal.stock, heir) }
 
   var lines = List<Line>()
-  for at, lot in division.proposal.stock {
-    invariant value_of(lines) == value_taken_by(division.proposal.stock[..at], heir)
+  for at, lot in pool.proposal.stock {
+    invariant value_of(lines)
+      == if pool.is_by_count { 0 } else { value_taken_by(pool.proposal.stock[..at], heir) }
 
     prove lot.taken_by(heir)
       == lot.takers.count(each => each == Taker { heir, basis: :gift })
         + lot.takers.count(each => each == Taker { heir, basis: :remainder })
-    add_line(edit lines, division, lot, Taker { heir, basis: :gift })
-    add_line(edit lines, division, lot, Taker { heir, basis: :remainder })
+    cents = pool.in_cents(lot.value)
+    add_line(edit lines, division, lot, cents, Taker { heir, basis: :gift })
+    add_line(edit lines, division, lot, cents, Taker { heir, basis: :remainder })
   }
 
-  lines.sort_by(line => (line.wine.id, line.bottles[0]))
   lines
 }
 
-fn add_line(edit lines: List<Line>, division: Division, lot: Lot, taker: Taker) {
-  claim value_of(lines) == value_of(old lines) + lot.value * lot.takers.count(each => each == taker)
+fn add_line(edit lines: List<Line>, division: Division, lot: Lot, cents: Int, taker: Taker) {
+  claim value_of(lines) == value_of(old lines) + cents * lot.takers.count(each => each == taker)
 
   bottles = lot.bottles_for(taker)
   if bottles.is_empty() { return }
-  wine = label(division, lot.wine_id, lot.value)
+  wine = label(division, lot.wine_id, cents)
   lines.push(Line { wine, basis: taker.basis, case_number: lot.case_number, bottles })
 }
 

@@ -37,9 +37,9 @@ test "an heir who has collected too much gets no more" {
   expect divided([loose(100, 3)], [-50, 350]) == ([[0], [3]], [-50, 50])
 }
 
-test "worthless bottles go to an heir who has a share" {
-  var stock: List<Lot> = [case(0, 6)], owed: List<Int> = [0, 0]
-  divide(edit stock, edit owed, [0, 1])
+test "a tie goes to the larger share" {
+  var stock: List<Lot> = [loose(100, 1)], owed: List<Int> = [50, 50]
+  divide(edit stock, edit owed, [1, 2])
   expect stock[0].takers.all(taker => taker.heir == 1) and stock[0].free() == 0
 }
 
