@@ -1,7 +1,8 @@
 #!/usr/bin/env python3
 """Runs the built server on an estate with the most bottles and heirs that the quotas allow.
 
-The argument is the number of wines, each of which has a gift. It has to divide 200,000.
+The argument is the number of wines, each of which has a gift. It has to divide 200,000. A second
+estate has as many bottles of one wine, in cases of hundreds of sizes.
 """
 import http.client
 import json
@@ -73,10 +74,13 @@ def read_journal(estate, clerk):
         after = page.get("next")
 
 
-def check():
-    wait_for_server()
-    estate = "/estates/%d" % call(ADMIN, "POST", "/estates", {"name": "A great house"})["id"]
-    executor, clerk = appoint(estate, "executor"), appoint(estate, "clerk")
+def open_estate(name):
+    estate = "/estates/%d" % call(ADMIN, "POST", "/estates", {"name": name})["id"]
+    return estate, appoint(estate, "executor"), appoint(estate, "clerk")
+
+
+def check_quotas():
+    estate, executor, clerk = open_estate("A great house")
     heirs = [
         call(executor, "POST", f"{estate}/heirs", {"name": f"Heir {i}", "share": 1_000_000 - i})["id"]
         for i in range(HEIRS)
@@ -112,9 +116,30 @@ def check():
     assert call(clerk, "GET", f"{estate}/bottles")["items"] == []
 
 
+def check_many_sizes():
+    """An odd gift from even cases is the search's worst: it tries every total, and then has to again."""
+    estate, executor, clerk = open_estate("An odd house")
+    ann, bo = (call(executor, "POST", f"{estate}/heirs", {"name": "Heir", "share": n})["id"] for n in (0, 1))
+    wine = call(clerk, "POST", f"{estate}/wines", {"name": "Port"})["id"]
+    sizes = list(range(2, 894, 2))
+    for at in range(0, len(sizes), 10):
+        call(clerk, "POST", f"{estate}/finds", {"wine_id": wine, "cases": sizes[at:at + 10]})
+    call(clerk, "POST", f"{estate}/losses", {"bottles": [3, 4]})  # This opens case 2.
+
+    for value in (100, 0):
+        call(executor, "PUT", f"{estate}/wines/{wine}/valuation", {"value_cents": value})
+        for bottles, split in [(190_000, set()), (190_001, {2})]:
+            call(executor, "PUT", f"{estate}/heirs/{ann}/gifts/{wine}", {"bottles": bottles, "shrink_order": 1})
+            lists = [call(clerk, "GET", f"{estate}/heirs/{heir}/collection")["to_collect"] for heir in (ann, bo)]
+            assert sum(len(line["bottles"]) for line in lists[0]) == bottles
+            assert set.intersection(*({line["case_number"] for line in lines} for lines in lists)) == split
+
+
 server = subprocess.Popen([os.environ["PROGRAM"]], env={**os.environ, "ADMIN_TOKEN": ADMIN})
 try:
-    check()
+    wait_for_server()
+    check_quotas()
+    check_many_sizes()
 finally:
     server.terminate()
     server.wait()
