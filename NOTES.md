@@ -1,33 +1,7 @@
 # Notes
 
 ## Open questions
-The spec is silent on these. Each has the answer that the service gives today.
-1. **Who bears a sale for expenses?** The proceeds go to the expenses, and aren't divided. If the
-   wine was promised as a gift and now runs short, the gift shrinks, and the remainder doesn't make
-   it good. Some wills charge expenses to the remainder first, so the executor should sell others.
-2. **What if one heir collected bottles that another's gift needs?** The handover is recorded, since
-   it has happened. The gift keeps its worth, and is made up in other bottles or in cash, at the
-   expense of the heir who collected.
-3. **When may a case be split?** For the remainder, only if no heir is still owed three quarters of
-   its value. A lower bar would split fewer cases, and make the cash payments larger.
-4. **Which valuation counts for a bottle that was collected early?** The latest, as for every other
-   bottle, and not the one on the day of the handover.
-5. **What about a wine with no valuation yet?** It's left out of the division, with its gifts and its
-   handovers, and the proposal and every collection list name it, so that nobody takes them as final.
-6. **May one estate tell how busy the others are?** It can. The ids of wines, heirs and movements run
-   across all estates, so a gap in them shows how many were added elsewhere, though not what they are.
-7. **Should the lists hold still while heirs collect them?** They don't. When one heir collects exactly
-   their list, the others' bottles and cash can change, and that heir can even get another bottle. With
-   a case of 12 and shares of 1, 2 and 2, the lists are 2, 5 and 5, and once the second has collected,
-   the others get 3 and 4. No entitlement changes, so settle the cash last. The alternative is for the
-   executor to fix a proposal, which the service would save.
-9. **May staff act as someone else?** They can. Staff hand out every token, so they can make one for an
-   executor or a clerk and use it, and the journal then names that clerk. The alternative is for people
-   to sign in with something that staff never see.
-11. **Should an account's requests be limited?** They aren't. Hundreds at once on the largest estate
-   delay other estates by some seconds, and can take 2 GB. A limit would refuse some of them with 429.
-12. **Will anything but this service write to the database?** It's assumed not. The database would let
-   a bottle be struck off though its find isn't void. A rule for that slows large finds by half or more.
+None.
 
 ## Rules that must always hold
 1. Every bottle is held, sold, lost or handed over, exactly once.
@@ -52,19 +26,34 @@ The spec is silent on these. Each has the answer that the service gives today.
 - Gifts with the same order shrink in proportion. An odd bottle or cent goes to whoever lost most by
   rounding, and in a tie to the heir who was entered first.
 - Collecting early doesn't save a gift from shrinking. The heir pays for what they have beyond it.
+- A sale's proceeds go to the expenses, and aren't divided. If that leaves a gift's wine short, the gift
+  shrinks, and the remainder doesn't make it good.
+- A handover is recorded even if another heir's gift needs those bottles. The gift keeps its worth, and
+  is made up in other bottles or in cash, at the expense of the heir who collected. For a wine that's
+  valued at 0, it's only made up in other such bottles.
+- A bottle that was collected early counts at its wine's latest valuation, as every other bottle does.
+- A wine with no valuation is left out of the division, with its gifts and its handovers. The proposal
+  and every collection list name it.
 - The rest of the remainder goes out from the most valuable case or loose bottle down, each to whoever
   is owed most. A tie goes to the larger share. What's left of a case still counts as a case.
+- The remainder splits a case, whole or opened, only if no heir is still owed three quarters of its value.
 - A proposal isn't saved, and reserves nothing. Any change to the estate can change every list, and
-  the service doesn't record the cash being paid.
+  the service doesn't record the cash being paid. Even an heir who collects exactly their list can
+  change the others' bottles and cash, or get another bottle.
 - There's no proposal until some heir has a share above 0. That's a 409, `no_shares`.
 - A clerk may hand over any held bottle, whether or not it's on that heir's list.
 - A movement takes all of its bottles or none. One that has already left is a 409, `not_held`.
 - A movement is never edited or deleted, only voided, once. Voiding a sale, a loss or a handover puts
   its bottles back. A find can be voided while all of its bottles are held, which strikes them off.
 - Each estate numbers its bottles and its cases from 1, and never uses a number again.
+- The ids of wines, heirs and movements run across all estates, so a gap in them shows how many were
+  added elsewhere, though not what they are.
 - Heirs and wines aren't deleted. To leave an heir out, set their share to 0 and remove their gifts.
 - An account has one part in an estate, so an executor can't record movements. Staff see an estate's
   records only if they're appointed to it. A stranger gets 404, and the wrong part gets 403.
+- Staff can make a token for any account but the admin's. The journal names the account, whoever used it.
+- An account's requests aren't limited, so hundreds at once on the largest estate delay other estates.
+- Only this service may write to the database, which would let a bottle be struck off without a void.
 - An estate can have 200,000 bottles, 20,000 wines, 20,000 gifts and 100 heirs. More is a 409,
   `over_quota`. A movement has up to 10,000 bottles, and a bottle is worth 0 to 1,000,000,000 cents.
 - An estate can void movements of 400,000 bottles in any 24 hours. More is a 409, `over_quota`.
