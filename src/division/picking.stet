@@ -116,7 +116,7 @@ fn cases_for_only_gift(stock: [Lot], bottles: Int, room: Int) -> List<Int> {
     return totals.cases_for(over)
   }
 
-  // Some case has to be. Leaving as little as possible gives the opened ones their best chance.
+  // The more that whole cases cover, the likelier it is that opened ones can cover the rest.
   of_whole = Totals(stock.map(lot => if lot.is_whole_case() { lot.free() } else { 0 }), bottles)
   of_whole.cases_for(of_whole.largest_up_to(bottles))
 }
@@ -125,7 +125,7 @@ fn loose_bottles(stock: [Lot]) -> Int {
   stock.sum(lot => if lot.is_case() { 0 } else { lot.free() })
 }
 
-// Finds the smallest pick that has room for a whole case.
+// Finds the smallest pick that can take all of a case.
 fn closest_fit(picks: [Pick], case_size: Int) -> Int? {
   at = try picks.find_min_by(each => (each.bottles < case_size, each.bottles))
   if picks[at].bottles >= case_size { at } else { none }
