@@ -1,7 +1,12 @@
 # Notes
 
 ## Open questions
-None.
+- Should the rest of a partly fixed case follow its fixed bottles? The ticket says that those count as
+  already allotted, so it does, as the rest of a case follows a gift: if they're all fixed to one heir,
+  who is owed the rest's value. Otherwise it would go to whoever is owed most, and split more cases.
+- Should fixing the lists again keep a record of a bottle that a gift has taken from another heir? It's
+  fixed to the gift's heir, like any listed bottle. So it no longer returns, and it drops out of the
+  first heir's `withdrawn`, whether or not they've read that.
 
 ## Rules that must always hold
 1. Every bottle is held, sold, lost or handed over, exactly once.
@@ -10,12 +15,17 @@ None.
    wine runs short, and then in the executor's order.
 4. Bottles that I collect early count toward my entitlement, and change nobody's entitlement.
 5. My bottles and my payment come to exactly my entitlement, and the payments add up to exactly zero.
-6. Only clerks record movements, and only the executor enters valuations, gifts and shares. An heir
-   sees only their own list, and nobody sees into an estate that they have no part in.
-7. When mine is a wine's only gift, it splits no case if it needn't, and no whole case if an opened
-   one would do.
-8. Which bottles are chosen changes nobody's entitlement.
-9. Bottles valued at 0 go by the shares, and never change anyone's payment.
+6. Only clerks record movements, and only the executor enters valuations, gifts and shares, and fixes
+   or releases bottles. An heir sees only their own list, and nobody sees into an estate that they have
+   no part in.
+7. When mine is a wine's only gift, the unfixed bottles that it takes split no case if they needn't, and
+   no whole case if an opened one would do. A partly fixed case counts as an opened one of what's unfixed.
+8. Which bottles are chosen changes nobody's entitlement, and nor does fixing or releasing them.
+9. Bottles valued at 0 never change anyone's payment, and those that aren't fixed go by the shares.
+10. A bottle that's fixed to me stays on my list until it leaves the cellar, the executor releases or
+    moves it, or a gift runs out of other bottles.
+11. While every listed bottle is fixed to the heir whose list it's on, collecting changes nobody's
+    payment, and moves no other bottle.
 
 ## Other rules
 - Bottles of one wine are interchangeable and have one value, so each vintage and size is its own wine.
@@ -37,11 +47,25 @@ None.
 - The rest of the remainder goes out from the most valuable case or loose bottle down, each to whoever
   is owed most. A tie goes to the larger share. What's left of a case still counts as a case.
 - The remainder splits a case, whole or opened, only if no heir is still owed three quarters of its value.
-- A proposal isn't saved, and reserves nothing. Any change to the estate can change every list, and
-  the service doesn't record the cash being paid. Even an heir who collects exactly their list can
-  change the others' bottles and cash, or get another bottle.
+- A proposal isn't saved, and reserves nothing. Any change to the estate can move every unfixed bottle,
+  even an heir's collecting exactly their list. The service doesn't record the cash being paid.
+- A fixed bottle stays with its heir however much that leaves them to pay, and counts as already
+  allotted when the unfixed ones go out.
+- A gift takes its heir's fixed bottles, then unfixed ones, then those that are fixed to others beyond
+  their own gifts. So a gift that shrinks first still keeps the fixed bottles that it needs. If that
+  can't fill every gift, the shrink order is applied to what each still lacks.
+- If the unfixed bottles can't fill every gift, they go to those that shrink last.
+- Only the heir is fixed, and not the `basis`. Which of an heir's bottles of a wine are called their
+  gift can change, even when the lists are fixed.
 - There's no proposal until some heir has a share above 0. That's a 409, `no_shares`.
-- A clerk may hand over any held bottle, whether or not it's on that heir's list.
+- A clerk may hand over any unfixed bottle, whether or not it's on that heir's list. A fixed one only
+  goes to the heir whose list it's on before the handover, or it's a 409, `not_theirs`. That heir doesn't
+  depend on the shares, so fixed bottles can be handed over while nobody has one.
+- A bottle stays fixed when it leaves, so a void puts it back as it was. It can then only be released
+  with all the others, since naming a bottle that has left is a 409, `not_held`.
+- `withdrawn` has one line for each wine and reason. A bottle drops out of it once it's back on the
+  list, released or fixed to someone else, and if its find is voided.
+- The journal doesn't record fixing or releasing.
 - A movement takes all of its bottles or none. One that has already left is a 409, `not_held`.
 - A movement is never edited or deleted, only voided, once. Voiding a sale, a loss or a handover puts
   its bottles back. A find can be voided while all of its bottles are held, which strikes them off.
