@@ -8,14 +8,16 @@ pub type Basis = gift | remainder
 // Throughout the division, an heir is a position in the list of shares.
 pub data Taker { heir: Size, basis: Basis }
 
-// The held bottles of one case, or the loose bottles of one wine. The bottle at each position goes
-// to the taker at that position, so no bottle can go to two heirs.
+// The held bottles of one case, or the loose bottles of one wine. Those that are fixed to an heir
+// are a lot of their own. The bottle at each position goes to the taker at that position, so no
+// bottle can go to two heirs.
 pub type Lot {
   pub readonly wine_id: Int,
   pub readonly value: BottleValue,
   pub readonly case_number: Int?,
   pub readonly bottles: List<Int>,
   pub readonly has_gaps: Bool,  // Some bottle that was found in it is no longer held.
+  pub readonly fixed_to: Size?,
   pub readonly takers: List<Taker> = [],
 }
   claim @takers.size <= @bottles.size
@@ -26,8 +28,9 @@ pub fn Lot.new(
   case_number: Int?,
   take bottles: List<Int>,
   has_gaps: Bool = false,
+  fixed_to: Size? = none,
 ) -> Lot {
-  Lot { wine_id, value, case_number, bottles, has_gaps }
+  Lot { wine_id, value, case_number, bottles, has_gaps, fixed_to }
 }
 
 pub fn Lot.is_case(self) -> Bool { @case_number is not none }
@@ -124,6 +127,15 @@ pub spec fn given(lots: [Lot], wine_id: Int, heir: Int) -> Int {
 
 pub spec fn value_given(lots: [Lot], heir: Int) -> Int {
   lots.sum(lot => lot.value * lot.given(heir))
+}
+
+// The value of an heir's fixed bottles that no gift has taken.
+pub spec fn value_kept(lots: [Lot], heir: Int) -> Int {
+  lots.sum(lot => if lot.fixed_to is some(owner) and owner == heir {
+    lot.value * lot.spare()
+  } else {
+    0
+  })
 }
 
 // The bottles of a wine that are left for the remainder.

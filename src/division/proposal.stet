@@ -4,7 +4,7 @@ part handovers
 import ./gifts { Stake }
 import ./lots {
   Bottle, BottleValue, Lot, are_of_wine, copies, free_value, given, has_only_gifts, spare,
-  total_value, value_given, value_taken_by,
+  total_value, value_given, value_kept, value_taken_by,
 }
 import ./remainder
 import ./shares
@@ -60,16 +60,17 @@ pub fn propose(weights: [Int], wines: [Wine]) -> Proposal {
     account.collected + account.allotted + account.payment == account.gifts + account.remainder
   }
 
-  // Whoever already has their entitlement gets nothing of value from the remainder.
+  // Whoever already has their entitlement gets nothing of value from the unfixed remainder.
   claim every heir, account in result.accounts {
-    if account.collected + value_given(result.stock, heir) >= account.gifts + account.remainder {
-      account.allotted == value_given(result.stock, heir)
+    if account.collected + value_set_aside(result.stock, heir)
+        >= account.gifts + account.remainder {
+      account.allotted == value_set_aside(result.stock, heir)
     }
   }
 
-  // Nobody is made to buy more of the remainder than one bottle, or a quarter of one case.
+  // Nobody is made to buy more of the unfixed remainder than one bottle, or a quarter of one case.
   claim every heir, account in result.accounts {
-    account.allotted == value_given(result.stock, heir)
+    account.allotted == value_set_aside(result.stock, heir)
       or remainder.is_small_debt(-account.payment, result.stock)
   }
 
@@ -97,6 +98,7 @@ pub fn propose(weights: [Int], wines: [Wine]) -> Proposal {
 
   proof lots.all_taken_are_given(stock)
   prove every heir: Int { value_given(stock, heir) == value_taken_by(stock, heir) }
+  remainder.keep_fixed(edit stock, edit owed)
   remainder.divide(edit stock, edit owed, weights)
 
   allotted = tally_allotted(stock, heirs)
@@ -114,6 +116,11 @@ pub fn propose(weights: [Int], wines: [Wine]) -> Proposal {
 }
 
 spec fn remainder_value(wines: [Wine]) -> Int { wines.sum(wine => wine.remainder_value()) }
+
+// What an heir is allotted whatever they're owed, which is their gifts and their fixed bottles.
+spec fn value_set_aside(stock: [Lot], heir: Int) -> Int {
+  value_given(stock, heir) + value_kept(stock, heir)
+}
 
 spec fn honors_gifts(outcomes: [List<Outcome>], wines: [Wine]) -> Bool {
   outcomes.size == wines.size and every at, wine in wines {

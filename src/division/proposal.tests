@@ -148,3 +148,11 @@ test "an heir's room is just what their gifts and handovers leave them owed" (sa
     expect room[heir] == account.gifts + account.remainder - account.collected - given
   }
 }
+
+test "fixed bottles stay with their heir, who gets no others and pays for the excess" {
+  stock: List<Lot> = [Lot(1, 100, none, [1, 2, 3, 4], fixed_to: 1), Lot(1, 100, none, [5, 6])]
+  expect propose([1, 1], [Wine { id: 1, value: 100, stakes: [], stock }]).accounts == [
+    Account { gifts: 0, remainder: 300, collected: 0, allotted: 200, payment: 100 },
+    Account { gifts: 0, remainder: 300, collected: 0, allotted: 400, payment: -100 },
+  ]
+}

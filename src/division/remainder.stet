@@ -1,6 +1,13 @@
 // Allots the bottles that the gifts have left.
 import ./lots { Bottle, Lot, Taker, copies, free_value, given, spare, value_given, value_taken_by }
 
+// A fixed bottle that no gift has taken goes to its heir, whatever they're owed.
+pub fn keep_fixed(edit stock: List<Lot>, edit owed: List<Int>) {
+  for edit lot in stock {
+    if lot.fixed_to is some(heir) { give_rest(edit lot, heir, edit owed) }
+  }
+}
+
 // `owed` is the value that each heir should still get. What's left of it afterward is paid in cash.
 //
 // First, the rest of a case that one gift has opened goes to that heir, if they're owed its value.
@@ -76,7 +83,10 @@ pub spec fn is_small_debt(debt: Int, stock: [Lot]) -> Bool {
 }
 
 fn complete_case(edit lot: Lot, edit owed: List<Int>) {
-  heir = lot.keeper(owed) else return
+  if lot.keeper(owed) is some(heir) { give_rest(edit lot, heir, edit owed) }
+}
+
+fn give_rest(edit lot: Lot, heir: Size, edit owed: List<Int>) {
   owed[heir] -= lot.value * lot.free()
   lot.allot(Taker { heir, basis: :remainder }, lot.free())
 }
