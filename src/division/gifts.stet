@@ -1,5 +1,6 @@
 // Fills the specific gifts of one wine.
 import ./abatement { Demand, is_abated, keeps_order, keeps_proportion }
+import ./fixed_lots
 import ./lots { Bottle, Lot, copies, free, only_gives, taken_by, total_value }
 import ./picking { Pick }
 
@@ -60,55 +61,54 @@ pub fn fill(
     result.map(filling => filling.awarded),
   )
 
-  fillings = fillings_from(stock.sum(lot => lot.free()), stakes, collected_by_others)
-  picks = List.filled_by(stakes.size, i => {
-    Pick { heir: stakes[i].heir, bottles: fillings[i].reserved }
-  })
-
-  prove every i in 0..stakes.size {
-    picking.wanted(picks, stakes[i].heir) >= fillings[i].reserved
-  } by {
-    picking.each_is_wanted(picks, i)
-  }
-
+  Plan { fillings, fixed, picks } = plan(stock, stakes, collected_by_others)
+  stock.retain(lot => lot.fixed_to is none)
   picking.pick(edit stock, picks, edit room)
-
-  prove every heir: Int { taken_by(old stock, heir) >= 0 }
-
-  // This step saves a long search.
-  prove every i in 0..stakes.size { taken_by(stock, stakes[i].heir) >= fillings[i].reserved }
-
+  stock.append(fixed)
   fillings
 }
 
-// Works out how many bottles each stake gets, before any are chosen.
-pub fn fillings_from(held: Size, stakes: [Stake], collected_by_others: Size) -> List<Filling> {
-  claim result.size == stakes.size
-  claim if result.sum(filling => filling.reserved) < held {
-    every i, stake in stakes { stake.collected + result[i].reserved >= stake.gift.bottles }
-  }
+// What the gifts get, before any unfixed bottle is chosen.
+pub data Plan {
+  fillings: List<Filling>,
+  fixed: List<Lot>,   // The fixed lots, with the gifts' bottles allotted.
+  picks: List<Pick>,  // What the gifts are to get of the others.
+}
 
+// A gift takes its own heir's fixed bottles, then unfixed ones, and last those of other heirs.
+pub fn plan(stock: [Lot], stakes: [Stake], collected_by_others: Size) -> Plan {
   // Collected bottles count as stock, so that a handover can't change what anyone is awarded.
+  held = stock.sum(lot => lot.free())
   pool = held + stakes.sum(stake => stake.collected) + collected_by_others
   awarded = abatement.abate(pool, stakes.map(stake => stake.gift))
+  needs = List.filled_by(stakes.size, i => max(awarded[i] - stakes[i].collected, 0))
 
-  // The held bottles only fall short of this if someone has collected more than their award.
-  outstanding = List.filled_by(stakes.size, i => {
-    Demand { ..stakes[i].gift, bottles: max(awarded[i] - stakes[i].collected, 0) }
+  var fixed = stock.filter(lot => lot.fixed_to is not none), unfilled = picks_of(stakes, needs)
+  unfixed = held - fixed.sum(lot => lot.free())
+  fixed_lots.take_own(edit fixed, edit unfilled, unfixed)
+  lacking = unfilled.map(pick => pick.bottles)
+
+  // The other bottles only fall short of this if someone has collected more than their award.
+  found = share_out(unfixed + fixed.sum(lot => lot.free()), stakes, lacking)
+  of_unfixed = share_out(unfixed, stakes, found)
+  of_others = List.filled_by(stakes.size, i => found[i] - of_unfixed[i])
+  fixed_lots.take_others(edit fixed, picks_of(stakes, of_others))
+
+  fillings = List.filled_by(stakes.size, i => {
+    Filling { awarded: awarded[i], reserved: needs[i] - lacking[i] + found[i] }
   })
 
-  reserved = abatement.abate(held, outstanding)
+  Plan { fillings, fixed, picks: picks_of(stakes, of_unfixed) }
+}
 
-  // If a bottle is left, neither the reservations nor the awards can have been cut.
-  prove if reserved.sum() < held {
-    every i in 0..stakes.size { reserved[i] == outstanding[i].bottles }
-  }
+// Gives each stake what it wants. If the bottles are too few, the gifts' order decides.
+fn share_out(bottles: Size, stakes: [Stake], wanted: [Int]) -> List<Int> {
+  abatement.abate(bottles, List.filled_by(stakes.size, i => Demand {
+    ..stakes[i].gift,
+    bottles: wanted[i],
+  }))
+}
 
-  prove awarded.sum()
-    <= outstanding.sum(demand => demand.bottles) + stakes.sum(stake => stake.collected)
-  prove if reserved.sum() < held {
-    every i in 0..stakes.size { awarded[i] == stakes[i].gift.bottles }
-  }
-
-  List.filled_by(stakes.size, i => Filling { awarded: awarded[i], reserved: reserved[i] })
+fn picks_of(stakes: [Stake], bottles: [Int]) -> List<Pick> {
+  List.filled_by(stakes.size, i => Pick { heir: stakes[i].heir, bottles: bottles[i] })
 }

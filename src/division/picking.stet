@@ -1,4 +1,4 @@
-// Chooses which bottles of one wine go to its gifts.
+// Chooses which of a wine's unfixed bottles go to its gifts.
 import ./lots { Bottle, Lot, Taker, copies, free, only_gives, taken_by, total_value }
 import ./totals { Totals }
 
@@ -55,6 +55,19 @@ pub fn pick(edit stock: List<Lot>, take picks: List<Pick>, edit room: List<Int>)
   can_spare_whole_cases = picks.sum(each => each.bottles)
     <= stock.sum(lot => if lot.is_whole_case() { 0 } else { lot.free() })
   stock.sort_by(lot => (can_spare_whole_cases and lot.is_whole_case(), not lot.takers.is_empty()))
+  fill_in_order(edit stock, edit picks)
+
+  for lot in stock {
+    if lot.keeper(room) is some(heir) { room[heir] -= lot.value * lot.free() }
+  }
+
+  prove total(picks) == 0
+  prove every each in picks { each.bottles == 0 }
+  prove every heir: Int { wanted(picks, heir) == 0 }
+}
+
+// Uses up each lot in turn, until the picks are filled.
+pub fn fill_in_order(edit stock: List<Lot>, edit picks: List<Pick>) {
   for i in 0..stock.size {
     invariant is_moved(old stock, old picks, stock, picks) and only_gives(old stock, stock)
     invariant total(picks) == 0 or every j in 0..i { stock[j].free() == 0 }
@@ -67,14 +80,6 @@ pub fn pick(edit stock: List<Lot>, take picks: List<Pick>, edit room: List<Int>)
       fill(edit picks[at], edit stock[i])
     }
   }
-
-  for lot in stock {
-    if lot.keeper(room) is some(heir) { room[heir] -= lot.value * lot.free() }
-  }
-
-  prove total(picks) == 0
-  prove every each in picks { each.bottles == 0 }
-  prove every heir: Int { wanted(picks, heir) == 0 }
 }
 
 pub spec fn total(picks: [Pick]) -> Int { picks.sum(each => each.bottles) }
@@ -139,7 +144,7 @@ fn case_to_keep(stock: [Lot], bottles: Int, room: Int) -> Int? {
   })
 }
 
-fn fill(edit pick: Pick, edit lot: Lot) {
+pub fn fill(edit pick: Pick, edit lot: Lot) {
   count = min(pick.bottles, lot.free())
   lot.allot(Taker { heir: pick.heir, basis: :gift }, count)
   pick.bottles -= count

@@ -31,3 +31,19 @@ pub fn make_up(bottles: Int, cases: [Int], spare: Int) -> Bool {
   first = cases.first() else return 0 <= bottles <= spare
   make_up(bottles, cases[1..], spare) or make_up(bottles - first, cases[1..], spare)
 }
+
+pub data Sources { own: Int, unfixed: Int, others: Int }
+
+// Where each heir's gift of a wine gets the bottles that it still needs. `fixed` has the number
+// that are fixed to each heir.
+pub fn sources(needs: [Gift], fixed: [Int], unfixed: Int) -> List<Sources> {
+  own = List.filled_by(needs.size, i => min(needs[i].bottles, fixed[i]))
+  lacking = List.filled_by(needs.size, i => Gift { ..needs[i], bottles: needs[i].bottles - own[i] })
+  found = award(unfixed + fixed.sum() - own.sum(), lacking)
+  first = award(unfixed, List.filled_by(needs.size, i => Gift { ..needs[i], bottles: found[i] }))
+  List.filled_by(needs.size, i => Sources {
+    own: own[i],
+    unfixed: first[i],
+    others: found[i] - first[i],
+  })
+}

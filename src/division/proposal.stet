@@ -130,12 +130,16 @@ spec fn honors_gifts(outcomes: [List<Outcome>], wines: [Wine]) -> Bool {
   }
 }
 
-// Returns what each heir will still be owed once the gifts' bottles are set aside. It has to be
-// exact, or an heir could open a case and then not get the rest of it.
+// Returns what each heir will still be owed once the gifts' bottles and the fixed ones are set
+// aside. It has to be exact, or an heir could open a case and then not get the rest of it.
 fn room_in(take remainders: List<Int>, wines: [Wine]) -> List<Int> {
   for wine in wines {
-    held = wine.stock.sum(lot => lot.free())
-    for i, filling in gifts.fillings_from(held, wine.stakes, collected_by_others: 0) {
+    plan = gifts.plan(wine.stock, wine.stakes, collected_by_others: 0)
+    for lot in plan.fixed {
+      if lot.fixed_to is some(heir) { remainders[heir] -= wine.value * lot.free() }
+    }
+
+    for i, filling in plan.fillings {
       Stake { heir, collected, .. } = wine.stakes[i]
       remainders[heir] += wine.value * (filling.awarded - filling.reserved - collected)
     }
