@@ -2,7 +2,7 @@
 import random { Rng }
 import ./abatement { Demand }
 import ./gifts { Stake }
-import ./lots { Lot }
+import ./lots { Lot, Taker }
 import ./plain
 import ./proposal { propose }
 import ./wine { Wine }
@@ -26,15 +26,37 @@ fn draw_wine(edit rng: Rng, id: Int) -> Wine {
   Wine { id, value, stakes, stock }
 }
 
-// Calls `check` with the lots of each wine in 200 estates, and what its unfilled gifts need.
+// Fixes a few bottles of some lots, and all of some others.
+fn fix_some(edit rng: Rng, edit wine: Wine) {
+  wine.stock = wine.stock.flat_map(lot => {
+    count = if rng.chance(0.5) { rng.between(1, 6) } else { 0 }
+    heir: Size = rng.below(heirs)
+    numbers = List.filled_by(lot.bottles.size, i => i)
+    Lot(wine.id, wine.value, lot.case_number, numbers, lot.has_gaps)
+      .parted(Map.of(numbers.first_items(count), number => (number, heir)))
+  })
+}
+
+// Calls `check` with the unfixed lots of each wine in 400 estates, and what its gifts need of
+// those. Half of the estates have nothing fixed.
 fn for_drawn_wines(seed: u64, check: fn([Lot], [Int])) {
   var rng = random.new(seed)
-  for _ in 0..200 {
-    wines = List.filled_by(rng.between(1, 4), id => draw_wine(edit rng, id))
+  for n in 0..400 {
+    var wines = List.filled_by(rng.between(1, 4), id => draw_wine(edit rng, id))
+    if n >= 200 {
+      for edit wine in wines { fix_some(edit rng, edit wine) }
+    }
+
     proposal = propose([rng.below(3), rng.below(3), 1], wines)
     for id, outcomes in proposal.outcomes {
-      needs = outcomes.map(outcome => outcome.filling.reserved).filter(bottles => bottles > 0)
-      check(proposal.stock.filter(lot => lot.wine_id == id), needs)
+      stock = proposal.stock.filter(lot => lot.wine_id == id)
+      fixed = stock.filter(lot => lot.fixed_to is not none)
+      needs = outcomes.map(outcome => {
+        taker = Taker { heir: outcome.stake.heir, basis: :gift }
+        outcome.filling.reserved - fixed.sum(lot => lot.bottles_for(taker).size)
+      })
+
+      check(stock.filter(lot => lot.fixed_to is none), needs.filter(bottles => bottles > 0))
     }
   }
 }

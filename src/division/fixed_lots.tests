@@ -64,6 +64,41 @@ test "among an heir's own bottles, a gift is the cases that fit it and then the 
   expect gifts_from(stock, [gift(0, 3)])[0] == [5, 6, 7]
 }
 
+// ## Partly fixed cases
+
+// Takes the sizes of the cases, which are numbered from bottle 1, and the bottles to fix. Returns
+// the bottles of two heirs with equal shares.
+fn divided(cases: [Int], fixings: [(Int, Size)]) -> List<List<Int>> {
+  var stock = List<Lot>()
+  for at, size in cases {
+    whole = case(at, List.filled_by(size, i => cases[..at].sum() + i + 1), none)
+    stock.append(whole.parted(Map.of_pairs(fixings)))
+  }
+
+  all = lists(propose([1, 1], [Wine { id: 1, value: 100, stakes: [], stock }]))
+  List.filled_by(2, heir => all.filter(each => each.1 == heir).map(each => each.0))
+}
+
+test "the rest of a case follows its fixed bottles, if their heir is owed its value" {
+  expect divided([3, 3], [(1, 1), (4, 0)]) == [[4, 5, 6], [1, 2, 3]]
+  expect divided([3, 3], [(1, 1), (4, 1)]) == [[2, 3, 5], [1, 4, 6]]
+}
+
+test "a partly fixed case counts as opened, so a gift spares the whole one" {
+  stock = [case(1, [1, 2, 3, 4, 5, 6, 7, 8, 9], none)]
+    + case(2, [10, 11, 12], none).parted(Map.of_pairs([(10, Size(1))]))
+  others_get_all = propose([0, 1], [Wine { id: 1, value: 100, stakes: [gift(0, 1)], stock }])
+  expect lists(others_get_all).filter(((_, heir)) => heir == 0) == [(11, 0)]
+}
+
+test "given a choice, a gift takes the rest of its heir's case, and not of another's" {
+  stock = case(1, [1, 2, 3], none).parted(Map.of_pairs([(1, Size(1))]))
+    + [case(2, [4, 5], none)]
+    + case(3, [6, 7, 8], none).parted(Map.of_pairs([(6, Size(0))]))
+  expect gifts_from(stock, [gift(0, 3)])[0] == [6, 7, 8]
+  expect gifts_from(stock, [gift(0, 5)])[0] == [4, 5, 6, 7, 8]
+}
+
 // ## Drawn estates
 
 const heirs = 3

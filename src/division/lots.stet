@@ -16,8 +16,12 @@ pub type Lot {
   pub readonly value: BottleValue,
   pub readonly case_number: Int?,
   pub readonly bottles: List<Int>,
-  pub readonly has_gaps: Bool,  // Some bottle that was found in it is no longer held.
+  // Some bottle of the case is no longer held, or only some are fixed.
+  pub readonly has_gaps: Bool,
   pub readonly fixed_to: Size?,
+
+  // For the unfixed part of a case, the heir who has all of its fixed bottles, if just one does.
+  pub readonly begun_by: Size?,
   pub readonly takers: List<Taker> = [],
 }
   claim @takers.size <= @bottles.size
@@ -29,8 +33,24 @@ pub fn Lot.new(
   take bottles: List<Int>,
   has_gaps: Bool = false,
   fixed_to: Size? = none,
+  begun_by: Size? = none,
 ) -> Lot {
-  Lot { wine_id, value, case_number, bottles, has_gaps, fixed_to }
+  Lot { wine_id, value, case_number, bottles, has_gaps, fixed_to, begun_by }
+}
+
+// Parts a lot that has no takers into one for each heir that its bottles are fixed to, and one for
+// the others. `fixings` has the heir of each fixed bottle, by its number.
+pub fn Lot.parted(take self, fixings: Map<Int, Size>) -> List<Lot> {
+  if not @bottles.any(number => fixings.has(number)) { return [self] }
+
+  parts = @bottles.group_by(number => fixings.get(number))
+  heirs = parts.keys().filter_map(heir => heir)
+  has_gaps = @has_gaps or parts.has(none)
+  parts.map((fixed_to, bottles) => {
+    is_begun = @is_case() and fixed_to is none and heirs.size == 1
+    begun_by: Size? = if is_begun { heirs[0] } else { none }
+    Lot(@wine_id, @value, @case_number, bottles, has_gaps, fixed_to, begun_by)
+  })
 }
 
 pub fn Lot.is_case(self) -> Bool { @case_number is not none }

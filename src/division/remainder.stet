@@ -11,8 +11,8 @@ pub fn keep_fixed(edit stock: List<Lot>, edit owed: List<Int>) {
 // `owed` is the value that each heir should still get. What's left of it afterward is paid in cash.
 //
 // First, the rest of a case that one gift has opened goes to that heir, if they're owed its value.
-// Then the most valuable cases and bottles go, each to whoever is owed most, so that the cheap ones
-// are left to close the gaps.
+// So does the rest of a case that's partly fixed to one heir. Then the most valuable cases and
+// bottles go, each to whoever is owed most, so that the cheap ones are left to close the gaps.
 pub fn divide(edit stock: List<Lot>, edit owed: List<Int>, shares: [Int]) {
   proved require owed.size == shares.size > 0 and owed.sum() == free_value(stock)
   claim every lot in stock { lot.free() == 0 }
@@ -33,6 +33,9 @@ pub fn divide(edit stock: List<Lot>, edit owed: List<Int>, shares: [Int]) {
 
     complete_case(edit stock[i], edit owed)
   }
+
+  // These come second, since a gift only opened its case because its heir had room for the rest.
+  for i in 0..stock.size { complete_fixed_case(edit stock[i], edit owed) }
 
   stock.sort_by(lot => -piece_value(lot))
   for i in 0..stock.size {
@@ -84,6 +87,11 @@ pub spec fn is_small_debt(debt: Int, stock: [Lot]) -> Bool {
 
 fn complete_case(edit lot: Lot, edit owed: List<Int>) {
   if lot.keeper(owed) is some(heir) { give_rest(edit lot, heir, edit owed) }
+}
+
+fn complete_fixed_case(edit lot: Lot, edit owed: List<Int>) {
+  heir = lot.begun_by else return
+  if 0 < lot.value * lot.free() <= owed[heir] { give_rest(edit lot, heir, edit owed) }
 }
 
 fn give_rest(edit lot: Lot, heir: Size, edit owed: List<Int>) {
