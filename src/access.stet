@@ -140,6 +140,8 @@ pub Executor is verbs.Caller<Text> {
   }
 }
 
+pub fn Executor.steward(self) -> Steward { Steward { estate: @estate } }
+
 pub check Clerk { estate: owned.TenantOf<Estate>, pub readonly account_id: Int }
 
 pub Clerk is verbs.Caller<Text> {
@@ -263,3 +265,17 @@ pub fn Steward.movements(self) -> sql.Rows<Movements> { Movements.readable(@esta
 pub fn Clerk.bottles(self) -> sql.Writable<Bottles> { Bottles.writable(@estate) }
 pub fn Clerk.movements(self) -> sql.Writable<Movements> { Movements.writable(@estate) }
 pub fn Clerk.counters(self) -> sql.Writable<Estates> { Estates.writable(@estate) }
+
+// ## Bottles that are fixed to heirs
+
+pub type Fixings {}
+
+Fixings is tables.OfTenant {
+  Tenant = Estate
+  name = "fixing"
+  tenant_column = "estate_id"
+  outlives = ["number"]  // A struck-off bottle's row stays, but it's only ever read by its bottle.
+}
+
+pub fn Steward.fixings(self) -> sql.Rows<Fixings> { Fixings.readable(@estate) }
+pub fn Executor.fixings(self) -> sql.Writable<Fixings> { Fixings.writable(@estate) }

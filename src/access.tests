@@ -14,6 +14,8 @@ fn record_movements(estate: Estate, name: Str, wine: Int, heir_id: Int) {
   _ = estate.find(wine, [6], loose: 24)
   _ = (estate.hand_over(heir_id, [skipped + 29]), estate.sell([skipped + 30]))
 
+  _ = (estate.fix(heir_id, [skipped + 21, skipped + 22]), estate.release([skipped + 21]))
+
   // A bottle only leaves once, so these are voided, for the test to send again.
   for (route, body) in [
     ("sales", two_bottles(skipped + 23, name).int("proceeds_cents", 9).finish()),
@@ -63,6 +65,7 @@ fn set_up_estate(name: Str) -> Customer {
       ),
       ([estate.clerk, heir.client], "select * from heir"),
       ([estate.clerk, heir.client], "select * from gift"),
+      ([estate.clerk, heir.client], "select * from fixing"),
       ([estate.executor, estate.clerk, heir.client], "select * from member"),
     ],
     never_sees: [

@@ -46,7 +46,7 @@ pub type Division {
 // The routes that divide a cellar need these, since they read all of it.
 pub const limits = http.Options { cpu: 10s }
 
-// Nothing is saved, so a division is never out of date.
+// A division isn't saved, so it's never out of date.
 pub fn divide(steward: Steward, request: http.Request) -> Division {
   records = db.snapshot(tx => read_records(steward, edit tx))
   if records.heirs.all(heir => heir.share == 0) {
@@ -67,7 +67,15 @@ data StakeRow is Row {
   collected: Size,
 }
 
-data Records { heirs: List<Heir>, wines: List<WineRow>, lots: List<LotRow>, stakes: List<StakeRow> }
+data FixedRow is Row { heir_id: Int, bottles: List<Int> }
+
+data Records {
+  heirs: List<Heir>,
+  wines: List<WineRow>,
+  lots: List<LotRow>,
+  stakes: List<StakeRow>,
+  fixed: List<FixedRow>,
+}
 
 // Each list has a fixed order, since that's what breaks ties, and every heir has to see the same
 // division.
@@ -92,6 +100,9 @@ fn read_records(steward: Steward, edit tx: Tx) -> Records {
       ) stake
       group by wine_id, heir_id order by wine_id, heir_id
       """),
+    fixed: tx.all<FixedRow>(
+      "select heir_id, array_agg(number) as bottles from {steward.fixings()} group by heir_id"
+    ),
   }
 }
 
@@ -99,6 +110,11 @@ fn Records.divide(self) -> Division {
   positions = Map.of(List.filled_by(@heirs.size, i => i), i => (@heirs[i].id, i))
   lots_by_wine = @lots.group_by(lot => lot.wine_id)
   stakes_by_wine = @stakes.group_by(stake => stake.wine_id)
+  var fixings = Map<Int, Size>()
+  for row in @fixed {
+    heir = positions.get(row.heir_id) else panic("a foreign key keeps a fixed bottle's heir")
+    for number in row.bottles { fixings[number] = heir }
+  }
 
   var by_value = List<Wine>(), by_count = List<Wine>(), awaiting_valuation = List<UnvaluedWine>()
   for wine in @wines {
@@ -116,7 +132,9 @@ fn Records.divide(self) -> Division {
       id: wine.id,
       value,
       stakes: stakes.map(stake => stake.with_heir_in(positions)),
-      stock: lots.map(lot => Lot(wine.id, value, lot.case_number, lot.bottles, lot.has_gaps)),
+      stock: lots.flat_map(lot => {
+        Lot(wine.id, value, lot.case_number, lot.bottles, lot.has_gaps).parted(fixings)
+      }),
     })
   }
 

@@ -197,5 +197,19 @@ pub Migrations is db.Schema {
         alter table account add constraint admin_token_is_a_setting check (id <> 1 or token_hash is null)
         """,
     ),
+    // A row says that a bottle is fixed to an heir, and outlasts the bottle's leaving. It's kept
+    // apart from the bottle, which only clerks may change.
+    db.step(
+      "create_fixing",
+      """
+        create table fixing (
+          estate_id bigint not null,
+          number bigint not null,
+          heir_id bigint not null,
+          primary key (estate_id, number),
+          foreign key (estate_id, number) references bottle (estate_id, number),
+          foreign key (estate_id, heir_id) references heir (estate_id, id))
+        """,
+    ),
   ]
 }

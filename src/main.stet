@@ -10,6 +10,7 @@ import server/db { Db, Tx }
 import server/http
 import ./access { Role }
 import ./accounts
+import ./allotment
 import ./database
 import ./estates
 import ./finds
@@ -30,6 +31,7 @@ fn add_routes(edit router: http.Router<Text>) {
   stock.add_routes(edit router)
   will.add_routes(edit router)
   statements.add_routes(edit router)
+  allotment.add_routes(edit router)
   router.health("/healthz", () => true)
 }
 

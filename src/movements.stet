@@ -56,7 +56,7 @@ fn list_movements(steward: Steward, edit tx: Tx, paging: Paging) -> Page<Movemen
   tx.page<Movement>(steward.movements(), "id", wanted)
 }
 
-type Numbers = List<Int> where 1 <= it.size <= max_bottles_moved
+pub type Numbers = List<Int> where 1 <= it.size <= max_bottles_moved
 type Proceeds = Int where 0 <= it <= 10_000_000_000_000
 
 data NewSale is Json { bottles: Numbers, proceeds_cents: Proceeds, note: Note = "" }
@@ -86,8 +86,7 @@ fn record_handover(clerk: Clerk, edit tx: Tx, new: NewHandover) -> Created<Movem
 
 // All of the bottles leave, or none does.
 fn take_out(clerk: Clerk, edit tx: Tx, numbers: [Int], departure: Departure) -> Movement {
-  error.check(Set.of(numbers).size == numbers.size, "a bottle is listed twice")
-  require_held(clerk, edit tx, numbers)
+  require_held(clerk.steward(), edit tx, numbers)
 
   Departure { kind, note, heir_id, proceeds_cents } = departure
   movement = row.required(tx.execute_one<Movement>("""
@@ -120,7 +119,7 @@ fn void_movement(clerk: Clerk, edit tx: Tx, id: Int, voiding: Voiding) -> Moveme
   )
 
   if movement.kind is :found {
-    require_held(clerk, edit tx, movement.bottles)
+    require_held(clerk.steward(), edit tx, movement.bottles)
     tx.execute(
       "update {clerk.bottles()} set is_struck_off = true where number = any({movement.bottles})"
     )
@@ -137,9 +136,10 @@ fn void_movement(clerk: Clerk, edit tx: Tx, id: Int, voiding: Voiding) -> Moveme
 
 data Whereabouts is Row { number: Int, left_by: Int? }
 
-fn require_held(clerk: Clerk, edit tx: Tx, numbers: [Int]) {
+pub fn require_held(steward: Steward, edit tx: Tx, numbers: [Int]) {
+  error.check(Set.of(numbers).size == numbers.size, "a bottle is listed twice")
   rows = tx.all<Whereabouts>(
-    "select number, left_by from {clerk.bottles()} where number = any({numbers})"
+    "select number, left_by from {steward.bottles()} where number = any({numbers})"
   )
   left_by = Map.of(rows, bottle => (bottle.number, bottle.left_by))
   for number in numbers {

@@ -131,6 +131,19 @@ pub fn Estate.value(self, wine_id: Int, cents: Int) -> Reply {
   )
 }
 
+pub fn Estate.fix(self, heir_id: Int, bottles: [Int]) -> Reply {
+  @executor.post(
+    "{@path}/heirs/{heir_id}/allotment",
+    json.object().put("bottles", bottles).finish(),
+  )
+}
+
+pub fn Estate.release(self, bottles: [Int]) -> Reply {
+  @executor.post("{@path}/allotment/releases", json.object().put("bottles", bottles).finish())
+}
+
+pub fn Estate.release_all(self) -> Reply { @executor.delete("{@path}/allotment") }
+
 pub fn Estate.collection(self, client: TestClient, heir_id: Int) -> Reply {
   client.get("{@path}/heirs/{heir_id}/collection")
 }

@@ -59,8 +59,17 @@ fn show_proposal(steward: Steward, request: http.Request) -> Summary {
 
 data WineLabel is Json { id: Int, name: Text, value_cents: Int }
 
-// Bottles to collect from one case, or loose ones if there's no `case_number`.
-data Line is Json { wine: WineLabel, basis: Basis, case_number: Int?, bottles: List<Int> }
+// Bottles to collect from one case, or loose ones if there's no `case_number`. If `fixed` is true,
+// they're fixed to the heir whose list this is.
+data Line is Json {
+  wine: WineLabel,
+  basis: Basis,
+  case_number: Int?,
+  fixed: Bool,
+  bottles: List<Int>,
+}
+
+fn Line.key(self) -> (Int, Int, Int, Bool) { (@wine.id, @case_number else 0, Int(@basis), @fixed) }
 
 spec fn value_of(lines: [Line]) -> Int {
   lines.sum(line => line.wine.value_cents * line.bottles.size)
@@ -89,7 +98,7 @@ fn show_collection(reader: ListReader, request: http.Request) -> Collection {
   heir = error.found(division.heirs.find_where(each => each.id == reader.heir_id))
 
   Division { by_value, by_count, .. } = division
-  var to_collect = lines_for(division, by_value, heir) + lines_for(division, by_count, heir)
+  var to_collect = joined(lines_for(division, by_value, heir) + lines_for(division, by_count, heir))
   var gifts = gifts_of(division, by_value, heir) + gifts_of(division, by_count, heir)
   var collected = collected_by(division, by_value, heir) + collected_by(division, by_count, heir)
   to_collect.sort_by(line => (line.wine.id, line.bottles[0]))
@@ -155,7 +164,26 @@ fn add_line(edit lines: List<Line>, division: Division, lot: Lot, cents: Int, ta
   bottles = lot.bottles_for(taker)
   if bottles.is_empty() { return }
   wine = label(division, lot.wine_id, cents)
-  lines.push(Line { wine, basis: taker.basis, case_number: lot.case_number, bottles })
+  fixed = lot.fixed_to == taker.heir
+  lines.push(Line { wine, basis: taker.basis, case_number: lot.case_number, fixed, bottles })
+}
+
+// A gift can take bottles of one case from several lots, and its heir needn't know whose they were.
+fn joined(take lines: List<Line>) -> List<Line> {
+  claim value_of(result) == value_of(old lines)
+
+  lines.sort_by(line => line.key())
+  var all = List<Line>()
+  for line in take lines {
+    if edit all.last() is some(last) and last.key() == line.key() and last.wine == line.wine {
+      last.bottles.append(line.bottles)
+      last.bottles.sort()
+    } else {
+      all.push(line)
+    }
+  }
+
+  all
 }
 
 fn label(division: Division, id: Int, value_cents: Int) -> WineLabel {

@@ -74,7 +74,9 @@ test "an heir sees their own list, and nobody else's" {
     list = estate.collection(ann.client, ann.id)
     port_wine = `{"id":1,"name":"Port","value_cents":100}`
     expect list.json_at("to_collect")
-      == `[{"wine":` + port_wine + `,"basis":"gift","case_number":1,"bottles":[1,2,3]}]`
+      == `[{"wine":`
+        + port_wine
+        + `,"basis":"gift","case_number":1,"fixed":false,"bottles":[1,2,3]}]`
     expect list.json_at("gifts") == `[{"wine":` + port_wine + `,"promised":4,"awarded":4}]`
     expect list.json_at("collected") == `[{"wine":` + port_wine + `,"count":1}]`
     expect estate.collection(estate.clerk, ann.id).body == list.body

@@ -22,6 +22,7 @@ pub data Bottle is Json, Row {
   case_number: Int?,
   state: State,
   heir_id: Int?,
+  fixed_to: Int?,
 }
 
 // The `limit` makes Postgres look up each bottle's movement by its id. Given a plain join, it
@@ -29,7 +30,8 @@ pub data Bottle is Json, Row {
 pub fn bottles(steward: Steward) -> sql.Rows<Bottle> {
   """
     select bottle.number, bottle.wine_id, bottle.case_number,
-      coalesce(departure.kind, 'held') as state, departure.heir_id
+      coalesce(departure.kind, 'held') as state, departure.heir_id,
+      (select heir_id from {steward.fixings()} where fixing.number = bottle.number) as fixed_to
     from {steward.bottles()} left join lateral (
       select kind, heir_id from {steward.movements()} where movement.id = bottle.left_by limit 1
     ) departure on true

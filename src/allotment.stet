@@ -1,0 +1,71 @@
+// The executor fixes bottles to heirs, so that their lists stay put, and releases them again.
+import error
+import json { Json }
+import sql { Row }
+import server/db { Tx }
+import server/http
+import server/row
+import server/verbs { Verbs }
+import ./access { Executor }
+import ./movements { Numbers }
+
+pub fn add_routes(edit router: http.Router<Text>) {
+  router.change("POST /estates/:estate_id/heirs/:heir_id/allotment", fix_to_heir)
+  router.change("POST /estates/:estate_id/allotment/releases", release)
+  router.change("DELETE /estates/:estate_id/allotment", release_all)
+}
+
+data Chosen is Json { bottles: Numbers }
+
+// How many of the estate's held bottles are fixed.
+data Tally is Json { fixed: Int }
+
+fn fix_to_heir(executor: Executor, edit tx: Tx, heir_id: Int, chosen: Chosen) -> Tally {
+  _ = error.found(tx.one<Int>("select id from {executor.heirs()} where id = {heir_id}"))
+  movements.require_held(executor.steward(), edit tx, chosen.bottles)
+  require_valued(executor, edit tx, chosen.bottles)
+  fix(executor, edit tx, heir_id, chosen.bottles)
+  tally(executor, edit tx)
+}
+
+fn release(executor: Executor, edit tx: Tx, chosen: Chosen) -> Tally {
+  movements.require_held(executor.steward(), edit tx, chosen.bottles)
+  tx.execute("delete from {executor.fixings()} where number = any({chosen.bottles})")
+  tally(executor, edit tx)
+}
+
+fn release_all(executor: Executor, edit tx: Tx) -> Tally {
+  tx.execute("delete from {executor.fixings()}")
+  tally(executor, edit tx)
+}
+
+data BottleOfWine is Row { number: Int, wine_id: Int }
+
+// A valuation is never taken away, so every fixed bottle that's held is on some list.
+fn require_valued(executor: Executor, edit tx: Tx, numbers: [Int]) {
+  unvalued = Set.of(tx.all<Int>("select id from {executor.wines()} where value_cents is null"))
+  bottles = tx.all<BottleOfWine>(
+    "select number, wine_id from {executor.steward().bottles()} where number = any({numbers}) order by number"
+  )
+  if bottles.first_where(bottle => unvalued.has(bottle.wine_id)) is some(bottle) {
+    fail error.conflict("bottle {bottle.number} has no valuation", code: "no_valuation")
+  }
+}
+
+fn fix(executor: Executor, edit tx: Tx, heir_id: Int, numbers: [Int]) {
+  tx.execute("""
+    insert into {executor.fixings()} (number, heir_id) select unnest({numbers}::bigint[]), {heir_id}
+    on conflict (estate_id, number) do update set heir_id = excluded.heir_id
+    """)
+}
+
+// Unlike a join, `intersect` has no slow plan for an estate that's newer than Postgres's
+// statistics.
+fn tally(executor: Executor, edit tx: Tx) -> Tally {
+  fixed = row.required(tx.one<Int>("""
+    select count(*) from (
+      select number from {executor.fixings()}
+      intersect select number from {executor.steward().bottles()} where left_by is null) held
+    """))
+  Tally { fixed }
+}

@@ -1,0 +1,136 @@
+// The numbered cases are those of the ticket that brought in fixing.
+import keys { KeyChecks }
+import server/scenarios { Reply, kill, start }
+import ./scenes { Estate, open_estate, with_server }
+
+with scenarios, Keys, KeyChecks = scenes.fake_keys()
+
+const ann = 1
+const bo = 2
+
+// Wine 1 is worth 10,000 cents, and unless the test says otherwise it's in two cases of 6.
+fn with_estate(shares: [Int] = [1, 1], cases: [Int] = [6, 6], loose: Int = 0, scene: fn(Estate)) {
+  with_server(() => {
+    estate = open_estate()
+    names: List<Str> = ["ann", "bo", "cy"]
+    for i, share in shares { _ = estate.add_heir(names[i], share) }
+    wine = estate.add_wine("Latour")
+    _ = (estate.value(wine, 10_000), estate.find(wine, cases, loose))
+    scene(estate)
+  })
+}
+
+fn span(first: Int, last: Int) -> List<Int> { List.filled_by(last - first + 1, i => first + i) }
+
+data SeenLine is Json { basis: Text, fixed: Bool, bottles: List<Int> }
+
+fn lines_of(estate: Estate, heir_id: Int) -> List<SeenLine> {
+  json.decode<List<SeenLine>>(estate.collection(estate.executor, heir_id).json_at("to_collect"))
+}
+
+// The bottles on an heir's list that are fixed to them, and the others.
+fn listed(estate: Estate, heir_id: Int) -> (List<Int>, List<Int>) {
+  lines = lines_of(estate, heir_id)
+  (
+    lines.filter(line => line.fixed).flat_map(line => copy line.bottles).sorted(),
+    lines.filter(line => not line.fixed).flat_map(line => copy line.bottles).sorted(),
+  )
+}
+
+fn payments(estate: Estate) -> List<Int> {
+  reply = estate.executor.get("{estate.path}/proposal")
+  List.filled_by(reply.int_at("accounts.size"), i => reply.int_at("accounts.{i}.payment_cents"))
+}
+
+data SeenBottle is Json { number: Int, state: Text, fixed_to: Int? }
+
+fn bottle(estate: Estate, number: Int) -> SeenBottle {
+  all = json.decode<List<SeenBottle>>(estate.clerk.get("{estate.path}/bottles").json_at("items"))
+  all.first_where(each => each.number == number) else panic("the estate has that bottle")
+}
+
+fn is_conflict(reply: Reply, code: Str) -> Bool { reply.status() == 409 and reply.contains(code) }
+
+test "case 3: a bottle is fixed to the heir who asked for it, and then released" {
+  with_estate(estate => {
+    wine = estate.add_wine("Port")
+    _ = (estate.value(wine, 20_000), estate.find(wine, [], loose: 1))
+    at_first = [ann, bo].map(heir => estate.collection(estate.executor, heir).body)
+    expect listed(estate, ann).1.has(13) and payments(estate) == [-10_000, 10_000]
+
+    reply = estate.fix(bo, [13])
+    expect reply.status() == 200 and reply.body == `{"fixed":1}`
+    kill()
+    start([])
+    expect listed(estate, ann) == ([], span(1, 6)) and listed(estate, bo) == ([13], span(7, 12))
+    expect payments(estate) == [10_000, -10_000] and bottle(estate, 13).fixed_to == bo
+
+    expect estate.release([12, 13]).body == `{"fixed":0}`
+    expect [ann, bo].map(heir => estate.collection(estate.executor, heir).body) == at_first
+  })
+}
+
+test "case 7: fixed bottles that are valued at 0 count by number, with no cash" {
+  with_estate(cases: [], loose: 6, scene: estate => {
+    _ = (estate.value(1, 0), estate.fix(bo, span(1, 4)))
+    expect listed(estate, ann) == ([], [5, 6])
+    proposal = estate.executor.get("{estate.path}/proposal")
+    for column in ["gifts", "remainder", "collected", "to_collect", "payment"] {
+      expect [0, 1].all(i => proposal.int_at("accounts.{i}.{column}_cents") == 0)
+    }
+
+    _ = estate.value(1, 1000)
+    expect listed(estate, ann) == ([], [5, 6]) and listed(estate, bo) == (span(1, 4), [])
+    expect payments(estate) == [1000, -1000]
+  })
+}
+
+test "bottles are fixed or released all together, or not at all" {
+  with_estate(estate => {
+    _ = (estate.fix(ann, [1]), estate.lose([2]))
+    for (bottles, status) in [(span(1, 2), 409), ([1, 13], 404), ([1, 1], 400), ([], 400)] {
+      expect estate.fix(bo, bottles).status() == status
+      expect estate.release(bottles).status() == status
+    }
+
+    expect estate.fix(open_estate("otto").add_heir("cy", 1).id, [1]).status() == 404
+    expect bottle(estate, 1).fixed_to == ann
+    expect estate.fix(bo, [1, 3]).int_at("fixed") == 2 and bottle(estate, 1).fixed_to == bo
+  })
+}
+
+test "a bottle stays fixed when it leaves, until every bottle is released" {
+  with_estate(estate => {
+    _ = estate.fix(bo, [1, 2])
+    sale = estate.sell([1]).int_at("id")
+    expect estate.fix(bo, [3]).int_at("fixed") == 2 and bottle(estate, 1).fixed_to == bo
+    _ = estate.void(sale)
+    expect listed(estate, bo) == ([1, 2, 3], [4, 5, 6])
+
+    loss = estate.lose([1]).int_at("id")
+    expect estate.release_all().body == `{"fixed":0}`
+    _ = estate.void(loss)
+    expect listed(estate, ann) == ([], span(1, 6))
+  })
+}
+
+test "voiding a find strikes off its fixed bottles too" {
+  with_estate(estate => {
+    find = estate.find(1, [], loose: 2).int_at("id")
+    _ = estate.fix(ann, [13, 14])
+    expect estate.void(find).status() == 200
+    expect listed(estate, ann) == ([], span(1, 6))
+    expect estate.fix(ann, [1]).int_at("fixed") == 1 and estate.release([13]).status() == 404
+  })
+}
+
+test "a gift's loose bottles are one line, whichever other heirs they're fixed to" {
+  with_estate(shares: [0, 1, 1], cases: [], loose: 5, scene: estate => {
+    _ = (estate.give(ann, 1, 5, shrink_order: 1), estate.fix(ann, [2]))
+    _ = (estate.fix(bo, [1, 5]), estate.fix(3, [3]))
+    expect lines_of(estate, ann) == [
+      SeenLine { basis: "gift", fixed: false, bottles: [1, 3, 4, 5] },
+      SeenLine { basis: "gift", fixed: true, bottles: [2] },
+    ]
+  })
+}
