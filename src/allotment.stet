@@ -7,9 +7,11 @@ import server/http
 import server/row
 import server/verbs { Verbs }
 import ./access { Executor }
+import ./cellar
 import ./movements { Numbers }
 
 pub fn add_routes(edit router: http.Router<Text>) {
+  router.with(cellar.limits, group => group.change("POST /estates/:estate_id/allotment", fix_lists))
   router.change("POST /estates/:estate_id/heirs/:heir_id/allotment", fix_to_heir)
   router.change("POST /estates/:estate_id/allotment/releases", release)
   router.change("DELETE /estates/:estate_id/allotment", release_all)
@@ -19,6 +21,17 @@ data Chosen is Json { bottles: Numbers }
 
 // How many of the estate's held bottles are fixed.
 data Tally is Json { fixed: Int }
+
+// The estate is locked, so no movement comes between working out the lists and fixing them.
+fn fix_lists(executor: Executor, edit tx: Tx) -> Tally {
+  division = cellar.read_records(executor.steward(), edit tx).divide()
+  unfixed = division.listings().filter(listing => not listing.is_fixed)
+  for heir_id, listings in unfixed.group_by(listing => listing.heir_id) {
+    fix(executor, edit tx, heir_id, listings.map(listing => listing.number))
+  }
+
+  tally(executor, edit tx)
+}
 
 fn fix_to_heir(executor: Executor, edit tx: Tx, heir_id: Int, chosen: Chosen) -> Tally {
   _ = error.found(tx.one<Int>("select id from {executor.heirs()} where id = {heir_id}"))

@@ -51,6 +51,38 @@ fn bottle(estate: Estate, number: Int) -> SeenBottle {
 
 fn is_conflict(reply: Reply, code: Str) -> Bool { reply.status() == 409 and reply.contains(code) }
 
+test "case 1: fixed lists stay put through a loss, a void and a new share" {
+  with_estate(estate => {
+    reply = estate.fix_lists()
+    expect reply.status() == 200 and reply.int_at("fixed") == 12
+    loss = estate.lose([1]).int_at("id")
+    expect listed(estate, ann) == (span(2, 6), []) and listed(estate, bo) == (span(7, 12), [])
+    expect payments(estate) == [5000, -5000]
+
+    _ = estate.void(loss)
+    expect listed(estate, ann) == (span(1, 6), [])
+
+    _ = estate.executor.put("{estate.path}/heirs/{bo}", `{"name":"bo","share":3}`)
+    expect listed(estate, ann) == (span(1, 6), []) and listed(estate, bo) == (span(7, 12), [])
+    expect payments(estate) == [-30_000, 30_000]
+  })
+}
+
+test "case 2: later finds even out fixed lists, and releasing them starts afresh" {
+  with_estate(estate => {
+    _ = (estate.fix_lists(), estate.lose([1]), estate.find(1, [], loose: 3))
+    expect listed(estate, ann) == (span(2, 6), [13, 14])
+      and listed(estate, bo) == (span(7, 12), [15])
+    expect payments(estate) == [0, 0]
+    expect estate.fix_lists().int_at("fixed") == 14
+
+    reply = estate.release_all()
+    expect reply.status() == 200 and reply.int_at("fixed") == 0
+    expect listed(estate, ann) == ([], span(7, 12) + [14])
+    expect listed(estate, bo) == ([], span(2, 6) + [13, 15])
+  })
+}
+
 test "case 3: a bottle is fixed to the heir who asked for it, and then released" {
   with_estate(estate => {
     wine = estate.add_wine("Port")
@@ -70,6 +102,20 @@ test "case 3: a bottle is fixed to the heir who asked for it, and then released"
   })
 }
 
+test "case 6: collecting from fixed lists takes nothing from another short gift" {
+  with_estate(shares: [0, 0, 1], cases: [], loose: 10, scene: estate => {
+    _ = (estate.give(ann, 1, 5, shrink_order: 1), estate.give(bo, 1, 5, shrink_order: 1))
+    _ = estate.hand_over(3, span(1, 6))
+    expect listed(estate, ann) == ([], [7, 8]) and listed(estate, bo) == ([], [9, 10])
+    expect payments(estate) == [30_000, 30_000, -60_000]
+
+    _ = estate.fix_lists()
+    expect estate.hand_over(ann, [7, 8]).status() == 201
+    expect listed(estate, ann) == ([], []) and listed(estate, bo) == ([9, 10], [])
+    expect payments(estate) == [30_000, 30_000, -60_000]
+  })
+}
+
 test "case 7: fixed bottles that are valued at 0 count by number, with no cash" {
   with_estate(cases: [], loose: 6, scene: estate => {
     _ = (estate.value(1, 0), estate.fix(bo, span(1, 4)))
@@ -82,6 +128,22 @@ test "case 7: fixed bottles that are valued at 0 count by number, with no cash" 
     _ = estate.value(1, 1000)
     expect listed(estate, ann) == ([], [5, 6]) and listed(estate, bo) == (span(1, 4), [])
     expect payments(estate) == [1000, -1000]
+  })
+}
+
+test "the lists can't be fixed without shares, but chosen bottles can" {
+  with_estate(shares: [0, 0], scene: estate => {
+    expect is_conflict(estate.fix_lists(), "no_shares")
+    expect estate.fix(bo, [1]).int_at("fixed") == 1
+  })
+}
+
+test "fixing the lists gives a gift's heir the bottle that it took from another" {
+  with_estate(shares: [0, 1], scene: estate => {
+    _ = (estate.fix_lists(), estate.give(ann, 1, 1, shrink_order: 1))
+    expect listed(estate, ann) == ([], [1]) and bottle(estate, 1).fixed_to == bo
+    _ = (estate.fix_lists(), estate.find(1, [], loose: 1))
+    expect listed(estate, ann) == ([1], []) and bottle(estate, 1).fixed_to == ann
   })
 }
 

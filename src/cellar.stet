@@ -43,16 +43,25 @@ pub type Division {
         == account.gifts + account.remainder
   }
 
+// A bottle, and the heir whose list it's on.
+pub data Listing { number: Int, heir_id: Int, is_fixed: Bool }
+
+pub fn Division.listings(self) -> List<Listing> {
+  listings_in(@by_value, @heirs) + listings_in(@by_count, @heirs)
+}
+
+fn listings_in(pool: Pool, heirs: [Heir]) -> List<Listing> {
+  pool.proposal.stock.flat_map(lot => List.filled_by(lot.bottles.size, i => {
+    heir = lot.takers[i].heir
+    Listing { number: lot.bottles[i], heir_id: heirs[heir].id, is_fixed: lot.fixed_to == heir }
+  }))
+}
+
 // The routes that divide a cellar need these, since they read all of it.
 pub const limits = http.Options { cpu: 10s }
 
 // A division isn't saved, so it's never out of date.
-pub fn divide(steward: Steward, request: http.Request) -> Division {
-  records = db.snapshot(tx => read_records(steward, edit tx))
-  if records.heirs.all(heir => heir.share == 0) {
-    fail error.conflict("no heir has a share of the remainder yet", code: "no_shares")
-  }
-
+pub fn divide(records: Records, request: http.Request) -> Division {
   request.compute(() => records.divide())
 }
 
@@ -69,7 +78,7 @@ data StakeRow is Row {
 
 data FixedRow is Row { heir_id: Int, bottles: List<Int> }
 
-data Records {
+pub type Records {
   heirs: List<Heir>,
   wines: List<WineRow>,
   lots: List<LotRow>,
@@ -78,8 +87,9 @@ data Records {
 }
 
 // Each list has a fixed order, since that's what breaks ties, and every heir has to see the same
-// division.
-fn read_records(steward: Steward, edit tx: Tx) -> Records {
+// division. They agree with each other if `tx` is a snapshot, or a change that has locked the
+// estate.
+pub fn read_records(steward: Steward, edit tx: Tx) -> Records {
   Records {
     heirs: tx.all<Heir>("select id, name, share from {steward.heirs()} order by id"),
     wines: tx.all<WineRow>("select id, name, value_cents from {steward.wines()} order by id"),
@@ -106,7 +116,12 @@ fn read_records(steward: Steward, edit tx: Tx) -> Records {
   }
 }
 
-fn Records.divide(self) -> Division {
+// A change can't use `request.compute`, so it calls this itself.
+pub fn Records.divide(self) -> Division {
+  if @heirs.all(heir => heir.share == 0) {
+    fail error.conflict("no heir has a share of the remainder yet", code: "no_shares")
+  }
+
   positions = Map.of(List.filled_by(@heirs.size, i => i), i => (@heirs[i].id, i))
   lots_by_wine = @lots.group_by(lot => lot.wine_id)
   stakes_by_wine = @stakes.group_by(stake => stake.wine_id)

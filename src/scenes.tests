@@ -131,6 +131,8 @@ pub fn Estate.value(self, wine_id: Int, cents: Int) -> Reply {
   )
 }
 
+pub fn Estate.fix_lists(self) -> Reply { @executor.post("{@path}/allotment", "") }
+
 pub fn Estate.fix(self, heir_id: Int, bottles: [Int]) -> Reply {
   @executor.post(
     "{@path}/heirs/{heir_id}/allotment",

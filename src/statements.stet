@@ -1,6 +1,7 @@
 // What each heir should still receive.
 import error
 import json { Json }
+import server/db
 import server/http
 import server/verbs { Verbs }
 import ./access { ListReader, Steward }
@@ -50,7 +51,7 @@ fn show_proposal(steward: Steward, request: http.Request) -> Summary {
     every account in result.accounts { account.balances() }
   }
 
-  division = cellar.divide(steward, request)
+  division = cellar.divide(db.snapshot(tx => cellar.read_records(steward, edit tx)), request)
   Summary {
     accounts: List.filled_by(division.heirs.size, heir => account_of(division, heir)),
     awaiting_valuation: division.awaiting_valuation,
@@ -94,7 +95,8 @@ fn show_collection(reader: ListReader, request: http.Request) -> Collection {
       and value_of(result.to_collect) == result.account.to_collect_cents
   }
 
-  division = cellar.divide(reader.as_steward(), request)
+  records = db.snapshot(tx => cellar.read_records(reader.as_steward(), edit tx))
+  division = cellar.divide(records, request)
   heir = error.found(division.heirs.find_where(each => each.id == reader.heir_id))
 
   Division { by_value, by_count, .. } = division
