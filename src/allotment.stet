@@ -25,7 +25,7 @@ data Tally is Json { fixed: Int }
 // The estate is locked, so no movement comes between working out the lists and fixing them.
 fn fix_lists(executor: Executor, edit tx: Tx) -> Tally {
   division = cellar.read_records(executor.steward(), edit tx).divide()
-  unfixed = division.listings().filter(listing => not listing.is_fixed)
+  unfixed = division.listings().filter(listing => listing.fixed_to != listing.heir_id)
   for heir_id, listings in unfixed.group_by(listing => listing.heir_id) {
     fix(executor, edit tx, heir_id, listings.map(listing => listing.number))
   }

@@ -102,6 +102,34 @@ test "case 3: a bottle is fixed to the heir who asked for it, and then released"
   })
 }
 
+test "case 4: a gift takes another heir's loose bottle, until one is found" {
+  with_estate(shares: [0, 1], loose: 1, scene: estate => {
+    _ = estate.give(ann, 1, 6, shrink_order: 1)
+    _ = (estate.fix(ann, span(1, 6)), estate.fix(bo, span(7, 13)), estate.lose([1]))
+    expect listed(estate, ann) == (span(2, 6), [13]) and listed(estate, bo) == (span(7, 12), [])
+    expect lines_of(estate, ann).all(line => line.basis == "gift")
+    expect is_conflict(estate.hand_over(bo, [13]), "not_theirs")
+    expect payments(estate) == [0, 0]
+
+    _ = estate.find(1, [], loose: 1)
+    expect listed(estate, ann) == (span(2, 6), [14]) and listed(estate, bo) == (span(7, 13), [])
+    expect payments(estate) == [0, 0]
+  })
+}
+
+test "case 5: a gift takes the bottle that another gift has shrunk by" {
+  with_estate(estate => {
+    _ = (estate.give(ann, 1, 6, shrink_order: 2), estate.give(bo, 1, 6, shrink_order: 1))
+    _ = (estate.fix(ann, span(1, 6)), estate.fix(bo, span(7, 12)), estate.sell([1]))
+    expect estate.collection(estate.executor, bo).int_at("gifts.0.awarded") == 5
+    expect listed(estate, ann) == (span(2, 6), [12])
+
+    expect estate.hand_over(ann, span(2, 6) + [12]).status() == 201
+    expect listed(estate, ann) == ([], []) and listed(estate, bo) == (span(7, 11), [])
+    expect payments(estate) == [0, 0]
+  })
+}
+
 test "case 6: collecting from fixed lists takes nothing from another short gift" {
   with_estate(shares: [0, 0, 1], cases: [], loose: 10, scene: estate => {
     _ = (estate.give(ann, 1, 5, shrink_order: 1), estate.give(bo, 1, 5, shrink_order: 1))
@@ -131,10 +159,46 @@ test "case 7: fixed bottles that are valued at 0 count by number, with no cash" 
   })
 }
 
-test "the lists can't be fixed without shares, but chosen bottles can" {
+test "case 8: only the executor fixes or releases bottles" {
+  with_estate(estate => {
+    (heir, stranger) = (estate.add_heir("cy", 0).client, open_estate("otto").executor)
+    for (client, status) in [(copy estate.clerk, 403), (heir, 403), (stranger, 404)] {
+      desk = Estate { ..copy estate, executor: client }
+      replies = [desk.fix_lists(), desk.fix(3, [1]), desk.release([1]), desk.release_all()]
+      expect replies.all(reply => reply.status() == status)
+    }
+  })
+}
+
+test "case 8: one bad bottle stops a fixing or a handover" {
+  with_estate(estate => {
+    _ = estate.find(estate.add_wine("Port"), [], loose: 1)
+    expect is_conflict(estate.fix(bo, [1, 13]), "no_valuation")
+    expect bottle(estate, 1).fixed_to is none
+
+    expect estate.fix_lists().int_at("fixed") == 12
+    expect is_conflict(estate.hand_over(ann, [1, 7]), "not_theirs")
+    expect bottle(estate, 1).state == "held" and bottle(estate, 7).state == "held"
+
+    _ = estate.lose([2])
+    expect is_conflict(estate.fix(bo, [1, 2]), "not_held")
+    expect bottle(estate, 1).fixed_to == ann
+  })
+}
+
+test "an unfixed bottle can still go to anyone, beside a fixed one" {
+  with_estate(estate => {
+    _ = estate.fix(ann, [1])
+    expect listed(estate, bo).1.has(7) and estate.hand_over(ann, [1, 7]).status() == 201
+  })
+}
+
+test "the lists can't be fixed without shares, but chosen bottles can, and be handed over" {
   with_estate(shares: [0, 0], scene: estate => {
     expect is_conflict(estate.fix_lists(), "no_shares")
     expect estate.fix(bo, [1]).int_at("fixed") == 1
+    expect is_conflict(estate.hand_over(ann, [1]), "not_theirs")
+    expect estate.hand_over(bo, [1]).status() == 201
   })
 }
 

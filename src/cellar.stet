@@ -44,7 +44,7 @@ pub type Division {
   }
 
 // A bottle, and the heir whose list it's on.
-pub data Listing { number: Int, heir_id: Int, is_fixed: Bool }
+pub data Listing { number: Int, heir_id: Int, fixed_to: Int? }
 
 pub fn Division.listings(self) -> List<Listing> {
   listings_in(@by_value, @heirs) + listings_in(@by_count, @heirs)
@@ -52,8 +52,8 @@ pub fn Division.listings(self) -> List<Listing> {
 
 fn listings_in(pool: Pool, heirs: [Heir]) -> List<Listing> {
   pool.proposal.stock.flat_map(lot => List.filled_by(lot.bottles.size, i => {
-    heir = lot.takers[i].heir
-    Listing { number: lot.bottles[i], heir_id: heirs[heir].id, is_fixed: lot.fixed_to == heir }
+    fixed_to = lot.fixed_to.map(heir => heirs[heir].id)
+    Listing { number: lot.bottles[i], heir_id: heirs[lot.takers[i].heir].id, fixed_to }
   }))
 }
 
@@ -63,6 +63,14 @@ pub const limits = http.Options { cpu: 10s }
 // A division isn't saved, so it's never out of date.
 pub fn divide(records: Records, request: http.Request) -> Division {
   request.compute(() => records.divide())
+}
+
+// Returns whose list each of these wines' fixed bottles is on. That depends on no other wine and on
+// no share, so a handover needn't divide the whole cellar, or wait for the shares to be entered.
+pub fn fixed_listings(steward: Steward, edit tx: Tx, wine_ids: [Int]) -> List<Listing> {
+  var records = read_wines(steward, edit tx, "wine_id = any({wine_ids})")
+  for edit heir in records.heirs { heir.share = 1 }
+  records.divide().listings().filter(listing => listing.fixed_to is not none)
 }
 
 data WineRow is Row { id: Int, name: Text, value_cents: BottleValue? }
@@ -86,10 +94,16 @@ pub type Records {
   fixed: List<FixedRow>,
 }
 
-// Each list has a fixed order, since that's what breaks ties, and every heir has to see the same
-// division. They agree with each other if `tx` is a snapshot, or a change that has locked the
-// estate.
+// The records agree with each other if `tx` is a snapshot, or a change that has locked the estate.
 pub fn read_records(steward: Steward, edit tx: Tx) -> Records {
+  read_wines(steward, edit tx, "true")
+}
+
+type OfWine {}
+
+// Each list has a set order, since that's what breaks ties, and every heir has to see the same
+// division.
+fn read_wines(steward: Steward, edit tx: Tx, is_wanted: sql.Fragment<OfWine>) -> Records {
   Records {
     heirs: tx.all<Heir>("select id, name, share from {steward.heirs()} order by id"),
     wines: tx.all<WineRow>("select id, name, value_cents from {steward.wines()} order by id"),
@@ -97,7 +111,7 @@ pub fn read_records(steward: Steward, edit tx: Tx) -> Records {
       select wine_id, case_number, bool_or(left_by is not null) as has_gaps,
         coalesce(array_agg(number order by number) filter (where left_by is null), array[]::bigint[])
           as bottles
-      from {steward.bottles()}
+      from {steward.bottles()} where {is_wanted}
       group by wine_id, case_number having bool_or(left_by is null) order by wine_id, case_number
       """),
     stakes: tx.all<StakeRow>("""
@@ -107,7 +121,7 @@ pub fn read_records(steward: Steward, edit tx: Tx) -> Records {
         select wine_id, heir_id, bottles as promised, shrink_order, 0 as collected from {steward.gifts()}
         union all
         select wine_id, heir_id, 0, 0, 1 from {stock.bottles(steward)} known where state = 'handed_over'
-      ) stake
+      ) stake where {is_wanted}
       group by wine_id, heir_id order by wine_id, heir_id
       """),
     fixed: tx.all<FixedRow>(

@@ -8,12 +8,17 @@ import server/row
 import server/row_ids { Id }
 import server/verbs { Verbs }
 import ./access { Clerk, Movements, Steward }
+import ./cellar
 import ./fields { Name, Note, Paging, max_bottles_moved }
+import ./stock
 
 pub fn add_routes(edit router: http.Router<Text>) {
   router.change("POST /estates/:estate_id/sales", record_sale)
   router.change("POST /estates/:estate_id/losses", record_loss)
-  router.change("POST /estates/:estate_id/handovers", record_handover)
+  router.with(cellar.limits, group => {
+    group.change("POST /estates/:estate_id/handovers", record_handover)
+  })
+
   router.query("GET /estates/:estate_id/movements", list_movements)
   router.change("POST /estates/:estate_id/movements/:id/void", void_movement)
 }
@@ -74,8 +79,8 @@ fn record_loss(clerk: Clerk, edit tx: Tx, new: NewLoss) -> Created<Movement> {
   Created(take_out(clerk, edit tx, new.bottles, Departure { kind: :lost, note: new.note }))
 }
 
-// The bottles needn't be on the heir's list. The next proposal charges the heir for whatever they
-// took.
+// Unfixed bottles needn't be on the heir's list. The next proposal charges the heir for whatever
+// they took.
 fn record_handover(clerk: Clerk, edit tx: Tx, new: NewHandover) -> Created<Movement> {
   heir = tx.one<Int>("select id from {clerk.steward().heirs()} where id = {new.heir_id}")
   if heir is none { fail error.not_found("the estate has no such heir") }
@@ -87,6 +92,7 @@ fn record_handover(clerk: Clerk, edit tx: Tx, new: NewHandover) -> Created<Movem
 // All of the bottles leave, or none does.
 fn take_out(clerk: Clerk, edit tx: Tx, numbers: [Int], departure: Departure) -> Movement {
   require_held(clerk.steward(), edit tx, numbers)
+  if departure.heir_id is some(id) { require_theirs(clerk.steward(), edit tx, numbers, id) }
 
   Departure { kind, note, heir_id, proceeds_cents } = departure
   movement = row.required(tx.execute_one<Movement>("""
@@ -146,6 +152,22 @@ pub fn require_held(steward: Steward, edit tx: Tx, numbers: [Int]) {
     departure = left_by.get(number) else fail error.not_found("the estate has no bottle {number}")
     if departure is some(id) {
       fail error.conflict("bottle {number} has already left, in movement {id}", code: "not_held")
+    }
+  }
+}
+
+// A fixed bottle only goes to the heir whose list it's on, who may be taking it for a gift.
+fn require_theirs(steward: Steward, edit tx: Tx, numbers: [Int], heir_id: Int) {
+  wine_ids = tx.all<Int>("""
+    select distinct wine_id from {stock.bottles(steward)} known
+    where number = any({numbers}) and fixed_to is not null
+    """)
+  if wine_ids.is_empty() { return }
+
+  wanted = Set.of(numbers)
+  for listing in cellar.fixed_listings(steward, edit tx, wine_ids) {
+    if listing.heir_id != heir_id and wanted.has(listing.number) {
+      fail error.conflict("bottle {listing.number} is on another heir's list", code: "not_theirs")
     }
   }
 }
