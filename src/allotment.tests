@@ -37,6 +37,13 @@ fn listed(estate: Estate, heir_id: Int) -> (List<Int>, List<Int>) {
   )
 }
 
+data SeenWithdrawal is Json { reason: Text, bottles: List<Int> }
+
+fn withdrawn(estate: Estate, heir_id: Int) -> List<Text> {
+  lines = estate.collection(estate.executor, heir_id).json_at("withdrawn")
+  json.decode<List<SeenWithdrawal>>(lines).map(line => "{line.reason} {line.bottles}")
+}
+
 fn payments(estate: Estate) -> List<Int> {
   reply = estate.executor.get("{estate.path}/proposal")
   List.filled_by(reply.int_at("accounts.size"), i => reply.int_at("accounts.{i}.payment_cents"))
@@ -58,9 +65,10 @@ test "case 1: fixed lists stay put through a loss, a void and a new share" {
     loss = estate.lose([1]).int_at("id")
     expect listed(estate, ann) == (span(2, 6), []) and listed(estate, bo) == (span(7, 12), [])
     expect payments(estate) == [5000, -5000]
+    expect withdrawn(estate, ann) == ["lost [1]"] and withdrawn(estate, bo).is_empty()
 
     _ = estate.void(loss)
-    expect listed(estate, ann) == (span(1, 6), [])
+    expect listed(estate, ann) == (span(1, 6), []) and withdrawn(estate, ann).is_empty()
 
     _ = estate.executor.put("{estate.path}/heirs/{bo}", `{"name":"bo","share":3}`)
     expect listed(estate, ann) == (span(1, 6), []) and listed(estate, bo) == (span(7, 12), [])
@@ -80,6 +88,7 @@ test "case 2: later finds even out fixed lists, and releasing them starts afresh
     expect reply.status() == 200 and reply.int_at("fixed") == 0
     expect listed(estate, ann) == ([], span(7, 12) + [14])
     expect listed(estate, bo) == ([], span(2, 6) + [13, 15])
+    expect withdrawn(estate, ann).is_empty() and withdrawn(estate, bo).is_empty()
   })
 }
 
@@ -108,11 +117,13 @@ test "case 4: a gift takes another heir's loose bottle, until one is found" {
     _ = (estate.fix(ann, span(1, 6)), estate.fix(bo, span(7, 13)), estate.lose([1]))
     expect listed(estate, ann) == (span(2, 6), [13]) and listed(estate, bo) == (span(7, 12), [])
     expect lines_of(estate, ann).all(line => line.basis == "gift")
+    expect withdrawn(estate, bo) == ["gift [13]"]
     expect is_conflict(estate.hand_over(bo, [13]), "not_theirs")
     expect payments(estate) == [0, 0]
 
     _ = estate.find(1, [], loose: 1)
     expect listed(estate, ann) == (span(2, 6), [14]) and listed(estate, bo) == (span(7, 13), [])
+    expect withdrawn(estate, bo).is_empty()
     expect payments(estate) == [0, 0]
   })
 }
@@ -126,6 +137,7 @@ test "case 5: a gift takes the bottle that another gift has shrunk by" {
 
     expect estate.hand_over(ann, span(2, 6) + [12]).status() == 201
     expect listed(estate, ann) == ([], []) and listed(estate, bo) == (span(7, 11), [])
+    expect withdrawn(estate, bo) == ["gift [12]"] and withdrawn(estate, ann) == ["sold [1]"]
     expect payments(estate) == [0, 0]
   })
 }
@@ -258,5 +270,31 @@ test "a gift's loose bottles are one line, whichever other heirs they're fixed t
       SeenLine { basis: "gift", fixed: false, bottles: [1, 3, 4, 5] },
       SeenLine { basis: "gift", fixed: true, bottles: [2] },
     ]
+  })
+}
+
+test "what's withdrawn has a line for each wine and reason, and names no other heir" {
+  cents = each(0, 700)
+  with_estate(shares: [0, 1], scene: estate => {
+    _ = (estate.value(1, cents), estate.fix_lists(), estate.give(ann, 1, 2, shrink_order: 1))
+    _ = (estate.hand_over(ann, [2]), estate.hand_over(bo, [3]))
+    _ = (estate.lose([6]), estate.sell([5]), estate.lose([4]))
+
+    wine = json.object().int("id", 1).text("name", "Latour").int("value_cents", cents).finish()
+    lines = [("sold", "[5]"), ("lost", "[4,6]"), ("gift", "[1,2]")].map(((reason, bottles)) => {
+      `{"wine":` + wine + `,"reason":"` + reason + `","bottles":` + bottles + `}`
+    })
+
+    list = estate.collection(estate.executor, bo)
+    expect list.json_at("withdrawn") == "[{lines.join(",")}]" and not list.contains("ann")
+  })
+}
+
+test "a wine is still named in what's withdrawn, once all of it has gone" {
+  with_estate(estate => {
+    _ = (estate.fix_lists(), estate.sell(span(1, 12)))
+    list = estate.collection(estate.executor, bo)
+    expect list.json_at("withdrawn.0.wine") == `{"id":1,"name":"Latour","value_cents":10000}`
+    expect withdrawn(estate, bo) == ["sold {span(7, 12)}"]
   })
 }

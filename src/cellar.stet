@@ -25,7 +25,7 @@ pub fn Pool.in_cents(self, value: Int) -> Int {
 
 pub type Division {
   pub readonly heirs: List<Heir>,  // A proposal knows each by their position here.
-  pub readonly wine_names: Map<Int, Text>,
+  pub readonly wines: Map<Int, WineRow>,
   pub readonly awaiting_valuation: List<UnvaluedWine>,
   pub readonly by_value: Pool,
 
@@ -73,7 +73,7 @@ pub fn fixed_listings(steward: Steward, edit tx: Tx, wine_ids: [Int]) -> List<Li
   records.divide().listings().filter(listing => listing.fixed_to is not none)
 }
 
-data WineRow is Row { id: Int, name: Text, value_cents: BottleValue? }
+pub data WineRow is Row { id: Int, name: Text, value_cents: BottleValue? }
 data LotRow is Row { wine_id: Int, case_number: Int?, bottles: List<Int>, has_gaps: Bool }
 
 data StakeRow is Row {
@@ -170,7 +170,7 @@ pub fn Records.divide(self) -> Division {
   shares = @heirs.map(heir => heir.share)
   Division {
     heirs: @heirs,
-    wine_names: Map.of(@wines, wine => (wine.id, copy wine.name)),
+    wines: Map.of(@wines, wine => (wine.id, copy wine)),
     awaiting_valuation,
     by_value: Pool {
       proposal: proposal.propose(shares, by_value),

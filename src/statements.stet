@@ -7,6 +7,7 @@ import server/verbs { Verbs }
 import ./access { ListReader, Steward }
 import ./cellar { Division, Pool, UnvaluedWine }
 import ./division/lots { Basis, Lot, Taker, value_taken_by }
+import ./withdrawals { Reason }
 
 pub fn add_routes(edit router: http.Router<Text>) {
   router.with(cellar.limits, group => {
@@ -76,12 +77,14 @@ spec fn value_of(lines: [Line]) -> Int {
   lines.sum(line => line.wine.value_cents * line.bottles.size)
 }
 
+data WithdrawnLine is Json { wine: WineLabel, reason: Reason, bottles: List<Int> }
 data GiftLine is Json { wine: WineLabel, promised: Int, awarded: Int }
 data CollectedLine is Json { wine: WineLabel, count: Int }
 
 data Collection is Json {
   account: Account,
   to_collect: List<Line>,
+  withdrawn: List<WithdrawnLine>,
   gifts: List<GiftLine>,
   collected: List<CollectedLine>,
   awaiting_valuation: List<UnvaluedWine>,
@@ -95,7 +98,11 @@ fn show_collection(reader: ListReader, request: http.Request) -> Collection {
       and value_of(result.to_collect) == result.account.to_collect_cents
   }
 
-  records = db.snapshot(tx => cellar.read_records(reader.as_steward(), edit tx))
+  steward = reader.as_steward()
+  (records, departed) = db.snapshot(tx => {
+    (cellar.read_records(steward, edit tx), withdrawals.departed(steward, edit tx, reader.heir_id))
+  })
+
   division = cellar.divide(records, request)
   heir = error.found(division.heirs.find_where(each => each.id == reader.heir_id))
 
@@ -106,10 +113,20 @@ fn show_collection(reader: ListReader, request: http.Request) -> Collection {
   to_collect.sort_by(line => (line.wine.id, line.bottles[0]))
   gifts.sort_by(line => line.wine.id)
   collected.sort_by(line => line.wine.id)
+  withdrawn = withdrawals.with_listed(departed, division, heir).map(each => {
+    cents =
+      division.wines.get(each.wine_id)?.value_cents else panic("a fixed bottle has a valuation")
+    WithdrawnLine {
+      wine: label(division, each.wine_id, cents),
+      reason: each.reason,
+      bottles: each.bottles,
+    }
+  })
 
   Collection {
     account: account_of(division, heir),
     to_collect,
+    withdrawn,
     gifts,
     collected,
     awaiting_valuation: division.awaiting_valuation,
@@ -189,6 +206,6 @@ fn joined(take lines: List<Line>) -> List<Line> {
 }
 
 fn label(division: Division, id: Int, value_cents: Int) -> WineLabel {
-  name = division.wine_names.get(id) else panic("the division has each wine's name")
-  WineLabel { id, name, value_cents }
+  wine = division.wines.get(id) else panic("the division has each wine")
+  WineLabel { id, name: wine.name, value_cents }
 }

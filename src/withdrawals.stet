@@ -1,0 +1,55 @@
+// The bottles that are fixed to an heir, but that they won't get.
+import json { Json }
+import sql { Row }
+import server/db { Tx }
+import ./access { Steward }
+import ./cellar { Division, Pool }
+import ./stock
+
+pub type Reason = sold | lost | gift
+pub Reason is Json
+Reason is Row
+
+pub data Withdrawal is Row { wine_id: Int, reason: Reason, bottles: List<Int> }
+
+// Reads those that have left. A fixed bottle is only ever handed to another heir for their gift.
+// The `limit` is there for the same reason as in `stock.bottles`.
+pub fn departed(steward: Steward, edit tx: Tx, heir_id: Int) -> List<Withdrawal> {
+  tx.all<Withdrawal>("""
+    select wine_id, array_agg(fixing.number) as bottles,
+      coalesce(nullif(state, 'handed_over'), 'gift') as reason
+    from {steward.fixings()} cross join lateral (
+      select wine_id, state, heir_id from {stock.bottles(steward)} known
+      where known.number = fixing.number limit 1
+    ) gone
+    where fixing.heir_id = {heir_id} and state <> 'held' and gone.heir_id is distinct from {heir_id}
+    group by wine_id, state
+    """)
+}
+
+// Adds those that are listed for other heirs' gifts, and returns one withdrawal for each wine and
+// reason.
+pub fn with_listed(
+  take departed: List<Withdrawal>,
+  division: Division,
+  heir: Size,
+) -> List<Withdrawal> {
+  var all = departed + listed(division.by_value, heir) + listed(division.by_count, heir)
+  all.sort_by(each => (each.wine_id, Int(each.reason)))
+  all.chunks_by(each => (each.wine_id, each.reason)).map(group => {
+    Withdrawal { ..group[0], bottles: group.flat_map(each => copy each.bottles).sorted() }
+  })
+}
+
+fn listed(pool: Pool, heir: Size) -> List<Withdrawal> {
+  pool.proposal.stock.filter_map(lot => {
+    if lot.fixed_to != heir { return none }
+    var bottles = List<Int>()
+    for i, taker in lot.takers {
+      if taker.heir != heir { bottles.push(lot.bottles[i]) }
+    }
+
+    if bottles.is_empty() { return none }
+    Withdrawal { wine_id: lot.wine_id, reason: :gift, bottles }
+  })
+}
