@@ -1,7 +1,7 @@
 // Runs generated histories on the server and on a plain list of bottles, written from the spec.
 import keys { KeyChecks }
 import server/scenarios { Reply, kill, start }
-import ./division/plain { Gift }
+import ./division/plain { Gift, Sources }
 import ./scenes { Estate, open_estate, with_server }
 
 with scenarios, Keys, KeyChecks = scenes.fake_keys()
@@ -21,6 +21,10 @@ type Action =
   | give(heir: OfThree, wine: OfTwo, bottles: Few, order: OfTwo)
   | remove_gift(heir: OfThree, wine: OfTwo)
   | set_share(heir: OfThree, share: Share)
+  | fix(heir: OfThree, bottle: Number)
+  | release(bottle: Number)
+  | fix_lists
+  | release_all
   | crash
 
 type Actions = List<Action> where it.size <= 14
@@ -34,6 +38,7 @@ data ModelBottle {
   found_by: Int,
   fate: Fate = :held,
   left_by: Int = 0,
+  fixed_to: Int? = none,
 }
 
 // Bottles, cases, finds, wines and heirs are all numbered from 1.
@@ -67,15 +72,24 @@ fn Model.act(edit self, estate: Estate, action: Action) {
       removed = @gifts.swap_remove((heir, wine))
       expect status == if removed is none { 404 } else { 204 }
     }
-    :set_share(heir, share) => {
-      @shares[heir - 1] = share
-      expect estate.executor.put("{estate.path}/heirs/{heir}", @heir_body(heir)).status() == 204
+    :set_share(heir, share) => @set_share(estate, heir, share)
+    :fix(heir, number) => @refix(estate.fix(heir, [number]), number, heir)
+    :release(number) => @refix(estate.release([number]), number, none)
+    :fix_lists => @fix_lists(estate)
+    :release_all => {
+      for edit bottle in @bottles { bottle.fixed_to = none }
+      @check_tally(estate.release_all())
     }
     :crash => {
       kill()
       start([])
     }
   }
+}
+
+fn Model.set_share(edit self, estate: Estate, heir: Int, share: Int) {
+  @shares[heir - 1] = share
+  expect estate.executor.put("{estate.path}/heirs/{heir}", @heir_body(heir)).status() == 204
 }
 
 fn Model.heir_body(self, heir: Int) -> Text {
@@ -102,6 +116,14 @@ fn Model.void_find(edit self, estate: Estate, id: Int) {
 }
 
 fn Model.move(edit self, estate: Estate, number: Int, fate: Fate) {
+  is_fixed =
+    @bottles.any(each => each.number == number and each.fate is :held and each.fixed_to is not none)
+  if is_fixed and fate is :with_heir(heir) and @listed_for(estate, number) != heir {
+    refusal = estate.hand_over(heir, [number])
+    expect refusal.status() == 409 and refusal.contains("not_theirs")
+    return
+  }
+
   reply = match fate {
     :held => return @put_back(estate, number)
     :sold => estate.sell([number])
@@ -124,6 +146,65 @@ fn Model.put_back(edit self, estate: Estate, number: Int) {
   bottle.fate = :held
 }
 
+// Takes the reply to fixing one bottle, or to releasing it.
+fn Model.refix(edit self, reply: Reply, number: Int, heir: Int?) {
+  edit bottle = @bottles.first_where(each => each.number == number) else {
+    expect reply.status() == 404
+    return
+  }
+
+  if bottle.fate is not :held {
+    expect reply.status() == 409 and reply.contains("not_held")
+  } else if heir is not none and not @values.has(bottle.wine) {
+    expect reply.status() == 409 and reply.contains("no_valuation")
+  } else {
+    bottle.fixed_to = heir
+    @check_tally(reply)
+  }
+}
+
+fn Model.fix_lists(edit self, estate: Estate) {
+  if @shares.sum() == 0 {
+    expect estate.fix_lists().contains("no_shares")
+    return
+  }
+
+  (holders, summary) = (holders_in(estate), estate.executor.get("{estate.path}/proposal"))
+  for edit bottle in @bottles {
+    if holders.get(bottle.number) is some(heir) { bottle.fixed_to = heir }
+  }
+
+  @check_tally(estate.fix_lists())
+  expect holders_in(estate) == holders
+  expect estate.executor.get("{estate.path}/proposal").body == summary.body
+}
+
+fn Model.check_tally(self, reply: Reply) {
+  expect reply.int_at("fixed")
+    == @bottles.count(each => each.fate is :held and each.fixed_to is not none)
+}
+
+// If nobody has a share there are no lists, so it asks what they'd be if Ann had one.
+fn Model.listed_for(edit self, estate: Estate, number: Int) -> Int? {
+  if @shares.sum() > 0 { return holders_in(estate).get(number) }
+  @set_share(estate, 1, 1)
+  holders = holders_in(estate)
+  @set_share(estate, 1, 0)
+  holders.get(number)
+}
+
+// Returns whose list each bottle is on.
+fn holders_in(estate: Estate) -> Map<Int, Int> {
+  var holders = Map<Int, Int>()
+  for heir in 1..=3 {
+    for line in json.decode<SeenList>(estate.collection(estate.executor, heir).body).to_collect {
+      for number in line.bottles { holders[number] = heir }
+    }
+  }
+
+  holders
+}
+
 // ## What each heir is entitled to
 
 fn Model.count(self, wine: Int, fate: Fate) -> Int {
@@ -142,16 +223,26 @@ fn Model.awards(self, wine: Int) -> List<Int> {
   plain.award(@to_divide(wine), [1, 2, 3].map(heir => @gift(heir, wine)))
 }
 
+// The numbers of a wine's held bottles that are fixed to an heir, or to nobody.
+fn Model.held(self, wine: Int, fixed_to: Int?) -> List<Int> {
+  @bottles
+    .filter(each => each.wine == wine and each.fate is :held and each.fixed_to == fixed_to)
+    .map(each => each.number)
+}
+
 // The held bottles go to what's left of each award. If they're too few, the order applies again.
-fn Model.set_aside(self, wine: Int) -> List<Int> {
+fn Model.sources(self, wine: Int) -> List<Sources> {
   awards = @awards(wine)
-  plain.award(
-    @count(wine, :held),
-    [1, 2, 3].map(heir => {
-      lacking = max(awards[heir - 1] - @count(wine, :with_heir(heir)), 0)
-      Gift { ..@gift(heir, wine), bottles: lacking }
-    }),
-  )
+  needs = [1, 2, 3].map(heir => {
+    lacking = max(awards[heir - 1] - @count(wine, :with_heir(heir)), 0)
+    Gift { ..@gift(heir, wine), bottles: lacking }
+  })
+
+  plain.sources(needs, [1, 2, 3].map(heir => @held(wine, heir).size), @held(wine, none).size)
+}
+
+fn Model.set_aside(self, wine: Int) -> List<Int> {
+  @sources(wine).map(each => each.own + each.unfixed + each.others)
 }
 
 // A wine with no valuation adds nothing.
@@ -162,12 +253,22 @@ fn Model.worth(self, bottles_of: fn(Int) -> Int) -> Int {
 // ## Checking the replies
 
 data SeenWine is Json { id: Int, value_cents: Int }
-data SeenLine is Json { wine: SeenWine, basis: Text, case_number: Int?, bottles: List<Int> }
+
+data SeenLine is Json {
+  wine: SeenWine,
+  basis: Text,
+  case_number: Int?,
+  fixed: Bool,
+  bottles: List<Int>,
+}
+
+data SeenWithdrawal is Json { wine: SeenWine, reason: Text, bottles: List<Int> }
 data SeenGift is Json { wine: SeenWine, promised: Int, awarded: Int }
 data SeenCollected is Json { wine: SeenWine, count: Int }
 
 data SeenList is Json {
   to_collect: List<SeenLine>,
+  withdrawn: List<SeenWithdrawal>,
   gifts: List<SeenGift>,
   collected: List<SeenCollected>,
 }
@@ -187,6 +288,7 @@ fn Model.check_lists(self, estate: Estate) {
     list = json.decode<SeenList>(reply.body)
     @check_lines(list.to_collect)
     @check_gifts(i + 1, list)
+    @check_fixed(i + 1, list)
     @check_account(i + 1, reply, list.to_collect)
     lines.push(list.to_collect)
   }
@@ -214,23 +316,68 @@ fn Model.check_lines(self, lines: [SeenLine]) {
   }
 }
 
-// `lists` has each heir's lines.
+fn Model.check_fixed(self, heir: Int, list: SeenList) {
+  var withdrawn = List<SeenWithdrawal>()
+  for id in wine_ids {
+    wine = SeenWine { id, value_cents: @values.get(id) else continue }
+    lines = list.to_collect.filter(line => line.wine.id == id)
+    (own, unfixed) = (@held(id, heir), @held(id, none))
+    for line in lines {
+      expect line.bottles.all(number => own.has(number) == line.fixed)
+      if line.basis != "gift" {
+        expect line.bottles.all(number => (own + unfixed).has(number))
+      }
+    }
+
+    given = lines.filter(line => line.basis == "gift").flat_map(line => copy line.bottles)
+    expect (given.count(number => own.has(number)), given.count(number => unfixed.has(number)))
+      == (@sources(id)[heir - 1].own, @sources(id)[heir - 1].unfixed)
+
+    missing = @bottles.filter(bottle => {
+      bottle.wine == id
+        and bottle.fixed_to == heir
+        and bottle.fate != :with_heir(heir)
+        and not lines.any(line => line.bottles.has(bottle.number))
+    })
+
+    for reason in ["sold", "lost", "gift"] {
+      bottles =
+        missing.filter(bottle => reason_for(bottle.fate) == reason).map(bottle => bottle.number)
+      if not bottles.is_empty() { withdrawn.push(SeenWithdrawal { wine, reason, bottles }) }
+    }
+  }
+
+  expect list.withdrawn == withdrawn
+}
+
+table reason_for(fate: Fate) -> Str {
+  :sold => "sold"
+  :lost => "lost"
+  else  => "gift"
+}
+
+// `lists` has each heir's lines. The rules on cases are only about the unfixed bottles.
 fn Model.check_cases(self, wine: Int, lists: [List<SeenLine>]) {
   var held = List<Int>(), whole = List<Int>(), splits_any = false, splits_whole = false
+  unfixed = @held(wine, none)
   cased = @bottles.filter(bottle => bottle.wine == wine and bottle.case_number is not none)
   for case_number, found in cased.group_by(bottle => bottle.case_number) {
-    in_case = lists.map(lines => lines.filter(line => line.case_number == case_number))
+    in_case = lists.map(lines => lines.filter(line => {
+      line.case_number == case_number and line.bottles.any(number => unfixed.has(number))
+    }))
+
     is_split_by_gift = in_case.count(lines => not lines.is_empty()) > 1
       and in_case.any(lines => lines.any(line => line.basis == "gift"))
-    held.push(found.count(bottle => bottle.fate is :held))
+    held.push(found.count(bottle => unfixed.has(bottle.number)))
     splits_any = splits_any or is_split_by_gift
-    if found.all(bottle => bottle.fate is :held) {
+    if found.all(bottle => unfixed.has(bottle.number)) {
       whole.push(found.size)
       splits_whole = splits_whole or is_split_by_gift
     }
   }
 
-  (needs, all_held) = (@set_aside(wine).filter(bottles => bottles > 0), @count(wine, :held))
+  (needs, all_held) =
+    (@sources(wine).map(each => each.unfixed).filter(bottles => bottles > 0), unfixed.size)
   if needs.sum() <= all_held - whole.sum() { expect not splits_whole }
   [need] = needs else return
   if plain.make_up(need, held, spare: all_held - held.sum()) { expect not splits_any }
@@ -243,8 +390,9 @@ fn Model.check_wines_at_zero(self, lists: [List<SeenLine>]) {
   parts = plain.split(wines.sum(wine => @to_divide(wine) - @awards(wine).sum()), @shares)
   for i, lines in lists {
     due = parts[i] + wines.sum(wine => @awards(wine)[i] - @count(wine, :with_heir(i + 1)))
-    for_gifts = wines.sum(wine => @set_aside(wine)[i])
-    most = if for_gifts >= due { for_gifts } else { due + 1 }
+    kept = lines.filter(line => wines.has(line.wine.id) and line.fixed and line.basis != "gift")
+    theirs = wines.sum(wine => @set_aside(wine)[i]) + kept.sum(line => line.bottles.size)
+    most = if theirs >= due { theirs } else { due + 1 }
     expect wines.sum(wine => count_of(lines, wine)) <= most
   }
 }
@@ -291,7 +439,12 @@ fn Model.check_account(self, heir: Int, reply: Reply, lines: [SeenLine]) {
   expect reply.text_at("account.name") == heir_names[heir - 1]
 }
 
+data SeenBottle is Json { number: Int, fixed_to: Int? }
+
 fn Model.check_stock(self, estate: Estate) {
+  expect json.decode<List<SeenBottle>>(estate.clerk.get("{estate.path}/bottles").json_at("items"))
+    == @bottles.map(bottle => SeenBottle { number: bottle.number, fixed_to: bottle.fixed_to })
+
   reply = estate.clerk.get("{estate.path}/stock")
   columns: List<Str> = ["held", "sold", "lost", "handed_over"]
   for i, wine in wine_ids {
@@ -392,4 +545,53 @@ test "the lists agree with a plain list, when wines are valued at 0" (actions: A
   set_time_limit(120s)
   opening: List<Action> = [:value(1, 0), :value(2, 0), :find(1, 6), :find(2, 4), :give(3, 1, 2, 1)]
   run_history(opening, [Action.move(8, :with_heir(2))] + actions)
+}
+
+test "the lists agree with a plain list, once they've been fixed" (actions: Actions) {
+  set_time_limit(120s)
+  opening: List<Action> = [
+    :value(1, 999),
+    :value(2, 0),
+    :find(1, 6),
+    :find(1, 4),
+    :find(2, 4),
+    :give(3, 1, 4, 1),
+    :fix_lists,
+  ]
+  run_history(opening, [Action.give(2, 1, 6, 2)] + actions)
+}
+
+test "the lists agree with a plain list, as gifts take fixed bottles and give them back" {
+  set_time_limit(120s)
+  run_history(short_and_unvalued, [
+    // Cy's gift shrinks, and the others' take what he has beyond it.
+    :fix(3, 8),
+    :fix(3, 9),
+    :fix(3, 1),
+    :fix(3, 2),
+    :fix(3, 3),
+    :fix(3, 4),
+    :fix(3, 7),
+    :move(7, :with_heir(3)),
+
+    // With no shares, a bottle still only goes to the heir whose gift has taken it.
+    :set_share(1, 0),
+    :set_share(2, 0),
+    :fix_lists,
+    :move(7, :with_heir(2)),
+    :move(7, :with_heir(1)),
+    :set_share(3, 1),
+    :release(7),
+    :move(7, :held),
+
+    // The lists are fixed, and then more is found.
+    :fix_lists,
+    :move(5, :sold),
+    :crash,
+    :find(1, 6),
+    :fix_lists,
+    :void_find(3),
+    :release_all,
+    :move(5, :held),
+  ])
 }
