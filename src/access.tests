@@ -108,6 +108,25 @@ test "a bottle's number only reaches the caller's own estate" {
   })
 }
 
+test "fixing and releasing only reach the caller's own estate" {
+  with_server(() => {
+    estates = [open_estate(), open_estate("otto")]
+    for i, estate in estates {
+      (_, wine) = (estate.add_heir("heir-{i}", 1), estate.add_wine("Latour"))
+      _ = (estate.value(wine, 100), estate.find(wine, [6]))
+    }
+
+    expect estates[0].fix(1, [1, 2]).int_at("fixed") == 2
+    before = estates[0].collection(estates[0].executor, 1).body
+    other = estates[1]
+    expect other.hand_over(2, [2]).status() == 201
+    expect [other.fix_lists(), other.release([1]), other.release_all()].map(
+      reply => reply.int_at("fixed")
+    ) == [5, 4, 0]
+    expect estates[0].collection(estates[0].executor, 1).body == before
+  })
+}
+
 test "only staff manage accounts, estates and members" {
   with_server(() => {
     estate = open_estate()

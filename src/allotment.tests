@@ -298,3 +298,19 @@ test "a wine is still named in what's withdrawn, once all of it has gone" {
     expect withdrawn(estate, bo) == ["sold {span(7, 12)}"]
   })
 }
+
+test "an estate from before there was fixing has nothing fixed, and can be fixed" {
+  rows: Sql = """
+    insert into estate (name, last_bottle) values ('vera', 2);
+    insert into account (name, role, token_hash) values ('eve', 'member', sha256('eve'));
+    insert into member (estate_id, account_id, part) values (1, 2, 'executor');
+    insert into heir (estate_id, name, share) values (1, 'ann', 1);
+    insert into wine (estate_id, name, value_cents) values (1, 'Latour', 100);
+    insert into bottle (estate_id, number, wine_id) values (1, 1, 1), (1, 2, 1)
+    """
+  scenes.with_upgrade(21, rows, () => {
+    eve = scenes.with_token("eve", "eve")
+    estate = Estate { path: "/estates/1", executor: eve, clerk: eve }
+    expect listed(estate, ann) == ([], [1, 2]) and estate.fix_lists().int_at("fixed") == 2
+  })
+}

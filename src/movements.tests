@@ -274,3 +274,51 @@ test "a proposal that's read during a handover counts each bottle once" {
     expect seen == (0, 600) or seen == (200, 400)
   })
 }
+
+const second_heir: Sql = "insert into heir (estate_id, name, share) values (1, 'bo', 1)"
+
+data SeenBottle is Json { fixed_to: Int? }
+
+// The heir that each bottle is fixed to, or 0.
+fn fixings(estate: Estate) -> List<Int> {
+  items = estate.clerk.get("{estate.path}/bottles").json_at("items")
+  json.decode<List<SeenBottle>>(items).map(bottle => bottle.fixed_to else 0)
+}
+
+test "lists that are fixed during a loss are those from before it, or those from after" {
+  lag = each_lag() * 2  // Fixing the lists takes longer than a movement.
+  with_three_clerks(second_heir, desks => {
+    estate = desks[0]
+    replies = race(2, lag, i => if i == 0 { estate.fix_lists() } else { estate.lose([1, 2]) })
+    expect replies[1].status() == 201
+    ending = (replies[0].int_at("fixed"), fixings(estate))
+    expect ending == (6, [1, 1, 1, 2, 2, 2]) or ending == (4, [0, 0, 1, 1, 2, 2])
+  })
+}
+
+test "a bottle that's fixed to one heir as it's handed to another goes to just one of them" {
+  lag = each_lag()
+  with_three_clerks(second_heir, desks => {
+    estate = desks[0]
+    replies = race(2, lag, i => if i == 0 { estate.fix(2, [1]) } else { estate.hand_over(1, [1]) })
+    ending = (replies[0].status(), replies[1].status(), fixings(estate)[0], departed(estate).size)
+    expect ending == (200, 409, 2, 0) or ending == (409, 201, 0, 1)
+  })
+}
+
+const all_fixed: Sql = "insert into fixing select 1, generate_series(1, 6), 1"
+
+test "a list that's read during a loss has the bottle to collect, or else withdrawn" {
+  lag = each_lag()
+  with_three_clerks(all_fixed, desks => {
+    estate = desks[0]
+    replies = race(2, lag, i => if i == 0 {
+      estate.lose([1])
+    } else {
+      estate.collection(estate.executor, 1)
+    })
+
+    seen = (replies[1].int_at("to_collect.0.bottles.size"), replies[1].int_at("withdrawn.size"))
+    expect seen == (6, 0) or seen == (5, 1)
+  })
+}

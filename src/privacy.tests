@@ -13,11 +13,13 @@ const reads: List<Text> = [
   "heirs/1/collection", "heirs/2/collection", "heirs/3/collection",
 ]
 
-// What a client is sent when they read all of an estate, and try to lose a bottle or void a find.
+// What a client is sent when they read all of an estate, and try to lose a bottle, release one or
+// void a find.
 fn replies_to(client: TestClient, estate: Estate) -> List<(Int, Text)> {
   var replies = reads.map(path => client.get("{estate.path}/{path}"))
   replies.push(client.get("/my/estates"))
   replies.push(client.post("{estate.path}/losses", `{"bottles":[7]}`))
+  replies.push(client.post("{estate.path}/allotment/releases", `{"bottles":[9]}`))
   replies.push(client.post("{estate.path}/movements/2/void", `{"reason":"a guess"}`))
   replies.map(reply => (Int(reply.status()), copy reply.body))
 }
@@ -38,6 +40,7 @@ fn add_bos_legacy(estate: Estate) {
     (estate.executor.post("{estate.path}/heirs", body).int_at("id"), estate.add_wine("Latour"))
   _ = (estate.value(wine, 9000), estate.give(bo, wine, 12, shrink_order: 1))
   _ = (estate.find(wine, [12]), estate.sell([7]), estate.hand_over(bo, [8]))
+  expect estate.fix(bo, [9, 10]).int_at("fixed") == 2
   expect estate.executor.get("{estate.path}/stock").contains(`"held":10,"sold":1`)
 }
 
