@@ -1,14 +1,13 @@
 // The executor fixes bottles to heirs, so that their lists stay put, and releases them again.
 import error
 import json { Json }
-import sql { Row }
 import server/db { Tx }
 import server/http
 import server/row
 import server/verbs { Verbs }
 import ./access { Executor }
 import ./cellar
-import ./movements { Numbers }
+import ./movements { Numbers, Whereabouts }
 
 pub fn add_routes(edit router: http.Router<Text>) {
   router.with(cellar.limits, group => group.change("POST /estates/:estate_id/allotment", fix_lists))
@@ -35,14 +34,14 @@ fn fix_lists(executor: Executor, edit tx: Tx) -> Tally {
 
 fn fix_to_heir(executor: Executor, edit tx: Tx, heir_id: Int, chosen: Chosen) -> Tally {
   _ = error.found(tx.one<Int>("select id from {executor.heirs()} where id = {heir_id}"))
-  movements.require_held(executor.steward(), edit tx, chosen.bottles)
-  require_valued(executor, edit tx, chosen.bottles)
+  bottles = movements.require_held(executor.steward(), edit tx, chosen.bottles)
+  require_valued(executor, edit tx, bottles)
   fix(executor, edit tx, heir_id, chosen.bottles)
   tally(executor, edit tx)
 }
 
 fn release(executor: Executor, edit tx: Tx, chosen: Chosen) -> Tally {
-  movements.require_held(executor.steward(), edit tx, chosen.bottles)
+  _ = movements.require_held(executor.steward(), edit tx, chosen.bottles)
   tx.execute("delete from {executor.fixings()} where number = any({chosen.bottles})")
   tally(executor, edit tx)
 }
@@ -52,14 +51,9 @@ fn release_all(executor: Executor, edit tx: Tx) -> Tally {
   tally(executor, edit tx)
 }
 
-data BottleOfWine is Row { number: Int, wine_id: Int }
-
 // A valuation is never taken away, so every fixed bottle that's held is on some list.
-fn require_valued(executor: Executor, edit tx: Tx, numbers: [Int]) {
+fn require_valued(executor: Executor, edit tx: Tx, bottles: [Whereabouts]) {
   unvalued = Set.of(tx.all<Int>("select id from {executor.wines()} where value_cents is null"))
-  bottles = tx.all<BottleOfWine>(
-    "select number, wine_id from {executor.steward().bottles()} where number = any({numbers}) order by number"
-  )
   if bottles.first_where(bottle => unvalued.has(bottle.wine_id)) is some(bottle) {
     fail error.conflict("bottle {bottle.number} has no valuation", code: "no_valuation")
   }

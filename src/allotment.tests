@@ -1,5 +1,6 @@
 // The numbered cases are those of the ticket that brought in fixing.
 import keys { KeyChecks }
+import sql
 import server/scenarios { Reply, kill, start }
 import ./scenes { Estate, open_estate, with_server }
 

@@ -10,7 +10,6 @@ import server/verbs { Verbs }
 import ./access { Clerk, Movements, Steward }
 import ./cellar
 import ./fields { Name, Note, Paging, max_bottles_moved }
-import ./stock
 
 pub fn add_routes(edit router: http.Router<Text>) {
   router.change("POST /estates/:estate_id/sales", record_sale)
@@ -91,8 +90,8 @@ fn record_handover(clerk: Clerk, edit tx: Tx, new: NewHandover) -> Created<Movem
 
 // All of the bottles leave, or none does.
 fn take_out(clerk: Clerk, edit tx: Tx, numbers: [Int], departure: Departure) -> Movement {
-  require_held(clerk.steward(), edit tx, numbers)
-  if departure.heir_id is some(id) { require_theirs(clerk.steward(), edit tx, numbers, id) }
+  bottles = require_held(clerk.steward(), edit tx, numbers)
+  if departure.heir_id is some(id) { require_theirs(clerk.steward(), edit tx, bottles, id) }
 
   Departure { kind, note, heir_id, proceeds_cents } = departure
   movement = row.required(tx.execute_one<Movement>("""
@@ -125,7 +124,7 @@ fn void_movement(clerk: Clerk, edit tx: Tx, id: Int, voiding: Voiding) -> Moveme
   )
 
   if movement.kind is :found {
-    require_held(clerk.steward(), edit tx, movement.bottles)
+    _ = require_held(clerk.steward(), edit tx, movement.bottles)
     tx.execute(
       "update {clerk.bottles()} set is_struck_off = true where number = any({movement.bottles})"
     )
@@ -140,13 +139,18 @@ fn void_movement(clerk: Clerk, edit tx: Tx, id: Int, voiding: Voiding) -> Moveme
     """))
 }
 
-data Whereabouts is Row { number: Int, left_by: Int? }
+pub data Whereabouts is Row { number: Int, wine_id: Int, left_by: Int?, fixed_to: Int? }
 
-pub fn require_held(steward: Steward, edit tx: Tx, numbers: [Int]) {
+// Each bottle is looked up by itself. Given `number = any(…)` a few times, Postgres can settle on a
+// plan that compares every bottle with every number, in an estate that's newer than its statistics.
+pub fn require_held(steward: Steward, edit tx: Tx, numbers: [Int]) -> List<Whereabouts> {
   error.check(Set.of(numbers).size == numbers.size, "a bottle is listed twice")
-  rows = tx.all<Whereabouts>(
-    "select number, left_by from {steward.bottles()} where number = any({numbers})"
-  )
+  rows = tx.all<Whereabouts>("""
+    select known.*, (select heir_id from {steward.fixings()} where number = known.number) as fixed_to
+    from unnest({numbers}::bigint[]) wanted (number) cross join lateral (
+      select number, wine_id, left_by from {steward.bottles()} where number = wanted.number limit 1
+    ) known
+    """)
   left_by = Map.of(rows, bottle => (bottle.number, bottle.left_by))
   for number in numbers {
     departure = left_by.get(number) else fail error.not_found("the estate has no bottle {number}")
@@ -154,19 +158,19 @@ pub fn require_held(steward: Steward, edit tx: Tx, numbers: [Int]) {
       fail error.conflict("bottle {number} has already left, in movement {id}", code: "not_held")
     }
   }
+
+  rows
 }
 
 // A fixed bottle only goes to the heir whose list it's on, who may be taking it for a gift.
-fn require_theirs(steward: Steward, edit tx: Tx, numbers: [Int], heir_id: Int) {
-  wine_ids = tx.all<Int>("""
-    select distinct wine_id from {stock.bottles(steward)} known
-    where number = any({numbers}) and fixed_to is not null
-    """)
-  if wine_ids.is_empty() { return }
+fn require_theirs(steward: Steward, edit tx: Tx, bottles: [Whereabouts], heir_id: Int) {
+  fixed = bottles.filter(bottle => bottle.fixed_to is not none)
+  if fixed.is_empty() { return }
 
-  wanted = Set.of(numbers)
+  numbers = Set.of(fixed.map(bottle => bottle.number))
+  wine_ids = Set.of(fixed.map(bottle => bottle.wine_id)).keys()
   for listing in cellar.fixed_listings(steward, edit tx, wine_ids) {
-    if listing.heir_id != heir_id and wanted.has(listing.number) {
+    if listing.heir_id != heir_id and numbers.has(listing.number) {
       fail error.conflict("bottle {listing.number} is on another heir's list", code: "not_theirs")
     }
   }
