@@ -2,8 +2,10 @@
 """Runs the built server on an estate with the most bottles and heirs that the quotas allow.
 
 The argument is the number of wines, each of which has a gift. It has to divide 200,000. A second
-estate has as many bottles of one wine, in cases of hundreds of sizes.
+estate has as many bottles of one wine, in cases of hundreds of sizes. Given an argument, it also
+fixes every bottle twice more, which is too slow for the gate.
 """
+import concurrent.futures
 import http.client
 import json
 import os
@@ -18,7 +20,7 @@ connection = http.client.HTTPConnection("127.0.0.1", int(os.environ["PORT"]), ti
 slowest = {}
 
 
-def call(token, method, path, body=None, status=None):
+def call(token, method, path, body=None, status=None, connection=connection):
     began = time.monotonic()
     headers = {"authorization": f"Bearer {token}", "content-type": "application/json"}
     connection.request(method, path, None if body is None else json.dumps(body), headers)
@@ -79,6 +81,69 @@ def open_estate(name):
     return estate, appoint(estate, "executor"), appoint(estate, "clerk")
 
 
+def read_list(estate, clerk, heir):
+    """Returns the bottles to collect, and those that are withdrawn by their reason."""
+    collection = call(clerk, "GET", f"{estate}/heirs/{heir}/collection")
+    withdrawn = {"sold": set(), "lost": set(), "gift": set()}
+    for line in collection["withdrawn"]:
+        withdrawn[line["reason"]].update(line["bottles"])
+    return {number for line in collection["to_collect"] for number in line["bottles"]}, withdrawn
+
+
+def fix_lists_beside_clerks(estate, executor, clerk, numbers):
+    """A clerk loses each of these bottles and voids that, while the executor fixes the lists."""
+    def send(token, path, body=None):
+        own = http.client.HTTPConnection(connection.host, connection.port, timeout=60)
+        return call(token, "POST", f"{estate}/{path}", body, connection=own)
+
+    def lose(number):
+        time.sleep(0.3)
+        send(clerk, f"movements/{send(clerk, 'losses', {'bottles': [number]})['id']}/void", {"reason": "A slip"})
+
+    with concurrent.futures.ThreadPoolExecutor() as pool:
+        clerks = pool.map(lose, numbers)
+        fixed = send(executor, "allotment")["fixed"]
+        list(clerks)
+    return fixed
+
+
+def check_fixing(estate, executor, clerk, heirs, held):
+    """Returns the bottles that are still held."""
+    ann, bo = heirs[1], heirs[-1]
+    proposal = call(executor, "GET", f"{estate}/proposal")
+    anns, bos = (read_list(estate, clerk, heir)[0] for heir in (ann, bo))
+    assert call(executor, "POST", f"{estate}/allotment")["fixed"] == len(held)
+    assert call(executor, "GET", f"{estate}/proposal") == proposal
+
+    call(clerk, "POST", f"{estate}/handovers", {"bottles": sorted(anns)[:MOST_MOVED], "heir_id": bo}, status=409)
+    call(clerk, "POST", f"{estate}/handovers", {"bottles": sorted(anns)[:MOST_MOVED], "heir_id": ann})
+    assert read_list(estate, clerk, bo)[0] == bos
+    payments = [account["payment_cents"] for account in call(executor, "GET", f"{estate}/proposal")["accounts"]]
+    assert payments == [account["payment_cents"] for account in proposal["accounts"]]
+    return sorted(held - set(sorted(anns)[:MOST_MOVED]))
+
+
+def check_refixing(estate, executor, clerk, heirs, held):
+    """Bo is given everything, so the other heirs' gifts have to take their bottles from him."""
+    bo = heirs[-1]
+    for at in range(0, len(held), MOST_MOVED):
+        call(executor, "POST", f"{estate}/heirs/{bo}/allotment", {"bottles": held[at:at + MOST_MOVED]})
+    sold = held[-MOST_MOVED:]
+    call(clerk, "POST", f"{estate}/sales", {"bottles": sold, "proceeds_cents": 1})
+    bos, withdrawn = read_list(estate, clerk, bo)
+    assert withdrawn["sold"] == set(sold) and sorted([*bos, *withdrawn["gift"], *sold]) == held
+    taken = read_list(estate, clerk, heirs[2])[0]
+    assert taken and taken <= withdrawn["gift"]
+
+    # These are of as many wines as a handover can be.
+    call(clerk, "POST", f"{estate}/handovers", {"bottles": sorted(bos)[::20], "heir_id": bo})
+    call(clerk, "POST", f"{estate}/handovers", {"bottles": [min(taken)], "heir_id": heirs[2]})
+    call(executor, "POST", f"{estate}/allotment/releases", {"bottles": sorted(bos)[1::20]})
+    assert call(executor, "DELETE", f"{estate}/allotment")["fixed"] == 0
+    still_held = len(held) - len(sold) - len(sorted(bos)[::20]) - 1
+    assert 0 <= still_held - fix_lists_beside_clerks(estate, executor, clerk, sorted(bos)[1::20][:3]) <= 3
+
+
 def check_quotas():
     estate, executor, clerk = open_estate("A great house")
     heirs = [
@@ -108,6 +173,10 @@ def check_quotas():
         assert collection["account"] == account and held.issuperset(numbers)
         assert sum(values[number] for number in numbers) == account["to_collect_cents"]
         held -= set(numbers)
+
+    held = check_fixing(estate, executor, clerk, heirs, set(values) - set(sold) - set(collected))
+    if len(sys.argv) > 1:
+        check_refixing(estate, executor, clerk, heirs, held)
 
     # The quota of voids has room to undo all of it.
     for movement in reversed(list(read_journal(estate, clerk))):

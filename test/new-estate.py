@@ -14,6 +14,7 @@ import time
 
 MOST_SECONDS = 8  # A request takes under a second, and a bad plan takes it to its limit of 30.
 ADMIN, CLERK = "the admin's token for this script", "the clerk's token for this script"
+EXECUTOR = "the executor's token for this script"
 ESTATE = 3001
 connection = http.client.HTTPConnection("127.0.0.1", int(os.environ["PORT"]), timeout=60)
 
@@ -23,18 +24,22 @@ ROWS = f"""
     alter table wine set (autovacuum_enabled = false);
     alter table bottle set (autovacuum_enabled = false);
     alter table movement set (autovacuum_enabled = false);
+    alter table fixing set (autovacuum_enabled = false);
 
     insert into estate (name, last_bottle) select 'Old', 3 from generate_series(1, {ESTATE - 1});
     insert into wine (estate_id, name) select id, 'Port' from estate;
     insert into movement (estate_id, kind, bottles, wine_id, note, recorded_by)
       select estate_id, 'found', array[1, 2, 3], id, '', 1 from wine;
     insert into bottle (estate_id, number, wine_id) select estate_id, generate_series(1, 3), id from wine;
-    analyze wine, bottle, movement;
-
     insert into estate (name, last_bottle) values ('New', 100000);
+    insert into heir (estate_id, name, share) select id, 'Ann', 1 from estate order by id desc;
+    insert into fixing select estate_id, number, heir.id from bottle join heir using (estate_id);
+    analyze wine, bottle, movement, fixing;
+
     insert into account (name, role, token_hash) values ('Carl', 'member', sha256($${CLERK}$$));
     insert into member (estate_id, account_id, part) values ({ESTATE}, 2, 'clerk');
-    insert into heir (estate_id, name, share) values ({ESTATE}, 'Ann', 1);
+    insert into account (name, role, token_hash) values ('Eve', 'member', sha256($${EXECUTOR}$$));
+    insert into member (estate_id, account_id, part) values ({ESTATE}, 3, 'executor');
     insert into wine (estate_id, name, value_cents)
       select {ESTATE}, 'Wine ' || n, 100 from generate_series(1, 2000) n;
     with handover as (
@@ -47,9 +52,9 @@ ROWS = f"""
 """
 
 
-def call(method, path, body=None):
+def call(method, path, body=None, token=CLERK):
     began = time.monotonic()
-    headers = {"authorization": f"Bearer {CLERK}", "content-type": "application/json"}
+    headers = {"authorization": f"Bearer {token}", "content-type": "application/json"}
     connection.request(method, f"/estates/{ESTATE}/{path}", body and json.dumps(body), headers)
     reply = connection.getresponse()
     text = reply.read()
@@ -73,6 +78,17 @@ def wait_for_server():
 def check():
     wait_for_server()
     subprocess.run(["psql", "-qX", os.environ["DATABASE_URL"], "-c", ROWS], check=True)
+    check_reads()
+    check_movements(are_fixed=False)
+
+    assert call("POST", "allotment", token=EXECUTOR)["fixed"] == 80_000
+    check_reads()
+    check_movements(are_fixed=True)
+    assert call("POST", "allotment/releases", {"bottles": list(range(1, 50_000, 5))}, EXECUTOR)["fixed"] == 70_000
+    assert call("DELETE", "allotment", token=EXECUTOR)["fixed"] == 0
+
+
+def check_reads():
     assert call("GET", "proposal")["accounts"][0]["collected_cents"] == 2_000_000
     assert call("GET", "heirs/1/collection")["account"]["to_collect_cents"] == 8_000_000
     assert call("GET", "stock")["items"][-1]["handed_over"] == 10
@@ -83,7 +99,11 @@ def check():
     ]:
         assert len(call("GET", listing)["items"]) == count, listing
 
+
+def check_movements(are_fixed):
     find = call("POST", "finds", {"wine_id": ESTATE, "loose": 10_000})
+    if are_fixed:
+        call("POST", "heirs/1/allotment", {"bottles": find["loose"]}, EXECUTOR)
     for route, terms in [("sales", {"proceeds_cents": 1}), ("losses", {}), ("handovers", {"heir_id": 1})]:
         departure = call("POST", route, {"bottles": find["loose"], **terms})
         call("POST", f"movements/{departure['id']}/void", {"reason": "A slip"})
