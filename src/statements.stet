@@ -193,10 +193,14 @@ fn joined(take lines: List<Line>) -> List<Line> {
 
   lines.sort_by(line => line.key())
   var all = List<Line>()
-  for line in take lines {
-    if edit all.last() is some(last) and last.key() == line.key() and last.wine == line.wine {
-      last.bottles.append(line.bottles)
-      last.bottles.sort()
+  for at, line in lines {
+    invariant value_of(all) == value_of(lines[..at])
+
+    if all.last() is some(last) and last.key() == line.key() and last.wine == line.wine {
+      both = Line { ..line, bottles: (last.bottles + line.bottles).sorted() }
+      prove both.bottles.size == last.bottles.size + line.bottles.size
+      prove value_of([both]) == value_of([last]) + value_of([line])
+      all[all.size - 1] = both
     } else {
       all.push(line)
     }

@@ -1,4 +1,5 @@
-// Proves that who has collected what changes nobody's entitlement, by so much as a cent.
+// Proves that who has collected what changes nobody's entitlement, by so much as a cent. Nor does
+// which bottles are fixed, since the proof only asks how many there are.
 part of proposal
 
 pub proof fn handovers_change_no_entitlement(weights: [Int], before: [Wine], after: [Wine]) {

@@ -16,8 +16,7 @@ pub type Lot {
   pub readonly value: BottleValue,
   pub readonly case_number: Int?,
   pub readonly bottles: List<Int>,
-  // Some bottle of the case is no longer held, or only some are fixed.
-  pub readonly has_gaps: Bool,
+  pub readonly has_gaps: Bool,  // Some of the case has left, or only some of it is fixed.
   pub readonly fixed_to: Size?,
 
   // For the unfixed part of a case, the heir who has all of its fixed bottles, if just one does.
@@ -25,6 +24,15 @@ pub type Lot {
   pub readonly takers: List<Taker> = [],
 }
   claim @takers.size <= @bottles.size
+
+  // A fixed bottle only goes to another heir as a gift.
+  claim every taker in @takers {
+    taker.basis is :gift or not is_anothers(@fixed_to, taker.heir)
+  }
+
+pub spec fn is_anothers(fixed_to: Size?, heir: Int) -> Bool {
+  fixed_to is some(owner) and owner != heir
+}
 
 pub fn Lot.new(
   wine_id: Int,
@@ -78,6 +86,9 @@ pub spec fn Lot.given(self, heir: Int) -> Int {
 // How many bottles aren't set aside for a gift.
 pub spec fn Lot.spare(self) -> Int { @bottles.size - @takers.count(taker => taker.basis is :gift) }
 
+// How many bottles go to someone other than the heir that they're fixed to.
+pub spec fn Lot.diverted(self) -> Int { @takers.count(taker => is_anothers(@fixed_to, taker.heir)) }
+
 // The value of one bottle, or of a quarter of the case if that's more.
 pub spec fn Lot.most_overshoot(self) -> Int {
   if @case_number is none { @value } else { max(@value, @value * @bottles.size / 4) }
@@ -85,6 +96,9 @@ pub spec fn Lot.most_overshoot(self) -> Int {
 
 pub fn Lot.allot(edit self, taker: Taker, count: Int) {
   require 0 <= count <= @free()
+  proved require count == 0 or taker.basis is :gift or not is_anothers(@fixed_to, taker.heir)
+  claim @diverted()
+    == (old self).diverted() + if is_anothers(@fixed_to, taker.heir) { count } else { 0 }
   claim @free() == (old self).free() - count
   claim every heir: Int {
     @taken_by(heir) == (old self).taken_by(heir) + if heir == taker.heir { count } else { 0 }
@@ -119,13 +133,16 @@ pub spec fn free(lots: [Lot]) -> Int { lots.sum(lot => lot.free()) }
 pub spec fn taken_by(lots: [Lot], heir: Int) -> Int { lots.sum(lot => lot.taken_by(heir)) }
 
 // All that's known of a held bottle, apart from who is to get it.
-pub spec data Bottle { number: Int, wine_id: Int, value: Int, case_number: Int? }
+pub spec data Bottle { number: Int, wine_id: Int, value: Int, case_number: Int?, fixed_to: Size? }
 
 // How many times a bottle is in the lots.
 pub spec fn copies(lots: [Lot], bottle: Bottle) -> Int { lots.sum(lot => lot.copies(bottle)) }
 
 pub spec fn Lot.copies(self, bottle: Bottle) -> Int {
-  if @wine_id == bottle.wine_id and @value == bottle.value and @case_number == bottle.case_number {
+  if @wine_id == bottle.wine_id
+      and @value == bottle.value
+      and @case_number == bottle.case_number
+      and @fixed_to == bottle.fixed_to {
     @bottles.count(number => number == bottle.number)
   } else {
     0
@@ -163,6 +180,28 @@ pub spec fn spare(lots: [Lot], wine_id: Int) -> Int {
   lots.sum(lot => if lot.wine_id == wine_id { lot.spare() } else { 0 })
 }
 
+// The bottles of a wine that gifts have taken from the heirs that they're fixed to.
+pub spec fn diverted(lots: [Lot], wine_id: Int) -> Int {
+  lots.sum(lot => if lot.wine_id == wine_id { lot.diverted() } else { 0 })
+}
+
+pub spec fn spare_unfixed(lots: [Lot], wine_id: Int) -> Int {
+  lots.sum(lot => if lot.wine_id == wine_id and lot.fixed_to is none { lot.spare() } else { 0 })
+}
+
+// No gift takes a bottle that's fixed to another heir, while an unfixed one goes to the remainder.
+pub spec fn diverts_last(lots: [Lot], wine_id: Int) -> Bool {
+  diverted(lots, wine_id) == 0 or spare_unfixed(lots, wine_id) == 0
+}
+
+pub spec fn are_fixed(lots: [Lot]) -> Bool {
+  every lot in lots { lot.fixed_to is not none }
+}
+
+pub spec fn are_unfixed(lots: [Lot]) -> Bool {
+  every lot in lots { lot.fixed_to is none }
+}
+
 // None of the remainder has been allotted yet.
 pub spec fn has_only_gifts(lots: [Lot]) -> Bool {
   every lot in lots { lot.spare() == lot.free() }
@@ -182,5 +221,7 @@ pub proof fn all_taken_are_given(lots: [Lot]) {
 // Some bottles may have been set aside for gifts, but that's all.
 pub spec fn only_gives(old_lots: [Lot], lots: [Lot]) -> Bool {
   (not has_only_gifts(old_lots) or has_only_gifts(lots))
+    and (not are_fixed(old_lots) or are_fixed(lots))
+    and (not are_unfixed(old_lots) or are_unfixed(lots))
     and every id: Int { not are_of_wine(old_lots, id) or are_of_wine(lots, id) }
 }

@@ -1,5 +1,5 @@
 // Chooses which of a wine's unfixed bottles go to its gifts.
-import ./lots { Bottle, Lot, Taker, copies, free, only_gives, taken_by, total_value }
+import ./lots { Bottle, Lot, Taker, copies, diverted, free, only_gives, taken_by, total_value }
 import ./totals { Totals }
 
 pub data Pick { heir: Size, bottles: Size }
@@ -64,15 +64,22 @@ pub fn pick(edit stock: List<Lot>, take picks: List<Pick>, edit room: List<Int>)
   for lot in stock {
     if lot.keeper(room) is some(heir) { room[heir] -= lot.value * lot.free() }
   }
-
-  prove total(picks) == 0
-  prove every each in picks { each.bottles == 0 }
-  prove every heir: Int { wanted(picks, heir) == 0 }
 }
 
 // Uses up each lot in turn, until the picks are filled.
 pub fn fill_in_order(edit stock: List<Lot>, edit picks: List<Pick>) {
+  proved require total(picks) <= free(stock)
+  claim total(picks) == 0 and every heir: Int { wanted(picks, heir) == 0 }
+  claim is_moved(old stock, old picks, stock, picks) and only_gives(old stock, stock)
+  claim if total(old picks) == 0 {
+    every id: Int { diverted(stock, id) == diverted(old stock, id) }
+  }
+
   for i in 0..stock.size {
+    invariant if total(old picks) == 0 {
+      total(picks) == 0 and every id: Int { diverted(stock, id) == diverted(old stock, id) }
+    }
+
     invariant is_moved(old stock, old picks, stock, picks) and only_gives(old stock, stock)
     invariant total(picks) == 0 or every j in 0..i { stock[j].free() == 0 }
 
@@ -80,10 +87,17 @@ pub fn fill_in_order(edit stock: List<Lot>, edit picks: List<Pick>) {
       invariant is_moved(old stock, old picks, stock, picks) and only_gives(old stock, stock)
       invariant total(picks) == 0 or every j in 0..i { stock[j].free() == 0 }
       invariant stock[i].free() == 0 or total(picks[..at]) == 0
+      invariant if total(old picks) == 0 {
+        total(picks) == 0 and every id: Int { diverted(stock, id) == diverted(old stock, id) }
+      }
 
       fill(edit picks[at], edit stock[i])
     }
   }
+
+  prove total(picks) == 0
+  prove every each in picks { each.bottles == 0 }
+  prove every heir: Int { wanted(picks, heir) == 0 }
 }
 
 pub spec fn total(picks: [Pick]) -> Int { picks.sum(each => each.bottles) }
@@ -92,13 +106,8 @@ pub spec fn wanted(picks: [Pick], heir: Int) -> Int {
   picks.sum(each => if each.heir == heir { each.bottles } else { 0 })
 }
 
-pub proof fn each_is_wanted(picks: [Pick], at: Int) {
-  require 0 <= at < picks.size
-  claim wanted(picks, picks[at].heir) >= picks[at].bottles
-}
-
 // Whatever the picks no longer want has been allotted to their heirs, and nothing else has changed.
-spec fn is_moved(old_stock: [Lot], old_picks: [Pick], stock: [Lot], picks: [Pick]) -> Bool {
+pub spec fn is_moved(old_stock: [Lot], old_picks: [Pick], stock: [Lot], picks: [Pick]) -> Bool {
   free(stock) - total(picks) == free(old_stock) - total(old_picks)
     and every heir: Int {
       taken_by(stock, heir) + wanted(picks, heir)

@@ -3,8 +3,8 @@ part handovers
 
 import ./gifts { Stake }
 import ./lots {
-  Bottle, BottleValue, Lot, are_of_wine, copies, free_value, given, has_only_gifts, spare,
-  total_value, value_given, value_kept, value_taken_by,
+  Bottle, BottleValue, Lot, are_of_wine, copies, diverted, diverts_last, free_value, is_anothers,
+  spare_unfixed, given, has_only_gifts, spare, total_value, value_given, value_kept, value_taken_by,
 }
 import ./remainder
 import ./shares
@@ -41,6 +41,9 @@ pub fn propose(weights: [Int], wines: [Wine]) -> Proposal {
 
   // Nobody gets a wine as part of the remainder while a gift of it lacks a bottle.
   claim every at, wine in wines { come_first(result.outcomes[at], wine, result.stock) }
+
+  // A Lot only lets a gift take another heir's bottle. None does while an unfixed one is spare.
+  claim every wine in wines { diverts_last(result.stock, wine.id) }
 
   // The remainder is the value of the bottles that nobody was promised, and it goes by the shares.
   claim result.accounts.sum(account => account.remainder) == remainder_value(wines)
@@ -134,12 +137,14 @@ spec fn honors_gifts(outcomes: [List<Outcome>], wines: [Wine]) -> Bool {
 // aside. It has to be exact, or an heir could open a case and then not get the rest of it.
 fn room_in(take remainders: List<Int>, wines: [Wine]) -> List<Int> {
   for wine in wines {
-    plan = gifts.plan(wine.stock, wine.stakes, collected_by_others: 0)
-    for lot in plan.fixed {
+    var fixed = wine.stock.filter(lot => lot.fixed_to is not none)
+    unfixed = wine.stock.sum(lot => lot.free()) - fixed.sum(lot => lot.free())
+    (fillings, _) = gifts.plan(edit fixed, unfixed, wine.stakes, collected_by_others: 0)
+    for lot in fixed {
       if lot.fixed_to is some(heir) { remainders[heir] -= wine.value * lot.free() }
     }
 
-    for i, filling in plan.fillings {
+    for i, filling in fillings {
       Stake { heir, collected, .. } = wine.stakes[i]
       remainders[heir] += wine.value * (filling.awarded - filling.reserved - collected)
     }
@@ -156,6 +161,7 @@ fn fill_gifts(wines: [Wine], take room: List<Int>) -> (List<List<Outcome>>, List
 
   claim honors_gifts(result.0, wines)
   claim every at, wine in wines { come_first(result.0[at], wine, result.1) }
+  claim every wine in wines { diverts_last(result.1, wine.id) }
   claim has_only_gifts(result.1)
   claim value_after_gifts(wines, result.0, result.1) == remainder_value(wines)
   claim every bottle: Bottle {
@@ -166,11 +172,16 @@ fn fill_gifts(wines: [Wine], take room: List<Int>) -> (List<List<Outcome>>, List
   for at, wine in wines {
     // Each wine has an id of its own, so its lots can't disturb the gifts of those before it.
     invariant every i in 0..at { come_first(outcomes[i], wines[i], all_stock) }
+    invariant every i in 0..at { diverts_last(all_stock, wines[i].id) }
     invariant every lot in all_stock { at > 0 and lot.wine_id <= wines[at - 1].id }
     invariant value_after_gifts(wines[..at], outcomes, all_stock) == remainder_value(wines[..at])
 
     (filled, stock) = wine.fill_gifts(edit room)
     proof other_wines_dont_matter(filled, wine, stock, all_stock)
+    prove diverted(all_stock, wine.id) == 0 and spare_unfixed(all_stock, wine.id) == 0
+    prove every i in 0..at {
+      diverted(stock, wines[i].id) == 0 and spare_unfixed(stock, wines[i].id) == 0
+    }
 
     outcomes.push(filled)
     all_stock.append(stock)

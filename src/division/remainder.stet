@@ -1,11 +1,37 @@
 // Allots the bottles that the gifts have left.
-import ./lots { Bottle, Lot, Taker, copies, free_value, given, spare, value_given, value_taken_by }
+import ./lots {
+  Bottle, Lot, Taker, copies, diverted, free_value, given, has_only_gifts, spare, spare_unfixed,
+  value_given, value_kept, value_taken_by,
+}
 
 // A fixed bottle that no gift has taken goes to its heir, whatever they're owed.
 pub fn keep_fixed(edit stock: List<Lot>, edit owed: List<Int>) {
-  for edit lot in stock {
-    if lot.fixed_to is some(heir) { give_rest(edit lot, heir, edit owed) }
+  proved require owed.sum() == free_value(stock) and has_only_gifts(stock)
+  claim every bottle: Bottle { copies(stock, bottle) == copies(old stock, bottle) }
+  claim owed.sum() == free_value(stock)
+  claim keeps_gifts(old stock, stock)
+  claim is_charged(old stock, old owed, stock, owed)
+  claim has_placed_fixed(stock)
+  claim every heir in 0..owed.size { owed[heir] == (old owed)[heir] - value_kept(old stock, heir) }
+
+  for i in 0..stock.size {
+    invariant every bottle: Bottle { copies(stock, bottle) == copies(old stock, bottle) }
+    invariant owed.sum() == free_value(stock)
+    invariant keeps_gifts(old stock, stock)
+    invariant is_charged(old stock, old owed, stock, owed)
+    invariant has_placed_fixed(stock[..i])
+    invariant stock.size == (old stock).size
+      and every j in i..stock.size { identical(stock[j], (old stock)[j]) }
+    invariant every heir in 0..owed.size {
+      owed[heir] == (old owed)[heir] - value_kept((old stock)[..i], heir)
+    }
+
+    if stock[i].fixed_to is some(heir) { give_rest(edit stock[i], heir, edit owed) }
   }
+}
+
+spec fn has_placed_fixed(stock: [Lot]) -> Bool {
+  every lot in stock { lot.fixed_to is none or lot.free() == 0 }
 }
 
 // `owed` is the value that each heir should still get. What's left of it afterward is paid in cash.
@@ -15,6 +41,7 @@ pub fn keep_fixed(edit stock: List<Lot>, edit owed: List<Int>) {
 // bottles go, each to whoever is owed most, so that the cheap ones are left to close the gaps.
 pub fn divide(edit stock: List<Lot>, edit owed: List<Int>, shares: [Int]) {
   proved require owed.size == shares.size > 0 and owed.sum() == free_value(stock)
+  proved require has_placed_fixed(stock)
   claim every lot in stock { lot.free() == 0 }
   claim every bottle: Bottle { copies(stock, bottle) == copies(old stock, bottle) }
   claim owed.sum() == 0
@@ -30,12 +57,23 @@ pub fn divide(edit stock: List<Lot>, edit owed: List<Int>, shares: [Int]) {
     invariant is_charged(old stock, old owed, stock, owed)
     invariant spares_the_paid(old owed, owed)
     invariant limits_debts(stock, old owed, owed)
+    invariant has_placed_fixed(stock)
 
     complete_case(edit stock[i], edit owed)
   }
 
   // These come second, since a gift only opened its case because its heir had room for the rest.
-  for i in 0..stock.size { complete_fixed_case(edit stock[i], edit owed) }
+  for i in 0..stock.size {
+    invariant every bottle: Bottle { copies(stock, bottle) == copies(old stock, bottle) }
+    invariant owed.sum() == free_value(stock)
+    invariant keeps_gifts(old stock, stock)
+    invariant is_charged(old stock, old owed, stock, owed)
+    invariant spares_the_paid(old owed, owed)
+    invariant limits_debts(stock, old owed, owed)
+    invariant has_placed_fixed(stock)
+
+    complete_fixed_case(edit stock[i], edit owed)
+  }
 
   stock.sort_by(lot => -piece_value(lot))
   for i in 0..stock.size {
@@ -46,6 +84,7 @@ pub fn divide(edit stock: List<Lot>, edit owed: List<Int>, shares: [Int]) {
     invariant is_charged(old stock, old owed, stock, owed)
     invariant spares_the_paid(old owed, owed)
     invariant limits_debts(stock, old owed, owed)
+    invariant has_placed_fixed(stock)
 
     prove every lot in stock { lot.value * lot.free() >= 0 }
     divide_lot(edit stock[i], edit owed, shares)
@@ -57,6 +96,9 @@ pub spec fn keeps_gifts(old_stock: [Lot], stock: [Lot]) -> Bool {
     and (every id: Int {
       every heir: Int { given(stock, id, heir) == given(old_stock, id, heir) }
     })
+    and (every id: Int { diverted(stock, id) == diverted(old_stock, id) })
+    and (every id: Int { spare_unfixed(stock, id) == spare_unfixed(old_stock, id) })
+    and (every heir: Int { value_kept(stock, heir) == value_kept(old_stock, heir) })
     and every heir: Int { value_given(stock, heir) == value_given(old_stock, heir) }
 }
 
@@ -86,15 +128,21 @@ pub spec fn is_small_debt(debt: Int, stock: [Lot]) -> Bool {
 }
 
 fn complete_case(edit lot: Lot, edit owed: List<Int>) {
+  proved require has_placed_fixed([lot])
+
   if lot.keeper(owed) is some(heir) { give_rest(edit lot, heir, edit owed) }
 }
 
 fn complete_fixed_case(edit lot: Lot, edit owed: List<Int>) {
+  proved require has_placed_fixed([lot])
+
   heir = lot.begun_by else return
   if 0 < lot.value * lot.free() <= owed[heir] { give_rest(edit lot, heir, edit owed) }
 }
 
 fn give_rest(edit lot: Lot, heir: Size, edit owed: List<Int>) {
+  proved require lot.free() == 0 or not lots.is_anothers(lot.fixed_to, heir)
+
   owed[heir] -= lot.value * lot.free()
   lot.allot(Taker { heir, basis: :remainder }, lot.free())
 }
@@ -106,6 +154,8 @@ fn piece_value(lot: Lot) -> Int {
 
 fn divide_lot(edit lot: Lot, edit owed: List<Int>, shares: [Int]) {
   proved require owed.size == shares.size > 0 and owed.sum() >= lot.value * lot.free()
+  proved require has_placed_fixed([lot])
+  claim lot.fixed_to == old lot.fixed_to and lot.diverted() == (old lot).diverted()
   claim lot.free() == 0 and lot.bottles == old lot.bottles and lot.value == old lot.value
   claim lot.wine_id == old lot.wine_id and lot.case_number == old lot.case_number
   claim lot.spare() == (old lot).spare()

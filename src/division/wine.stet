@@ -2,8 +2,8 @@
 import ./abatement { is_abated, keeps_order, keeps_proportion }
 import ./gifts { Filling, Stake }
 import ./lots {
-  Bottle, BottleValue, Lot, are_of_wine, copies, free, given, has_only_gifts, spare, taken_by,
-  total_value,
+  Bottle, BottleValue, Lot, are_of_wine, copies, diverted, diverts_last, free, given,
+  has_only_gifts, spare, taken_by, total_value,
 }
 
 // `stock` has the wine's held bottles, none of which is allotted yet. It has to have some value, or
@@ -90,6 +90,7 @@ pub fn Wine.fill_gifts(self, edit room: List<Int>) -> (List<Outcome>, List<Lot>)
   claim shrink_fairly(result.0, self)
   claim count_collected(result.0)
   claim come_first(result.0, self, result.1)
+  claim diverts_last(result.1, @id)
   claim has_only_gifts(result.1) and are_of_wine(result.1, @id)
   claim every bottle: Bottle { copies(result.1, bottle) == copies(@stock, bottle) }
   claim total_value(result.1) + @collected_value() - awarded_value(result.0) == @remainder_value()
@@ -118,6 +119,7 @@ pub fn Wine.fill_gifts(self, edit room: List<Int>) -> (List<Outcome>, List<Lot>)
 
   // Only this wine's gifts have been allotted, so what's taken is given, and what's free is spare.
   prove has_only_gifts(@stock) and are_of_wine(@stock, @id)
+  prove diverted(@stock, @id) == 0
   prove has_only_gifts(stock) and are_of_wine(stock, @id)
   proof lots.all_taken_are_given(stock)
   prove every heir: Int { taken_by(@stock, heir) == 0 }
