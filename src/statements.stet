@@ -198,8 +198,6 @@ fn joined(take lines: List<Line>) -> List<Line> {
 
     if all.last() is some(last) and last.key() == line.key() and last.wine == line.wine {
       both = Line { ..line, bottles: (last.bottles + line.bottles).sorted() }
-      prove both.bottles.size == last.bottles.size + line.bottles.size
-      prove value_of([both]) == value_of([last]) + value_of([line])
       all[all.size - 1] = both
     } else {
       all.push(line)

@@ -25,9 +25,9 @@ pub fn pick(edit stock: List<Lot>, take picks: List<Pick>, edit room: List<Int>)
   stock.sort_by(lot => (lot.is_case(), -lot.free(), not lot.is_whole_case()))
   if only_unfilled(picks) is some(at) {
     Pick { heir, bottles } = picks[at]
+    prove is_moved(old stock, old picks, stock, picks)  // This step saves a long search.
 
-    // Given a choice, it takes the rest of a case that's partly its heir's, and leaves other
-    // heirs'.
+    // Given a choice, it takes the rest of its own heir's partly fixed case, and not another's.
     stock.sort_by(lot => (lot.is_case(), lot.begun_by != heir, lot.begun_by is not none))
     for i in cases_for_only_gift(stock, bottles, room[heir]) {
       invariant is_moved(old stock, old picks, stock, picks) and only_gives(old stock, stock)

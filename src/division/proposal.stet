@@ -172,7 +172,6 @@ fn fill_gifts(wines: [Wine], take room: List<Int>) -> (List<List<Outcome>>, List
   for at, wine in wines {
     // Each wine has an id of its own, so its lots can't disturb the gifts of those before it.
     invariant every i in 0..at { come_first(outcomes[i], wines[i], all_stock) }
-    invariant every i in 0..at { diverts_last(all_stock, wines[i].id) }
     invariant every lot in all_stock { at > 0 and lot.wine_id <= wines[at - 1].id }
     invariant value_after_gifts(wines[..at], outcomes, all_stock) == remainder_value(wines[..at])
 
