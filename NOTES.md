@@ -44,9 +44,10 @@
 - A bottle that was collected early counts at its wine's latest valuation, as every other bottle does.
 - A wine with no valuation is left out of the division, with its gifts and its handovers. The proposal
   and every collection list name it.
-- The rest of the remainder goes out from the most valuable case or loose bottle down, each to whoever
+- The rest of the unfixed remainder goes out from the most valuable case or loose bottle down, each to whoever
   is owed most. A tie goes to the larger share. What's left of a case still counts as a case.
-- The remainder splits a case, whole or opened, only if no heir is still owed three quarters of its value.
+- The remainder splits the unfixed bottles of a case, whole or opened, only if no heir is still owed
+  three quarters of their value.
 - A proposal isn't saved, and reserves nothing. Any change to the estate can move every unfixed bottle,
   even an heir's collecting exactly their list. The service doesn't record the cash being paid.
 - A fixed bottle stays with its heir however much that leaves them to pay, and counts as already
@@ -66,6 +67,7 @@
 - `withdrawn` has one line for each wine and reason. A bottle drops out of it once it's back on the
   list, released or fixed to someone else, and if its find is voided.
 - The journal doesn't record fixing or releasing.
+- A list has one line for each wine, case, basis and value of `fixed`.
 - A movement takes all of its bottles or none. One that has already left is a 409, `not_held`.
 - A movement is never edited or deleted, only voided, once. Voiding a sale, a loss or a handover puts
   its bottles back. A find can be voided while all of its bottles are held, which strikes them off.
