@@ -25,7 +25,6 @@ pub fn pick(edit stock: List<Lot>, take picks: List<Pick>, edit room: List<Int>)
   stock.sort_by(lot => (lot.is_case(), -lot.free(), not lot.is_whole_case()))
   if only_unfilled(picks) is some(at) {
     Pick { heir, bottles } = picks[at]
-    prove is_moved(old stock, old picks, stock, picks)  // This step saves a long search.
 
     // Given a choice, it takes the rest of its own heir's partly fixed case, and not another's.
     stock.sort_by(lot => (lot.is_case(), lot.begun_by != heir, lot.begun_by is not none))
