@@ -1,12 +1,10 @@
 # Notes
 
 ## Open questions
-- Should the rest of a partly fixed case follow its fixed bottles? The ticket says that those count as
-  already allotted, so it does, as the rest of a case follows a gift: if they're all fixed to one heir,
-  who is owed the rest's value. Otherwise it would go to whoever is owed most, and split more cases.
-- Should fixing the lists again keep a record of a bottle that a gift has taken from another heir? It's
-  fixed to the gift's heir, like any listed bottle. So it no longer returns, and it drops out of the
-  first heir's `withdrawn`, whether or not they've read that.
+- Should the executor be able to take back the valuation of a wine that has held bottles fixed to heirs?
+  That would take them off their lists, against rule 10. So it's a 409, `still_fixed`, until the executor
+  releases them, and released bottles may go to other heirs. If rule 10 gave way instead, they could stay
+  fixed, off the lists, and return with the next valuation.
 
 ## Rules that must always hold
 1. Every bottle is held, sold, lost or handed over, exactly once.
@@ -15,9 +13,9 @@
    wine runs short, and then in the executor's order.
 4. Bottles that I collect early count toward my entitlement, and change nobody's entitlement.
 5. My bottles and my payment come to exactly my entitlement, and the payments add up to exactly zero.
-6. Only clerks record movements, and only the executor enters valuations, gifts and shares, and fixes
-   or releases bottles. An heir sees only their own list, and nobody sees into an estate that they have
-   no part in.
+6. Only clerks record movements, and only the executor enters valuations, gifts and shares, takes a
+   valuation back, and fixes or releases bottles. An heir sees only their own list, and nobody sees into
+   an estate that they have no part in.
 7. When mine is a wine's only gift, the unfixed bottles that it takes split no case if they needn't, and
    no whole case if an opened one would do. A partly fixed case counts as an opened one of what's unfixed.
 8. Which bottles are chosen changes nobody's entitlement, and nor does fixing or releasing them.
@@ -26,6 +24,8 @@
     moves it, or a gift runs out of other bottles.
 11. While every listed bottle is fixed to the heir whose list it's on, collecting changes nobody's
     payment, and moves no other bottle.
+12. A wine whose valuation has been taken back counts in nobody's figures until it's valued again.
+13. If a valuation is taken back, and then the same one is entered, every list and payment is as it was.
 
 ## Other rules
 - Bottles of one wine are interchangeable and have one value, so each vintage and size is its own wine.
@@ -42,8 +42,12 @@
   is made up in other bottles or in cash, at the expense of the heir who collected. For a wine that's
   valued at 0, it's only made up in other such bottles.
 - A bottle that was collected early counts at its wine's latest valuation, as every other bottle does.
-- A wine with no valuation is left out of the division, with its gifts and its handovers. The proposal
-  and every collection list name it.
+- A wine with no valuation is left out of the division, with its gifts and its handovers, and out of
+  `withdrawn`. The proposal and every collection list name it, unless it has no gift and no bottle that's
+  held or handed over.
+- Fixed bottles that have left don't stop a valuation from being taken back. If a void then puts one back,
+  it's still fixed, but on no list until the next valuation. It can only be handed to the heir whose list
+  it would then be on.
 - The rest of the unfixed remainder goes out from the most valuable case or loose bottle down, each to whoever
   is owed most. A tie goes to the larger share. What's left of a case still counts as a case.
 - The remainder splits the unfixed bottles of a case, whole or opened, only if no heir is still owed
@@ -52,6 +56,10 @@
   even an heir's collecting exactly their list. The service doesn't record the cash being paid.
 - A fixed bottle stays with its heir however much that leaves them to pay, and counts as already
   allotted when the unfixed ones go out.
+- The rest of a partly fixed case follows its fixed bottles, if they're all fixed to one heir, who is owed
+  the rest's value.
+- Fixing the lists again fixes a bottle that a gift has taken from another heir to the gift's heir. It no
+  longer returns, and it drops out of the first heir's `withdrawn`, whether or not they've read that.
 - A gift takes its heir's fixed bottles, then unfixed ones, then those that are fixed to others beyond
   their own gifts. So a gift that shrinks first still keeps the fixed bottles that it needs. If that
   can't fill every gift, the shrink order is applied to what each still lacks.
@@ -66,7 +74,7 @@
   with all the others, since naming a bottle that has left is a 409, `not_held`.
 - `withdrawn` has one line for each wine and reason. A bottle drops out of it once it's back on the
   list, released or fixed to someone else, and if its find is voided.
-- The journal doesn't record fixing or releasing.
+- The journal doesn't record fixing, releasing or valuations, so a figure that's taken back isn't kept.
 - A list has one line for each wine, case, basis and value of `fixed`.
 - A movement takes all of its bottles or none. One that has already left is a 409, `not_held`.
 - A movement is never edited or deleted, only voided, once. Voiding a sale, a loss or a handover puts
