@@ -51,7 +51,7 @@ fn release_all(executor: Executor, edit tx: Tx) -> Tally {
   tally(executor, edit tx)
 }
 
-// A valuation is never taken away, so every fixed bottle that's held is on some list.
+// A fixed bottle has to be on its heir's list, and a wine with no valuation is on none.
 fn require_valued(executor: Executor, edit tx: Tx, bottles: [Whereabouts]) {
   unvalued = Set.of(tx.all<Int>("select id from {executor.wines()} where value_cents is null"))
   if bottles.first_where(bottle => unvalued.has(bottle.wine_id)) is some(bottle) {

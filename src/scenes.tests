@@ -131,6 +131,10 @@ pub fn Estate.value(self, wine_id: Int, cents: Int) -> Reply {
   )
 }
 
+pub fn Estate.take_back(self, wine_id: Int) -> Reply {
+  @executor.delete("{@path}/wines/{wine_id}/valuation")
+}
+
 pub fn Estate.fix_lists(self) -> Reply { @executor.post("{@path}/allotment", "") }
 
 pub fn Estate.fix(self, heir_id: Int, bottles: [Int]) -> Reply {

@@ -1,6 +1,6 @@
 import keys { KeyChecks }
-import server/scenarios
-import ./scenes { open_estate, with_server }
+import server/scenarios { Reply }
+import ./scenes { Estate, open_estate, with_server }
 
 with scenarios, Keys, KeyChecks = scenes.fake_keys()
 
@@ -62,5 +62,168 @@ test "wines from before names had keys are kept, even twins, and get no new twin
     expect clerk.post("/estates/1/wines", `{"name":"Grosses Gewächs"}`).status() == 409
     expect clerk.put("/estates/1/wines/2", `{"name":"Großes Gewächs 2019"}`).status() == 204
     expect clerk.get("/estates/1/wines").int_at("items.size") == 2
+  })
+}
+
+// ## Taking a valuation back
+// The numbered cases are those of the ticket that brought this in.
+
+const ann = 1
+const bo = 2
+const red = 1
+const white = 2
+
+// Red has bottles 1 to 12, in two cases, and White has 13 to 15, loose.
+fn with_red_and_white(scene: fn(Estate)) {
+  with_server(() => {
+    estate = open_estate()
+    _ = (estate.add_heir("ann", 1), estate.add_heir("bo", 1))
+    _ = (estate.add_wine("Red"), estate.value(red, 10_000), estate.find(red, [6, 6]))
+    _ = (estate.add_wine("White"), estate.value(white, 4000), estate.find(white, [], loose: 3))
+    scene(estate)
+  })
+}
+
+fn Estate.read(self, path: Str) -> Reply { @executor.get("{@path}/{path}") }
+
+// The proposal, and both lists.
+fn Estate.statements(self) -> List<Reply> {
+  [@read("proposal"), @collection(@executor, ann), @collection(@executor, bo)]
+}
+
+fn Estate.bodies(self) -> List<Text> { @statements().map(reply => copy reply.body) }
+
+// One figure from Ann's account, and the same from Bo's.
+fn Estate.cents(self, column: Str) -> (Int, Int) {
+  proposal = @read("proposal")
+  (proposal.int_at("accounts.0.{column}_cents"), proposal.int_at("accounts.1.{column}_cents"))
+}
+
+data SeenLine is Json { bottles: List<Int> }
+
+fn Estate.listed(self, heir_id: Int) -> List<List<Int>> {
+  lines = json.decode<List<SeenLine>>(@collection(@executor, heir_id).json_at("to_collect"))
+  lines.map(line => copy line.bottles)
+}
+
+data SeenWine is Json { name: Text, value_cents: Int? }
+
+fn Estate.values(self) -> List<Int?> {
+  json.decode<List<SeenWine>>(@read("wines").json_at("items")).map(wine => wine.value_cents)
+}
+
+// Whether the proposal and both lists name just these wines.
+fn Estate.awaits(self, names: [Text]) -> Bool {
+  @statements().all(reply => {
+    wines = json.decode<List<SeenWine>>(reply.json_at("awaiting_valuation"))
+    wines.map(wine => copy wine.name) == names
+  })
+}
+
+test "case 1: a wine whose valuation is taken back is left out, but stays in stock" {
+  with_red_and_white(estate => {
+    expect estate.cents("remainder") == (66_000, 66_000)
+      and estate.cents("payment") == (-2000, 2000)
+    before = estate.read("stock").body
+    expect estate.take_back(white).status() == 204
+
+    expect estate.listed(ann) == [[1, 2, 3, 4, 5, 6]]
+      and estate.listed(bo) == [[7, 8, 9, 10, 11, 12]]
+    expect estate.cents("remainder") == (60_000, 60_000) and estate.cents("payment") == (0, 0)
+    expect estate.awaits(["White"]) and estate.values() == [10_000, none]
+    expect estate.read("stock").body == before
+  })
+}
+
+test "case 2: the same valuation puts everything back, and another counts as usual" {
+  with_red_and_white(estate => {
+    at_first = estate.bodies()
+    expect estate.take_back(white).status() == 204 and estate.value(white, 4000).status() == 204
+    expect estate.bodies() == at_first
+
+    _ = (estate.take_back(white), estate.value(white, 6000))
+    expect estate.cents("remainder") == (69_000, 69_000)
+      and estate.cents("payment") == (-3000, 3000)
+  })
+}
+
+test "case 3: a wine's gifts and handovers stay on record, and count again once it's valued" {
+  with_red_and_white(estate => {
+    _ = (estate.give(ann, white, 2, shrink_order: 1), estate.hand_over(bo, [15]))
+    expect estate.cents("payment") == (2000, -2000)
+
+    _ = estate.take_back(white)
+    for column in ["gifts", "collected", "payment"] { expect estate.cents(column) == (0, 0) }
+    expect estate.read("gifts").int_at("items.0.bottles") == 2
+    expect estate.read("bottles?state=handed_over").int_at("items.0.number") == 15
+
+    _ = estate.value(white, 4000)
+    expect estate.cents("payment") == (2000, -2000)
+  })
+}
+
+test "case 4: clerks go on recording a wine whose valuation is taken back" {
+  with_red_and_white(estate => {
+    _ = estate.take_back(white)
+    expect estate.lose([13]).status() == 201 and estate.hand_over(bo, [14]).status() == 201
+    expect estate.cents("payment") == (0, 0)
+
+    _ = estate.value(white, 4000)
+    expect estate.cents("remainder") == (64_000, 64_000) and estate.cents("payment") == (0, 0)
+    expect estate.listed(ann).last() == [15]
+  })
+}
+
+test "case 5: a valuation of 0 is taken back like any other, and so is the last one" {
+  with_red_and_white(estate => {
+    _ = estate.value(white, 0)
+    expect estate.listed(ann)[1].size == 2 and estate.listed(bo)[1].size == 1
+    expect estate.take_back(white).status() == 204
+    expect estate.listed(ann) == [[1, 2, 3, 4, 5, 6]]
+      and estate.listed(bo) == [[7, 8, 9, 10, 11, 12]]
+    expect estate.awaits(["White"])
+
+    _ = estate.take_back(red)
+    expect estate.listed(ann).is_empty() and estate.listed(bo).is_empty()
+    for column in ["gifts", "remainder", "collected", "to_collect", "payment"] {
+      expect estate.cents(column) == (0, 0)
+    }
+
+    expect estate.awaits(["Red", "White"])
+  })
+}
+
+test "case 6: only the estate's own executor takes a valuation back, and may do it twice" {
+  with_red_and_white(estate => {
+    (heir, other) = (estate.add_heir("cy", 0).client, open_estate("otto"))
+    for (client, status) in [(copy estate.clerk, 403), (heir, 403), (copy other.executor, 404)] {
+      expect Estate { ..copy estate, executor: client }.take_back(white).status() == status
+    }
+
+    foreign = other.add_wine("Port")
+    expect estate.take_back(foreign).status() == 404
+    _ = other.value(foreign, 700)
+    expect estate.take_back(foreign).status() == 404 and other.values() == [700]
+    expect estate.values() == [10_000, 4000]
+
+    expect estate.take_back(white).status() == 204 and estate.take_back(white).status() == 204
+  })
+}
+
+test "a valuation can't be taken back until the wine's held bottles are released" {
+  value = each(0, 4000)
+  with_red_and_white(estate => {
+    _ = (estate.value(white, value), estate.fix_lists(), estate.release([13, 15]))
+    before = estate.bodies()
+    refusal = estate.take_back(white)
+    expect refusal.status() == 409 and refusal.contains("still_fixed")
+    expect refusal.contains("bottle 14") and estate.bodies() == before
+
+    // Red's bottles are still fixed, and so is another estate's bottle 14.
+    other = open_estate("otto")
+    (cy, port_wine) = (other.add_heir("cy", 1), other.add_wine("Port"))
+    _ = (other.value(port_wine, 700), other.find(port_wine, [15]))
+    expect other.fix(cy.id, [14]).int_at("fixed") == 1
+    expect estate.release([14]).int_at("fixed") == 12 and estate.take_back(white).status() == 204
   })
 }
