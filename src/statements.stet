@@ -113,9 +113,9 @@ fn show_collection(reader: ListReader, request: http.Request) -> Collection {
   to_collect.sort_by(line => (line.wine.id, line.bottles[0]))
   gifts.sort_by(line => line.wine.id)
   collected.sort_by(line => line.wine.id)
-  withdrawn = withdrawals.with_listed(departed, division, heir).map(each => {
-    cents =
-      division.wines.get(each.wine_id)?.value_cents else panic("a fixed bottle has a valuation")
+  withdrawn = withdrawals.with_listed(departed, division, heir).filter_map(each => {
+    wine = division.wines.get(each.wine_id) else panic("the division has each wine")
+    cents = try wine.value_cents  // If that's been taken back, the wine is left out of here too.
     WithdrawnLine {
       wine: label(division, each.wine_id, cents),
       reason: each.reason,

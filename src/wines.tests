@@ -227,3 +227,20 @@ test "a valuation can't be taken back until the wine's held bottles are released
     expect estate.release([14]).int_at("fixed") == 12 and estate.take_back(white).status() == 204
   })
 }
+
+test "fixed bottles that have left don't stop it, and are withdrawn again once it's valued" {
+  with_red_and_white(estate => {
+    _ = (estate.fix(bo, [1, 13, 14, 15]), estate.give(ann, white, 1, shrink_order: 1))
+    _ = (estate.sell([13]), estate.lose([1, 14]), estate.hand_over(ann, [15]))
+    before = estate.bodies()
+    expect estate.collection(estate.executor, bo).int_at("withdrawn.size") == 4
+
+    expect estate.take_back(white).status() == 204
+    list = estate.collection(estate.executor, bo)
+    expect list.status() == 200 and list.int_at("withdrawn.size") == 1
+    expect list.text_at("withdrawn.0.wine.name") == "Red"
+
+    _ = estate.value(white, 4000)
+    expect estate.bodies() == before
+  })
+}
