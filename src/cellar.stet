@@ -65,11 +65,16 @@ pub fn divide(records: Records, request: http.Request) -> Division {
   request.compute(() => records.divide())
 }
 
-// Returns whose list each of these wines' fixed bottles is on. That depends on no other wine and on
-// no share, so a handover needn't divide the whole cellar, or wait for the shares to be entered.
+// Returns whose list each of these wines' fixed bottles is on, or will be once it's valued. That
+// depends on no other wine, no share and no value, so a handover needn't divide the whole cellar,
+// or wait for the shares or a valuation to be entered.
 pub fn fixed_listings(steward: Steward, edit tx: Tx, wine_ids: [Int]) -> List<Listing> {
   var records = read_wines(steward, edit tx, "wine_id = any({wine_ids})")
   for edit heir in records.heirs { heir.share = 1 }
+  for edit wine in records.wines {
+    if wine.value_cents is none { wine.value_cents = 1 }
+  }
+
   records.divide().listings().filter(listing => listing.fixed_to is not none)
 }
 

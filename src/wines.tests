@@ -244,3 +244,35 @@ test "fixed bottles that have left don't stop it, and are withdrawn again once i
     expect estate.bodies() == before
   })
 }
+
+// Bottle 13 is fixed to Bo and lost. It turns up after White's valuation has been taken back.
+fn with_fixed_bottle_unvalued(scene: fn(Estate)) {
+  with_red_and_white(estate => {
+    _ = estate.fix(bo, [13])
+    loss = estate.lose([13]).int_at("id")
+    expect estate.take_back(white).status() == 204 and estate.void(loss).status() == 200
+    scene(estate)
+  })
+}
+
+test "a fixed bottle that a void puts back waits for its wine's next valuation" {
+  with_fixed_bottle_unvalued(estate => {
+    expect estate.listed(bo) == [[7, 8, 9, 10, 11, 12]] and estate.awaits(["White"])
+    expect estate.take_back(white).status() == 204
+    expect estate.fix_lists().int_at("fixed") == 13
+
+    _ = estate.value(white, 4000)
+    expect estate.listed(bo).has([13])
+  })
+}
+
+test "a fixed bottle with no valuation is only handed to the heir whose list it would be on" {
+  is_gift = each(false, true)
+  with_fixed_bottle_unvalued(estate => {
+    if is_gift { _ = estate.give(ann, white, 3, shrink_order: 1) }
+    (theirs, other) = if is_gift { (ann, bo) } else { (bo, ann) }
+    refusal = estate.hand_over(other, [13])
+    expect refusal.status() == 409 and refusal.contains("not_theirs")
+    expect estate.hand_over(theirs, [13]).status() == 201
+  })
+}

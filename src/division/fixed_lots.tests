@@ -230,3 +230,19 @@ test "whose list a fixed bottle is on depends on no share, and on no other wine"
       == Set.of(placed(proposal).filter(bottle => bottle.fixed_to is not none))
   })
 }
+
+test "whose list a fixed bottle is on doesn't depend on its wine's value" (seed: u64) {
+  for_drawn_estates(seed, (shares, wines, proposal) => {
+    at_one_cent = wines.map(wine => Wine {
+      id: wine.id,
+      value: 1,
+      stakes: wine.stakes,
+      stock: wine.stock.map(lot => {
+        Lot(wine.id, 1, lot.case_number, lot.bottles, lot.has_gaps, lot.fixed_to)
+      }),
+    })
+
+    expect Set.of(placed(propose(shares, at_one_cent)).filter(each => each.fixed_to is not none))
+      == Set.of(placed(proposal).filter(each => each.fixed_to is not none))
+  })
+}
