@@ -18,6 +18,7 @@ type Action =
   | void_find(find: OfThree)
   | move(bottle: Number, fate: Fate)
   | value(wine: OfTwo, cents: BottleValue)
+  | take_back(wine: OfTwo)
   | give(heir: OfThree, wine: OfTwo, bottles: Few, order: OfTwo)
   | remove_gift(heir: OfThree, wine: OfTwo)
   | set_share(heir: OfThree, share: Share)
@@ -63,6 +64,7 @@ fn Model.act(edit self, estate: Estate, action: Action) {
       expect estate.value(wine, cents).status() == 204
       @values[wine] = cents
     }
+    :take_back(wine) => @take_back(estate, wine)
     :give(heir, wine, bottles, order) => {
       expect estate.give(heir, wine, bottles, order).status() == 204
       @gifts[(heir, wine)] = Gift { bottles, order }
@@ -85,6 +87,32 @@ fn Model.act(edit self, estate: Estate, action: Action) {
       start([])
     }
   }
+}
+
+fn Model.take_back(edit self, estate: Estate, wine: Int) {
+  before = statements_of(estate)
+  reply = estate.take_back(wine)
+  if @values.has(wine) and not @held_and_fixed(wine).is_empty() {
+    expect reply.status() == 409 and reply.contains("still_fixed")
+    expect statements_of(estate) == before
+    return
+  }
+
+  expect reply.status() == 204
+
+  // Entering the same one again would leave every list and payment as it was.
+  cents = @values.swap_remove(wine) else return
+  expect estate.value(wine, cents).status() == 204 and statements_of(estate) == before
+  expect estate.take_back(wine).status() == 204
+}
+
+fn Model.held_and_fixed(self, wine: Int) -> List<Int> {
+  [1, 2, 3].flat_map(heir => @held(wine, heir))
+}
+
+fn statements_of(estate: Estate) -> List<Text> {
+  replies = [1, 2, 3].map(heir => estate.collection(estate.executor, heir))
+  (replies + [estate.executor.get("{estate.path}/proposal")]).map(reply => copy reply.body)
 }
 
 fn Model.set_share(edit self, estate: Estate, heir: Int, share: Int) {
@@ -184,13 +212,26 @@ fn Model.check_tally(self, reply: Reply) {
     == @bottles.count(each => each.fate is :held and each.fixed_to is not none)
 }
 
-// If nobody has a share there are no lists, so it asks what they'd be if Ann had one.
+// Takes a fixed bottle. If its wine has no valuation, it asks what the lists would be with one.
 fn Model.listed_for(edit self, estate: Estate, number: Int) -> Int? {
-  if @shares.sum() > 0 { return holders_in(estate).get(number) }
+  wine = try @bottles.first_where(bottle => bottle.number == number)?.wine
+  if @values.has(wine) { return @holders(estate).get(number) }
+  _ = estate.value(wine, 500)
+  holders = @holders(estate)
+
+  // That can only be taken back while the fixed bottles are away.
+  loss = estate.lose(@held_and_fixed(wine)).int_at("id")
+  expect estate.take_back(wine).status() == 204 and estate.void(loss).status() == 200
+  holders.get(number)
+}
+
+// If nobody has a share there are no lists, so it asks what they'd be if Ann had one.
+fn Model.holders(edit self, estate: Estate) -> Map<Int, Int> {
+  if @shares.sum() > 0 { return holders_in(estate) }
   @set_share(estate, 1, 1)
   holders = holders_in(estate)
   @set_share(estate, 1, 0)
-  holders.get(number)
+  holders
 }
 
 // Returns whose list each bottle is on.
@@ -593,5 +634,54 @@ test "the lists agree with a plain list, as gifts take fixed bottles and give th
     :void_find(3),
     :release_all,
     :move(5, :held),
+  ])
+}
+
+// Wine 1 has bottles 1 to 7, and no valuation. Ann's bottles 1 and 2 are back, and Bo's 3 is sold.
+const fixed_and_taken_back: List<Action> = [
+  :value(1, 999),
+  :value(2, 70),
+  :find(1, 6),
+  :find(2, 4),
+  :fix(1, 1),
+  :fix(1, 2),
+  :fix(2, 3),
+  :move(1, :lost),
+  :move(2, :with_heir(1)),
+  :move(3, :sold),
+  :take_back(1),
+  :move(1, :held),
+  :move(2, :held),
+]
+
+test "the lists agree with a plain list, once fixed bottles have lost their valuation" (
+  actions: Actions,
+) {
+  set_time_limit(120s)
+  run_history(fixed_and_taken_back, actions)
+}
+
+test "the lists agree with a plain list, as valuations are taken back around fixed bottles" {
+  set_time_limit(120s)
+  run_history(fixed_and_taken_back, [
+    // Cy's gift will need one of Ann's bottles, and so she can't have both.
+    :take_back(1),
+    :give(3, 1, 5, 1),
+    :move(1, :with_heir(1)),
+    :move(2, :with_heir(1)),
+    :move(1, :with_heir(3)),
+    :move(2, :held),
+    :fix(2, 2),
+
+    // Fixing the lists keeps wine 2's valuation in place, and then wine 1's new one.
+    :fix_lists,
+    :take_back(2),
+    :crash,
+    :value(1, 0),
+    :take_back(1),
+    :release(2),
+    :take_back(1),
+    :release_all,
+    :take_back(2),
   ])
 }

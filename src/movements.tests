@@ -322,3 +322,23 @@ test "a list that's read during a loss has the bottle to collect, or else withdr
     expect seen == (6, 0) or seen == (5, 1)
   })
 }
+
+test "a valuation that's taken back as bottles are fixed leaves none fixed and off the lists" {
+  (lag, is_every_list) = (each_lag() * 2, each(false, true))
+  with_three_clerks(desks => {
+    estate = desks[0]
+    replies = race(2, lag, i => match i {
+      0 => estate.take_back(1)
+      else => if is_every_list { estate.fix_lists() } else { estate.fix(1, [1, 2, 3, 4, 5, 6]) }
+    })
+
+    ending = (
+      replies[0].status(),
+      replies[1].status(),
+      fixings(estate).count(heir => heir == 1),
+      estate.collection(estate.executor, 1).int_at("account.to_collect_cents"),
+    )
+    expect ending == (409, 200, 6, 600)
+      or ending == (204, if is_every_list { 200 } else { 409 }, 0, 0)
+  })
+}

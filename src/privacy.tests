@@ -13,14 +13,15 @@ const reads: List<Text> = [
   "heirs/1/collection", "heirs/2/collection", "heirs/3/collection",
 ]
 
-// What a client is sent when they read all of an estate, and try to lose a bottle, release one or
-// void a find.
+// What a client is sent when they read all of an estate, and try to lose a bottle, release one,
+// void a find or take back a valuation.
 fn replies_to(client: TestClient, estate: Estate) -> List<(Int, Text)> {
   var replies = reads.map(path => client.get("{estate.path}/{path}"))
   replies.push(client.get("/my/estates"))
   replies.push(client.post("{estate.path}/losses", `{"bottles":[7]}`))
   replies.push(client.post("{estate.path}/allotment/releases", `{"bottles":[9]}`))
   replies.push(client.post("{estate.path}/movements/2/void", `{"reason":"a guess"}`))
+  replies.push(client.delete("{estate.path}/wines/2/valuation"))
   replies.map(reply => (Int(reply.status()), copy reply.body))
 }
 
