@@ -3,7 +3,7 @@
 
 The argument is the number of wines, each of which has a gift. It has to divide 200,000. A second
 estate has as many bottles of one wine, in cases of hundreds of sizes. Given an argument, it also
-fixes every bottle twice more, which is too slow for the gate.
+fixes every bottle twice more, and takes back every valuation, which is too slow for the gate.
 """
 import concurrent.futures
 import http.client
@@ -68,10 +68,10 @@ def fill_cellar(estate, executor, clerk, heirs):
     return values
 
 
-def read_journal(estate, clerk):
+def read_pages(estate, clerk, listing):
     after = ""
     while after is not None:
-        page = call(clerk, "GET", f"{estate}/movements?after={after}")
+        page = call(clerk, "GET", f"{estate}/{listing}?after={after}")
         yield from page["items"]
         after = page.get("next")
 
@@ -144,6 +144,19 @@ def check_refixing(estate, executor, clerk, heirs, held):
     assert 0 <= still_held - fix_lists_beside_clerks(estate, executor, clerk, sorted(bos)[1::20][:3]) <= 3
 
 
+def check_taking_back(estate, executor, clerk):
+    """Every valuation is taken back, once the held bottles are released."""
+    wines = [wine["id"] for wine in read_pages(estate, clerk, "wines")]
+    call(executor, "DELETE", f"{estate}/wines/{wines[0]}/valuation", status=409)
+    call(executor, "DELETE", f"{estate}/allotment")
+    for wine in wines:
+        call(executor, "DELETE", f"{estate}/wines/{wine}/valuation")
+    proposal = call(executor, "GET", f"{estate}/proposal")
+    assert [wine["wine_id"] for wine in proposal["awaiting_valuation"]] == wines
+    assert not any(value for account in proposal["accounts"] for key, value in account.items() if "cents" in key)
+    assert read_list(estate, clerk, proposal["accounts"][-1]["heir_id"])[0] == set()
+
+
 def check_quotas():
     estate, executor, clerk = open_estate("A great house")
     heirs = [
@@ -177,9 +190,10 @@ def check_quotas():
     held = check_fixing(estate, executor, clerk, heirs, set(values) - set(sold) - set(collected))
     if len(sys.argv) > 1:
         check_refixing(estate, executor, clerk, heirs, held)
+        check_taking_back(estate, executor, clerk)
 
     # The quota of voids has room to undo all of it.
-    for movement in reversed(list(read_journal(estate, clerk))):
+    for movement in reversed(list(read_pages(estate, clerk, "movements"))):
         if "voided_at" not in movement:
             call(clerk, "POST", f"{estate}/movements/{movement['id']}/void", {"reason": "Wrong estate"})
     assert call(clerk, "GET", f"{estate}/bottles")["items"] == []
@@ -202,6 +216,16 @@ def check_many_sizes():
             lists = [call(clerk, "GET", f"{estate}/heirs/{heir}/collection")["to_collect"] for heir in (ann, bo)]
             assert sum(len(line["bottles"]) for line in lists[0]) == bottles
             assert set.intersection(*({line["case_number"] for line in lines} for lines in lists)) == split
+
+    # Only the last bottle is fixed, so taking the valuation back has to look at all of them.
+    last = [sum(sizes)]
+    call(executor, "POST", f"{estate}/heirs/{bo}/allotment", {"bottles": last})
+    call(executor, "DELETE", f"{estate}/wines/{wine}/valuation", status=409)
+    loss = call(clerk, "POST", f"{estate}/losses", {"bottles": last})["id"]
+    call(executor, "DELETE", f"{estate}/wines/{wine}/valuation")
+    assert read_list(estate, clerk, bo) == (set(), {"sold": set(), "lost": set(), "gift": set()})
+    call(clerk, "POST", f"{estate}/movements/{loss}/void", {"reason": "It turned up"})
+    call(clerk, "POST", f"{estate}/handovers", {"bottles": last, "heir_id": ann}, status=409)
 
 
 server = subprocess.Popen([os.environ["PROGRAM"]], env={**os.environ, "ADMIN_TOKEN": ADMIN})

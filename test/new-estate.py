@@ -61,7 +61,7 @@ def call(method, path, body=None, token=CLERK):
     seconds = time.monotonic() - began
     print(f"{seconds:6.2f} s  {method} {path}")
     assert reply.status < 300 and seconds < MOST_SECONDS, (path, reply.status, seconds)
-    return json.loads(text)
+    return json.loads(text) if text else None
 
 
 def wait_for_server():
@@ -85,6 +85,8 @@ def check():
     check_reads()
     check_movements(are_fixed=True)
     assert call("POST", "allotment/releases", {"bottles": list(range(1, 50_000, 5))}, EXECUTOR)["fixed"] == 70_000
+    call("POST", "allotment/releases", {"bottles": [n for n in range(51, 100) if n % 5]}, EXECUTOR)
+    call("DELETE", f"wines/{ESTATE + 1}/valuation", token=EXECUTOR)
     assert call("DELETE", "allotment", token=EXECUTOR)["fixed"] == 0
 
 
@@ -104,6 +106,9 @@ def check_movements(are_fixed):
     find = call("POST", "finds", {"wine_id": ESTATE, "loose": 10_000})
     if are_fixed:
         call("POST", "heirs/1/allotment", {"bottles": find["loose"]}, EXECUTOR)
+    else:
+        call("DELETE", f"wines/{ESTATE}/valuation", token=EXECUTOR)
+        call("PUT", f"wines/{ESTATE}/valuation", {"value_cents": 100}, EXECUTOR)
     for route, terms in [("sales", {"proceeds_cents": 1}), ("losses", {}), ("handovers", {"heir_id": 1})]:
         departure = call("POST", route, {"bottles": find["loose"], **terms})
         call("POST", f"movements/{departure['id']}/void", {"reason": "A slip"})
