@@ -60,3 +60,68 @@ cases of Red, and bottles 13 to 15 of White. NOTES.md names the first five.
    the two names. Her list then had a gift of 6 White, at 10,000 each, and the journal showed nothing.
 7. **`DELETE /allotment` ignores a body or a query.** Sent `{"bottles": [1]}`, as `/allotment/releases`
    would be, it released all 15 bottles, which can't be undone.
+
+## 2027-01-08, at 5a24273
+A second look at the same code, where the review above didn't go. One bug, of speed. I found no wrong
+figure and no lost record. The bug above is still open, and I saw it again.
+
+### What I tried
+All of it was over HTTP, against Postgres 15 as `stet run` starts it.
+- Which bottles go to whom, in 1,500 random estates of up to 8 steps each, with partly fixed cases and wines
+  at 0. I checked rule 7 against every choice of cases, and README's order for taking other heirs' fixed
+  bottles. Voiding a loss or a handover restored every list exactly.
+- Two copies of the server on one database, with 8 callers retrying under their keys, while I killed one
+  copy and cut the database's connections. The journal had each of 2,738 movements once, and agreed with
+  the bottles. Killing the server while it fixed 200,000 bottles fixed none, and the retry worked.
+- A key sent again with another body, by another account, and after its clerk was made an heir. Unknown
+  and repeated fields, odd numbers, forged cursors, names that look alike, and the estate in README's example.
+- 200,000 bottles with 20,000 gifts that shrink, with each case fixed to two heirs, and with every bottle
+  collected. No request took over 4 s alone. Fixing also worked beside 30 readers, and beside 30 writers.
+- Large, new estates in which nothing is fixed, which found the bug.
+
+### Bug: a clerk can't record a large movement in a new, large estate, though nothing in it is fixed
+It looks akin to the bug above. But it needs no fixing, and it stops writes, so test a cure against both.
+
+**Input.** Every estate here has two heirs with a share of 1, and valued wines that are each found as
+1,000 cases of 10.
+1. Enter estates of up to 200,000 bottles, until there are about 2,500,000 in all. Run `analyze bottle`, so
+   that Postgres's statistics are up to date.
+2. Enter one more, of 200,000 bottles, and wait 70 s.
+3. `POST /handovers` there, with bottles 190,001 to 200,000.
+
+**The right answer** is a 201 within a second or so. NOTES.md allows an estate 200,000 bottles, and a
+movement 10,000.
+
+**What it did.** A 503, `it can't be done now`, after 30 s, with nothing recorded. It was the same after a
+restart, and for a sale of those bottles. In another such estate, a handover of 180,001 to 190,000 was a 503
+too. Selling its last 1,000 bottles took 5 s, against 0.1 s for its first 1,000, and voiding its last find
+took 27 s. After I ran `analyze` by hand, a handover of 10,000 took 0.6 s, and voiding a find 0.3 s.
+
+**With less data it's only slow.** Enter five estates of 200,000, fix nothing, wait 130 s, and enter one of
+90,000. Selling every ninth bottle took 6 to 7 s, and voiding the last find 11 s.
+
+### For the owner to decide
+I saw each of these, and none is counted as a bug, since README.md or NOTES.md allows it. Unless it says
+otherwise, Ann and Bo have a share of 1 each, and a bottle is worth 10,000 cents.
+1. **Promising an heir one bottle can make another's gift split that case, when nothing need be split.**
+   Find cases of 12 and 6, and 6 loose bottles. Give Ann a share of 0 and a gift of 12, and fix bottle 1 to Bo.
+   Ann gets 2 to 12 and a loose bottle, so case 1 is on both lists. The case of 6 and the loose bottles make up
+   her gift exactly, and would leave Bo all of case 1, with the same payments. Rule 7 allows this, since it
+   counts only a case's unfixed bottles. But the ticket on sparing cases said that such a gift "splits no
+   case, not even an opened one".
+2. **An heir with a share can get none of the wine that's valued at 0, and no cash for it.** With shares of 3
+   and 1, and one case of 12 at 0, Ann gets all 12. Rule 9 says that such bottles go by the shares, which
+   would give Bo 3, but keeping the case together comes first.
+3. **The remainder can split a case when whole ones would divide exactly.** With two cases of 6 at 15,000
+   and three at 10,000, it splits one of the three. Two for Ann and three for Bo need no split and no cash.
+4. **An heir who is left out as NOTES.md says still gets their fixed bottles, and a bill.** Fix the lists of
+   two cases of 6, and set Bo's share to 0. He keeps case 2, and pays 60,000. NOTES.md doesn't say to release
+   his bottles too.
+5. **Replacing the token of someone who leaves the staff may not shut them out.** One staff account made a
+   second, and its token. After the first's token was replaced, the second could still make itself an
+   executor's token. No route lists accounts, removes one or changes its role.
+6. **An heir can learn of a wine that only another heir's gift names.** Give Ann a gift of a wine that has no
+   valuation and no bottles. Its name then appears in Bo's `awaiting_valuation`.
+7. **A filter that a list doesn't have is ignored, with a 200.** `GET /bottles?fixed_to=…` and `?wine=…` list
+   every bottle, so an executor who releases what they return would release other heirs' too. An unknown
+   field in a find or a loss is a 400, but `POST /allotment` with `{"bottles": [1]}` fixes every list.
