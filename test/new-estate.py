@@ -1,8 +1,12 @@
 #!/usr/bin/env python3
 """Times the built server on a large estate that Postgres has no statistics for.
 
-Postgres only analyzes a table again once a tenth of it has changed. So in a practice with many
-estates, it plans for a new one as if that had a handful of rows, however large it gets.
+Postgres only analyzes a table again once a tenth of it has changed, and a connection keeps its plans
+until then. So it plans for a new estate as if that had a handful of rows, however large it gets, and
+in a way that depends on the practice's other estates. This tries each route beside several kinds.
+
+Given an argument, it tries more kinds, and compares each request with the same one in an estate that
+has been analyzed. That's too slow for the gate, and needs a quiet machine.
 """
 import http.client
 import json
@@ -12,54 +16,72 @@ import subprocess
 import sys
 import time
 
-MOST_SECONDS = 8  # A request takes under a second, and a bad plan takes it to its limit of 30.
+# How many older estates there are, and the bottles and wines in each.
+PRACTICES = [(3000, 3, 1), (1, 3, 1), (3, 10_000, 1000)]
+MORE_PRACTICES = [(1, 120, 1), (1, 200_000, 20_000), (30, 2000, 20), (1000, 300, 30), (13, 200_000, 20)]
+
+MOST_SECONDS = 8  # A request takes a second or two, and a bad plan takes it to its limit of 30.
 ADMIN, CLERK = "the admin's token for this script", "the clerk's token for this script"
 EXECUTOR = "the executor's token for this script"
-ESTATE = 3001
+OLD, NEW = 1, 100_000  # Each is the id of an estate, of its heir and of its first wine.
+ANALYZE = "analyze estate, heir, wine, bottle, movement, fixing"
 connection = http.client.HTTPConnection("127.0.0.1", int(os.environ["PORT"]), timeout=60)
+timings = []
 
-# The rows are written directly, as so many requests would take minutes. Every fifth bottle of the
-# new estate has been handed over by itself.
-ROWS = f"""
-    alter table wine set (autovacuum_enabled = false);
-    alter table bottle set (autovacuum_enabled = false);
-    alter table movement set (autovacuum_enabled = false);
-    alter table fixing set (autovacuum_enabled = false);
 
-    insert into estate (name, last_bottle) select 'Old', 3 from generate_series(1, {ESTATE - 1});
-    insert into wine (estate_id, name) select id, 'Port' from estate;
-    insert into movement (estate_id, kind, bottles, wine_id, note, recorded_by)
-      select estate_id, 'found', array[1, 2, 3], id, '', 1 from wine;
-    insert into bottle (estate_id, number, wine_id) select estate_id, generate_series(1, 3), id from wine;
-    insert into estate (name, last_bottle) values ('New', 100000);
-    insert into heir (estate_id, name, share) select id, 'Ann', 1 from estate order by id desc;
-    insert into fixing select estate_id, number, heir.id from bottle join heir using (estate_id);
-    analyze wine, bottle, movement, fixing;
+# The rows are written directly, as so many requests would take minutes.
+def older_rows(estates, bottles, wines):
+    return f"""
+        alter table wine set (autovacuum_enabled = false);
+        alter table bottle set (autovacuum_enabled = false);
+        alter table movement set (autovacuum_enabled = false);
+        alter table fixing set (autovacuum_enabled = false);
 
-    insert into account (name, role, token_hash) values ('Carl', 'member', sha256($${CLERK}$$));
-    insert into member (estate_id, account_id, part) values ({ESTATE}, 2, 'clerk');
-    insert into account (name, role, token_hash) values ('Eve', 'member', sha256($${EXECUTOR}$$));
-    insert into member (estate_id, account_id, part) values ({ESTATE}, 3, 'executor');
-    insert into wine (estate_id, name, value_cents)
-      select {ESTATE}, 'Wine ' || n, 100 from generate_series(1, 2000) n;
+        insert into estate (name, last_bottle) select 'Old', {bottles} from generate_series(1, {estates});
+        insert into heir (estate_id, name, share) select id, 'Ann', 1 from estate order by id;
+        insert into wine (estate_id, name, name_key, value_cents)
+          select id, 'Wine ' || n, 'wine ' || n, 100 from estate, generate_series(1, {wines}) n order by id;
+        insert into movement (estate_id, kind, bottles, wine_id, note, recorded_by)
+          select estate_id, 'found', array[1, 2, 3], id, '', 1 from wine;
+        insert into bottle (estate_id, number, wine_id)
+          select id, n, (id - 1) * {wines} + 1 + (n - 1) * {wines} / {bottles}
+          from estate, generate_series(1::bigint, {bottles}) n order by id, n;
+        insert into fixing select estate_id, number, estate_id from bottle where number <= 10000;
+
+        insert into account (name, role, token_hash) values ('Carl', 'member', sha256($${CLERK}$$));
+        insert into account (name, role, token_hash) values ('Eve', 'member', sha256($${EXECUTOR}$$));
+        insert into member (estate_id, account_id, part) values ({OLD}, 2, 'clerk'), ({OLD}, 3, 'executor');
+        {ANALYZE}
+    """
+
+
+# Every fifth bottle has been handed over by itself. The wines without bottles come first by name.
+NEW_ROWS = f"""
+    insert into estate (id, name, last_bottle) values ({NEW}, 'New', 100000);
+    insert into member (estate_id, account_id, part) values ({NEW}, 2, 'clerk'), ({NEW}, 3, 'executor');
+    insert into heir (id, estate_id, name, share) values ({NEW}, {NEW}, 'Ann', 1);
+    insert into wine (id, estate_id, name, name_key, value_cents)
+      select {NEW} + n, {NEW}, 'Wine ' || 99999 - n, 'wine ' || 99999 - n, 100 from generate_series(0, 19999) n;
     with handover as (
       insert into movement (estate_id, kind, bottles, heir_id, note, recorded_by)
-      select {ESTATE}, 'handed_over', array[n], 1, '', 2 from generate_series(5, 100000, 5) n
+      select {NEW}, 'handed_over', array[n], {NEW}, '', 2 from generate_series(5, 100000, 5) n
       returning id, bottles[1] as number)
     insert into bottle (estate_id, number, wine_id, left_by)
-      select {ESTATE}, number, {ESTATE} + (number - 1) / 50, handover.id
+      select {NEW}, number, {NEW} + (number - 1) / 50, handover.id
       from generate_series(1, 100000) number left join handover using (number)
 """
 
 
-def call(method, path, body=None, token=CLERK):
+def call(method, path, body=None, token=CLERK, estate=NEW):
     began = time.monotonic()
     headers = {"authorization": f"Bearer {token}", "content-type": "application/json"}
-    connection.request(method, f"/estates/{ESTATE}/{path}", body and json.dumps(body), headers)
+    connection.request(method, f"/estates/{estate}/{path}", body and json.dumps(body), headers)
     reply = connection.getresponse()
     text = reply.read()
     seconds = time.monotonic() - began
-    print(f"{seconds:6.2f} s  {method} {path}")
+    if estate == NEW:
+        print(f"{seconds:6.2f} s  {method} {path}", flush=True)
+        timings.append((f"{method} {path}", seconds))
     assert reply.status < 300 and seconds < MOST_SECONDS, (path, reply.status, seconds)
     return json.loads(text) if text else None
 
@@ -75,44 +97,82 @@ def wait_for_server():
     sys.exit("the server didn't start")
 
 
-def check():
-    wait_for_server()
-    subprocess.run(["psql", "-qX", os.environ["DATABASE_URL"], "-c", ROWS], check=True)
+def settle_plans():
+    """Postgres may keep a statement's plan from its sixth run, and these are before the new estate."""
+    for _ in range(6):
+        check_movements(are_fixed=True, estate=OLD, bottles=2)
+        call("POST", "allotment/releases", {"bottles": [1, 2]}, EXECUTOR, OLD)
+        for listing in ["proposal", f"heirs/{OLD}/collection", "stock", "bottles", "movements"]:
+            call("GET", listing, estate=OLD)
+
+
+def check_new_estate():
     check_reads()
     check_movements(are_fixed=False)
 
     assert call("POST", "allotment", token=EXECUTOR)["fixed"] == 80_000
     check_reads()
     check_movements(are_fixed=True)
+    of_each_wine = list(range(1, 100_000, 50))
+    handover = call("POST", "handovers", {"bottles": of_each_wine, "heir_id": NEW})
+    call("POST", f"movements/{handover['id']}/void", {"reason": "A slip"})
     assert call("POST", "allotment/releases", {"bottles": list(range(1, 50_000, 5))}, EXECUTOR)["fixed"] == 70_000
     call("POST", "allotment/releases", {"bottles": [n for n in range(51, 100) if n % 5]}, EXECUTOR)
-    call("DELETE", f"wines/{ESTATE + 1}/valuation", token=EXECUTOR)
+    call("DELETE", f"wines/{NEW + 1}/valuation", token=EXECUTOR)
+    call("POST", "losses", {"bottles": [99_999]})
+    call("PUT", f"heirs/{NEW}/gifts/{NEW}", {"bottles": 1, "shrink_order": 1}, EXECUTOR)
     assert call("DELETE", "allotment", token=EXECUTOR)["fixed"] == 0
 
 
 def check_reads():
     assert call("GET", "proposal")["accounts"][0]["collected_cents"] == 2_000_000
-    assert call("GET", "heirs/1/collection")["account"]["to_collect_cents"] == 8_000_000
+    assert call("GET", f"heirs/{NEW}/collection")["account"]["to_collect_cents"] == 8_000_000
     assert call("GET", "stock")["items"][-1]["handed_over"] == 10
     for listing, count in [
         ("bottles", 1000), ("bottles?state=held", 1000), ("bottles?state=lost", 0),
-        ("bottles?case_number=1", 0), (f"bottles?wine_id={ESTATE + 1999}", 50),
+        ("bottles?case_number=1", 0), (f"bottles?wine_id={NEW + 1999}", 50),
         ("movements", 1000), ("wines", 1000), ("heirs", 1), ("gifts", 0),
     ]:
         assert len(call("GET", listing)["items"]) == count, listing
 
 
-def check_movements(are_fixed):
-    find = call("POST", "finds", {"wine_id": ESTATE, "loose": 10_000})
+def check_movements(are_fixed, estate=NEW, bottles=10_000):
+    find = call("POST", "finds", {"wine_id": estate, "loose": bottles}, estate=estate)
     if are_fixed:
-        call("POST", "heirs/1/allotment", {"bottles": find["loose"]}, EXECUTOR)
+        call("POST", f"heirs/{estate}/allotment", {"bottles": find["loose"]}, EXECUTOR, estate)
     else:
-        call("DELETE", f"wines/{ESTATE}/valuation", token=EXECUTOR)
-        call("PUT", f"wines/{ESTATE}/valuation", {"value_cents": 100}, EXECUTOR)
-    for route, terms in [("sales", {"proceeds_cents": 1}), ("losses", {}), ("handovers", {"heir_id": 1})]:
-        departure = call("POST", route, {"bottles": find["loose"], **terms})
-        call("POST", f"movements/{departure['id']}/void", {"reason": "A slip"})
-    call("POST", f"movements/{find['id']}/void", {"reason": "A slip"})
+        call("DELETE", f"wines/{estate}/valuation", None, EXECUTOR, estate)
+        call("PUT", f"wines/{estate}/valuation", {"value_cents": 100}, EXECUTOR, estate)
+    for route, terms in [("sales", {"proceeds_cents": 1}), ("losses", {}), ("handovers", {"heir_id": estate})]:
+        departure = call("POST", route, {"bottles": find["loose"], **terms}, estate=estate)
+        call("POST", f"movements/{departure['id']}/void", {"reason": "A slip"}, estate=estate)
+    call("POST", f"movements/{find['id']}/void", {"reason": "A slip"}, estate=estate)
+
+
+def time_beside(practice, is_analyzed=False):
+    """Returns each request to the new estate, and its time. Each run has a schema of its own."""
+    print("Beside %d estates of %d bottles and %d wines:" % practice, flush=True)
+    url, schema = os.environ["DATABASE_URL"], "practice_%d_%d_%d_%d" % (*practice, is_analyzed)
+
+    def write(rows):
+        subprocess.run(["psql", "-qX", url, "-c", f"set search_path = {schema}; {rows}"], check=True)
+
+    settings = {"ADMIN_TOKEN": ADMIN, "DATABASE_URL": f"{url}{'&' if '?' in url else '?'}schema={schema}"}
+    server = subprocess.Popen([os.environ["PROGRAM"]], env={**os.environ, **settings})
+    try:
+        wait_for_server()
+        write(older_rows(*practice))
+        connection.close()
+        settle_plans()
+        write(NEW_ROWS + (f"; {ANALYZE}" if is_analyzed else ""))
+        connection.close()
+        timings.clear()
+        check_new_estate()
+        return list(timings)
+    finally:
+        connection.close()
+        server.terminate()
+        server.wait()
 
 
 if not shutil.which("psql"):
@@ -120,9 +180,11 @@ if not shutil.which("psql"):
         reason.write("psql isn't installed")
     sys.exit()
 
-server = subprocess.Popen([os.environ["PROGRAM"]], env={**os.environ, "ADMIN_TOKEN": ADMIN})
-try:
-    check()
-finally:
-    server.terminate()
-    server.wait()
+if len(sys.argv) == 1:
+    for practice in PRACTICES:
+        time_beside(practice)
+else:
+    in_old_estate = time_beside(PRACTICES[-1], is_analyzed=True)
+    for practice in PRACTICES + MORE_PRACTICES:
+        for (request, seconds), (_, usual) in zip(time_beside(practice), in_old_estate):
+            assert seconds < 2 * usual + 0.5, (request, seconds, usual)
