@@ -211,5 +211,23 @@ pub Migrations is db.Schema {
           foreign key (estate_id, heir_id) references heir (estate_id, id))
         """,
     ),
+    // To Postgres, a new estate has one row, so any index that begins with estate_id seems as good
+    // as a table's key, even for checking a foreign key. These conditions leave out no row that's
+    // needed, but only a statement that names their column can use the index.
+    db.step(
+      "keep_bottle_lookups_on_the_key",
+      """
+        drop index bottle_by_wine;
+        create index bottle_by_wine on bottle (estate_id, wine_id, number) where wine_id is not null
+        """,
+    ),
+    db.step(
+      "keep_wine_lookups_on_the_key",
+      """
+        drop index wine_is_listed_once, wine_by_name_key;
+        create unique index wine_is_listed_once on wine (estate_id, lower(name)) where name is not null;
+        create unique index wine_by_name_key on wine (estate_id, name_key) where name_key is not null
+        """,
+    ),
   ]
 }

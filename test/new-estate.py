@@ -165,7 +165,6 @@ def time_beside(practice, is_analyzed=False):
         connection.close()
         settle_plans()
         write(NEW_ROWS + (f"; {ANALYZE}" if is_analyzed else ""))
-        connection.close()
         timings.clear()
         check_new_estate()
         return list(timings)
