@@ -107,6 +107,11 @@ def settle_plans():
 
 
 def check_new_estate():
+    # This comes first, since a connection may lose its plans after any slow request.
+    last_held = {"bottles": [n for n in range(87_500, 100_000) if n % 5]}
+    assert call("POST", f"heirs/{NEW}/allotment", last_held, EXECUTOR)["fixed"] == 10_000
+    assert call("POST", "allotment/releases", last_held, EXECUTOR)["fixed"] == 0
+
     check_reads()
     check_movements(are_fixed=False)
 
@@ -154,8 +159,12 @@ def time_beside(practice, is_analyzed=False):
     print("Beside %d estates of %d bottles and %d wines:" % practice, flush=True)
     url, schema = os.environ["DATABASE_URL"], "practice_%d_%d_%d_%d" % (*practice, is_analyzed)
 
-    def write(rows):
-        subprocess.run(["psql", "-qX", url, "-c", f"set search_path = {schema}; {rows}"], check=True)
+    def write(rows, meanwhile=lambda: None):
+        psql = subprocess.Popen(["psql", "-qX", url, "-c", f"set search_path = {schema}; {rows}"])
+        while psql.poll() is None:
+            meanwhile()
+            time.sleep(0.1)
+        assert psql.returncode == 0
 
     settings = {"ADMIN_TOKEN": ADMIN, "DATABASE_URL": f"{url}{'&' if '?' in url else '?'}schema={schema}"}
     server = subprocess.Popen([os.environ["PROGRAM"]], env={**os.environ, **settings})
@@ -164,7 +173,8 @@ def time_beside(practice, is_analyzed=False):
         write(older_rows(*practice))
         connection.close()
         settle_plans()
-        write(NEW_ROWS + (f"; {ANALYZE}" if is_analyzed else ""))
+        # A connection to Postgres that's left idle loses its plans.
+        write(NEW_ROWS + (f"; {ANALYZE}" if is_analyzed else ""), lambda: call("GET", "heirs", estate=OLD))
         timings.clear()
         check_new_estate()
         return list(timings)
