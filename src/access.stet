@@ -13,6 +13,7 @@ import server/owned
 import server/row_ids
 import server/tables { Admits }
 import server/verbs
+import ./plans
 
 // ## Accounts
 
@@ -109,7 +110,8 @@ pub fn own_estates(user: SignedIn<Text>) -> sql.Rows<Estates> {
 
 data InEstate { estate_id: Int }
 
-// In a change, this also locks the estate until the commit.
+// In a change, this also locks the estate until the commit. A `read` route is admitted in a
+// transaction of its own, so its snapshot has to call `use_indexes` again.
 fn admit_as(
   parts: [Part],
   by: SignedIn<Text>,
@@ -118,6 +120,7 @@ fn admit_as(
 ) -> owned.TenantOf<Estate> {
   (estate, membership) = Members.admit_in(edit tx, by.owner(), "{given.estate_id}")
   if not parts.has(membership.part) { fail error.forbidden() }
+  plans.use_indexes(edit tx)
   estate
 }
 

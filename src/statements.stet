@@ -7,6 +7,7 @@ import server/verbs { Verbs }
 import ./access { ListReader, Steward }
 import ./cellar { Division, Pool, UnvaluedWine }
 import ./division/lots { Basis, Lot, Taker, value_taken_by }
+import ./plans
 import ./withdrawals { Reason }
 
 pub fn add_routes(edit router: http.Router<Text>) {
@@ -52,7 +53,12 @@ fn show_proposal(steward: Steward, request: http.Request) -> Summary {
     every account in result.accounts { account.balances() }
   }
 
-  division = cellar.divide(db.snapshot(tx => cellar.read_records(steward, edit tx)), request)
+  records = db.snapshot(tx => {
+    plans.use_indexes(edit tx)
+    cellar.read_records(steward, edit tx)
+  })
+
+  division = cellar.divide(records, request)
   Summary {
     accounts: List.filled_by(division.heirs.size, heir => account_of(division, heir)),
     awaiting_valuation: division.awaiting_valuation,
@@ -100,6 +106,7 @@ fn show_collection(reader: ListReader, request: http.Request) -> Collection {
 
   steward = reader.as_steward()
   (records, departed) = db.snapshot(tx => {
+    plans.use_indexes(edit tx)
     (cellar.read_records(steward, edit tx), withdrawals.departed(steward, edit tx, reader.heir_id))
   })
 
