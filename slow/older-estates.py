@@ -1,7 +1,7 @@
 #!/usr/bin/env python3
 """Times a new, large estate beside older ones, which Postgres has had time to analyze by itself.
 
-It takes some minutes, and needs the built server in PROGRAM, a free port in PORT, and an empty
+It takes some minutes, and needs psql, the built server in PROGRAM, a free port in PORT, and an empty
 database in DATABASE_URL. Its arguments are the cases to run, which are otherwise all three.
 """
 import contextlib
@@ -107,6 +107,7 @@ def wait_for_server():
 # Each case has a schema of its own, so that it starts with no other estate.
 for case in sys.argv[1:] or "123":
     url = os.environ["DATABASE_URL"]
+    subprocess.run(["psql", "-qX", url, "-c", f"create schema case_{case}"], check=True)
     url += f"{'&' if '?' in url else '?'}schema=case_{case}"
     server = subprocess.Popen([os.environ["PROGRAM"]], env={**os.environ, "ADMIN_TOKEN": ADMIN, "DATABASE_URL": url})
     try:

@@ -8,6 +8,7 @@ import server/verbs { Verbs }
 import ./access { Executor }
 import ./cellar
 import ./movements { Numbers, Whereabouts }
+import ./plans
 
 pub fn add_routes(edit router: http.Router<Text>) {
   router.with(cellar.limits, group => group.change("POST /estates/:estate_id/allotment", fix_lists))
@@ -42,7 +43,7 @@ fn fix_to_heir(executor: Executor, edit tx: Tx, heir_id: Int, chosen: Chosen) ->
 
 fn release(executor: Executor, edit tx: Tx, chosen: Chosen) -> Tally {
   _ = movements.require_held(executor.steward(), edit tx, chosen.bottles)
-  tx.execute("delete from {executor.fixings()} where number = any({chosen.bottles})")
+  tx.execute("delete from {executor.fixings()} where {plans.has_number_in(chosen.bottles)}")
   tally(executor, edit tx)
 }
 

@@ -10,6 +10,7 @@ import ./division/gifts { Stake }
 import ./division/lots { BottleValue, Lot, value_taken_by }
 import ./division/proposal { Proposal }
 import ./division/wine { Wine }
+import ./plans { OfWine }
 import ./stock
 
 pub data Heir is Row { id: Int, name: Text, share: Int }
@@ -69,7 +70,7 @@ pub fn divide(records: Records, request: http.Request) -> Division {
 // depends on no other wine, no share and no value, so a handover needn't divide the whole cellar,
 // or wait for the shares or a valuation to be entered.
 pub fn fixed_listings(steward: Steward, edit tx: Tx, wine_ids: [Int]) -> List<Listing> {
-  var records = read_wines(steward, edit tx, "wine_id = any({wine_ids})")
+  var records = read_wines(steward, edit tx, plans.has_wine_in(wine_ids))
   for edit heir in records.heirs { heir.share = 1 }
   for edit wine in records.wines {
     if wine.value_cents is none { wine.value_cents = 1 }
@@ -103,8 +104,6 @@ pub type Records {
 pub fn read_records(steward: Steward, edit tx: Tx) -> Records {
   read_wines(steward, edit tx, "true")
 }
-
-type OfWine {}
 
 // Each list has a set order, since that's what breaks ties, and every heir has to see the same
 // division.

@@ -10,6 +10,7 @@ import server/verbs { Verbs }
 import ./access { Clerk, Movements, Steward }
 import ./cellar
 import ./fields { Name, Note, Paging, max_bottles_moved }
+import ./plans
 
 pub fn add_routes(edit router: http.Router<Text>) {
   router.change("POST /estates/:estate_id/sales", record_sale)
@@ -99,7 +100,9 @@ fn take_out(clerk: Clerk, edit tx: Tx, numbers: [Int], departure: Departure) -> 
     values ({kind}, {numbers}::bigint[], {heir_id}, {proceeds_cents}, {note}, {clerk.account_id})
     returning *
     """))
-  tx.execute("update {clerk.bottles()} set left_by = {movement.id} where number = any({numbers})")
+  tx.execute(
+    "update {clerk.bottles()} set left_by = {movement.id} where {plans.has_number_in(numbers)}"
+  )
   movement
 }
 
@@ -125,9 +128,9 @@ fn void_movement(clerk: Clerk, edit tx: Tx, id: Int, voiding: Voiding) -> Moveme
 
   if movement.kind is :found {
     _ = require_held(clerk.steward(), edit tx, movement.bottles)
-    tx.execute(
-      "update {clerk.bottles()} set is_struck_off = true where number = any({movement.bottles})"
-    )
+    tx.execute("""
+      update {clerk.bottles()} set is_struck_off = true where {plans.has_number_in(movement.bottles)}
+      """)
   } else {
     tx.execute("update {clerk.bottles()} set left_by = null where left_by = {id}")
   }

@@ -166,6 +166,7 @@ def time_beside(practice, is_analyzed=False):
             time.sleep(0.1)
         assert psql.returncode == 0
 
+    write(f"create schema {schema}")
     settings = {"ADMIN_TOKEN": ADMIN, "DATABASE_URL": f"{url}{'&' if '?' in url else '?'}schema={schema}"}
     server = subprocess.Popen([os.environ["PROGRAM"]], env={**os.environ, **settings})
     try:
