@@ -8,6 +8,7 @@ in a way that depends on the practice's other estates. This tries each route bes
 Given an argument, it tries more kinds, and compares each request with the same one in an estate that
 has been analyzed. That's too slow for the gate, and needs a quiet machine.
 """
+import contextlib
 import http.client
 import json
 import os
@@ -55,13 +56,17 @@ def older_rows(estates, bottles, wines):
     """
 
 
-# Every fifth bottle has been handed over by itself. The wines without bottles come first by name.
-NEW_ROWS = f"""
+# The wines that will have no bottles come first by name.
+NEW_ESTATE = f"""
     insert into estate (id, name, last_bottle) values ({NEW}, 'New', 100000);
     insert into member (estate_id, account_id, part) values ({NEW}, 2, 'clerk'), ({NEW}, 3, 'executor');
     insert into heir (id, estate_id, name, share) values ({NEW}, {NEW}, 'Ann', 1);
     insert into wine (id, estate_id, name, name_key, value_cents)
-      select {NEW} + n, {NEW}, 'Wine ' || 99999 - n, 'wine ' || 99999 - n, 100 from generate_series(0, 19999) n;
+      select {NEW} + n, {NEW}, 'Wine ' || 99999 - n, 'wine ' || 99999 - n, 100 from generate_series(0, 19999) n
+"""
+
+# Every fifth bottle has been handed over by itself.
+NEW_BOTTLES = f"""
     with handover as (
       insert into movement (estate_id, kind, bottles, heir_id, note, recorded_by)
       select {NEW}, 'handed_over', array[n], {NEW}, '', 2 from generate_series(5, 100000, 5) n
@@ -154,35 +159,61 @@ def check_movements(are_fixed, estate=NEW, bottles=10_000):
     call("POST", f"movements/{find['id']}/void", {"reason": "A slip"}, estate=estate)
 
 
-def time_beside(practice, is_analyzed=False):
-    """Returns each request to the new estate, and its time. Each run has a schema of its own."""
-    print("Beside %d estates of %d bottles and %d wines:" % practice, flush=True)
-    url, schema = os.environ["DATABASE_URL"], "practice_%d_%d_%d_%d" % (*practice, is_analyzed)
+def write(schema, rows, meanwhile=lambda: None):
+    psql = subprocess.Popen(["psql", "-qX", os.environ["DATABASE_URL"], "-c", f"set search_path = {schema}; {rows}"])
+    while psql.poll() is None:
+        meanwhile()
+        time.sleep(0.1)
+    assert psql.returncode == 0
 
-    def write(rows, meanwhile=lambda: None):
-        psql = subprocess.Popen(["psql", "-qX", url, "-c", f"set search_path = {schema}; {rows}"])
-        while psql.poll() is None:
-            meanwhile()
-            time.sleep(0.1)
-        assert psql.returncode == 0
 
-    write(f"create schema {schema}")
+@contextlib.contextmanager
+def serving(schema):
+    url = os.environ["DATABASE_URL"]
     settings = {"ADMIN_TOKEN": ADMIN, "DATABASE_URL": f"{url}{'&' if '?' in url else '?'}schema={schema}"}
     server = subprocess.Popen([os.environ["PROGRAM"]], env={**os.environ, **settings})
     try:
         wait_for_server()
-        write(older_rows(*practice))
-        connection.close()
-        settle_plans()
-        # A connection to Postgres that's left idle loses its plans.
-        write(NEW_ROWS + (f"; {ANALYZE}" if is_analyzed else ""), lambda: call("GET", "heirs", estate=OLD))
-        timings.clear()
-        check_new_estate()
-        return list(timings)
+        yield
     finally:
         connection.close()
         server.terminate()
         server.wait()
+
+
+def enter_practice(schema, practice):
+    print("Beside %d estates of %d bottles and %d wines:" % practice, flush=True)
+    write(schema, f"create schema {schema}")
+    with serving(schema):
+        write(schema, older_rows(*practice))
+
+
+def time_beside(practice, is_analyzed=False):
+    """Returns each request to the new estate, and its time."""
+    schema = "practice_%d_%d_%d_%d" % (*practice, is_analyzed)
+    enter_practice(schema, practice)
+    with serving(schema):
+        settle_plans()
+        # A connection to Postgres that's left idle loses its plans.
+        rows = f"{NEW_ESTATE}; {NEW_BOTTLES}; {ANALYZE if is_analyzed else ''}"
+        write(schema, rows, meanwhile=lambda: call("GET", "heirs", estate=OLD))
+        timings.clear()
+        check_new_estate()
+    return list(timings)
+
+
+def check_stock_as_it_grows():
+    """Which index seems best also depends on their depths, and each gets deeper at its own size."""
+    enter_practice("growing", (2, 1000, 10))
+    write("growing", NEW_ESTATE)
+    for at in range(0, 80_000, 10_000):
+        write("growing", f"""
+            insert into bottle (estate_id, number, wine_id)
+              select {NEW}, n + 1, {NEW} + n / 50 from generate_series({at}, {at + 9999}) n
+        """)
+        with serving("growing"):
+            assert call("GET", "stock")["items"][0]["held"] == 50
+        assert timings[-1][1] < 2, (at, timings[-1])
 
 
 if not shutil.which("psql"):
@@ -191,6 +222,7 @@ if not shutil.which("psql"):
     sys.exit()
 
 if len(sys.argv) == 1:
+    check_stock_as_it_grows()
     for practice in PRACTICES:
         time_beside(practice)
 else:
