@@ -6,6 +6,7 @@ import server/http
 import server/verbs { Verbs }
 import ./access { Steward }
 import ./fields { Paging }
+import ./plans
 
 pub fn add_routes(edit router: http.Router<Text>) {
   router.query("GET /estates/:estate_id/bottles", list_bottles)
@@ -48,7 +49,7 @@ fn list_bottles(steward: Steward, edit tx: Tx, filter: Filter, paging: Paging) -
   tx.page<Bottle>(rows, "number", paging.page())
 }
 
-data Stock is Json, Row {
+data Stock is Json {
   wine_id: Int,
   name: Text,
   found: Int,
@@ -58,16 +59,37 @@ data Stock is Json, Row {
   handed_over: Int,
 }
 
+data Named is Row { wine_id: Int, name: Text }
+
+// The page's bottles are counted together. Counting by wine can read a new estate once for each.
 fn list_stock(steward: Steward, edit tx: Tx, paging: Paging) -> Page<Stock> {
-  rows: sql.Rows<Stock> = """
-    select wine.id as wine_id, wine.name, counts.*
-    from {steward.wines()} cross join lateral (
-      select count(*) as found,
-        count(*) filter (where state = 'held') as held,
-        count(*) filter (where state = 'sold') as sold,
-        count(*) filter (where state = 'lost') as lost,
-        count(*) filter (where state = 'handed_over') as handed_over
-      from {bottles(steward)} known where known.wine_id = wine.id) counts
-    """
-  tx.page<Stock>(rows, "wine_id", paging.page())
+  wines: sql.Rows<Named> = "select id as wine_id, name from {steward.wines()}"
+  page = tx.page<Named>(wines, "wine_id", paging.page())
+  rows = tx.all<Count>("""
+    select wine_id, state, count(*) as bottles from {bottles(steward)} known
+    where {plans.has_wine_in(page.items.map(wine => wine.wine_id))} group by wine_id, state
+    """)
+  counts = rows.group_by(count => count.wine_id)
+  Page {
+    items: page.items.map(wine => stock_of(wine, counts.get(wine.wine_id) else [])),
+    next: page.next,
+  }
+}
+
+data Count is Row { wine_id: Int, state: State, bottles: Int }
+
+fn stock_of(wine: Named, counts: [Count]) -> Stock {
+  Stock {
+    wine_id: wine.wine_id,
+    name: wine.name,
+    found: counts.sum(count => count.bottles),
+    held: bottles_in(counts, :held),
+    sold: bottles_in(counts, :sold),
+    lost: bottles_in(counts, :lost),
+    handed_over: bottles_in(counts, :handed_over),
+  }
+}
+
+fn bottles_in(counts: [Count], state: State) -> Int {
+  counts.sum(count => if count.state == state { count.bottles } else { 0 })
 }

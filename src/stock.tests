@@ -26,3 +26,18 @@ test "each bottle is in one state, and the stock counts them" {
     expect estate.clerk.get("{bottles}?state=held&after={next}").int_at("items.0.number") == 9
   })
 }
+
+test "each page of the stock counts just its own wines" {
+  with_server(() => {
+    estate = open_estate()
+    stock = "{estate.path}/stock"
+    expect estate.clerk.get(stock).int_at("items.size") == 0
+
+    for loose in 1..=3 { _ = estate.find(estate.add_wine("Wine {loose}"), [], loose) }
+    first = estate.clerk.get("{stock}?limit=2")
+    expect first.int_at("items.size") == 2
+    expect (first.int_at("items.0.found"), first.int_at("items.1.found")) == (1, 2)
+    expect estate.clerk.get("{stock}?after={first.text_at("next")}").json_at("items")
+      == `[{"wine_id":3,"name":"Wine 3","found":3,"held":3,"sold":0,"lost":0,"handed_over":0}]`
+  })
+}
