@@ -153,3 +153,16 @@ pub fn Estate.release_all(self) -> Reply { @executor.delete("{@path}/allotment")
 pub fn Estate.collection(self, client: TestClient, heir_id: Int) -> Reply {
   client.get("{@path}/heirs/{heir_id}/collection")
 }
+
+// Ann and Bo have a share each. Red is wine 1, in two cases of 6. White is wine 2, and movement 2
+// found its loose bottles 13 to 15.
+pub fn with_red_and_white(scene: fn(Estate)) {
+  with_server(() => {
+    estate = open_estate()
+    _ = (estate.add_heir("ann", 1), estate.add_heir("bo", 1))
+    (red, white) = (estate.add_wine("Red"), estate.add_wine("White"))
+    _ = (estate.value(red, 10_000), estate.find(red, [6, 6]))
+    _ = (estate.value(white, 4000), estate.find(white, [], loose: 3))
+    scene(estate)
+  })
+}
