@@ -1,7 +1,8 @@
 import json { Json }
 import keys { KeyChecks }
-import server/scenarios { Reply }
-import ./scenes { Estate, open_estate, with_red_and_white }
+import server/scenarios { Reply, TestClient, anonymous, served_routes }
+import server/test_db
+import ./scenes { Estate, add_account, admin, open_estate, with_red_and_white }
 
 with scenarios, Keys, KeyChecks = scenes.fake_keys()
 
@@ -47,5 +48,94 @@ test "a filter that the bottles don't have is refused by name" {
     second = estate.executor.get("{white}&after={first.text_at("next")}")
     expect bottles_in(first).map(bottle => bottle.number) == [13, 14]
     expect bottles_in(second).map(bottle => bottle.number) == [15]
+  })
+}
+
+// ## Every route, including any that's added later
+
+// The API as README.md gives it.
+const paged: List<Text> = [
+  "bottles", "estates", "gifts", "heirs", "members", "movements", "stock", "wines",
+]
+
+const filters: List<Text> = ["wine_id", "case_number", "state"]
+
+fn has_parameter(method: Str, pattern: Str, name: Str) -> Bool {
+  list = pattern.cut_last('/').1 else ""
+  method == "GET"
+    and (paged.has(list) and name is "after" | "limit" or list == "bottles" and filters.has(name))
+}
+
+// Every id is of something that a request could change.
+fn path_for(pattern: Str) -> Text {
+  pattern
+    .replace(":estate_id", "1")
+    .replace(":account_id", "4")
+    .replace(":heir_id", "1")
+    .replace(":wine_id", "2")
+    .replace(":id", "2")
+}
+
+fn all_rows() -> List<List<Text?>> {
+  test_db.rows("""
+    select account::text from account union all select estate::text from estate
+    union all select member::text from member union all select wine::text from wine
+    union all select heir::text from heir union all select gift::text from gift
+    union all select bottle::text from bottle union all select movement::text from movement
+    union all select fixing::text from fixing order by 1
+    """)
+}
+
+// Calls `check` with each route that needs a token, and with each kind of caller. It also gets the
+// status that the caller is refused with, if they may not use the route. No row may change.
+fn for_each_route(check: fn(TestClient, Str, Str, Int?)) {
+  with_red_and_white(estate => {
+    _ = (estate.give(1, 2, 1, shrink_order: 1), estate.fix(1, [1, 2]))
+    (heir, stranger) = (estate.add_heir("cy", 0).client, add_account("otto").client)
+    before = all_rows()
+    for (method, pattern) in served_routes().filter(route => route.1 != "/healthz") {
+      is_for_staff = not pattern.starts_with("/my/")
+        and (not pattern.contains(":estate_id") or pattern.contains("/members"))
+      is_for_clerk = method == "POST"
+        and ["finds", "sales", "losses", "handovers", "void"].any(end => pattern.ends_with(end))
+      allowed = if is_for_staff {
+        admin()
+      } else if is_for_clerk {
+        copy estate.clerk
+      } else {
+        copy estate.executor
+      }
+
+      check(allowed, method, pattern, none)
+      check(anonymous(), method, pattern, 401)
+      if not pattern.starts_with("/my/") {
+        check(heir, method, pattern, 403)
+        check(stranger, method, pattern, if is_for_staff { 403 } else { 404 })
+      }
+    }
+
+    expect all_rows() == before
+  })
+}
+
+test "each route refuses a query parameter that it doesn't have, by name, and only those" {
+  name = each("surprise", "after", "limit", "wine_id", "case_number", "state", "heir_id", "Limit")
+  for_each_route((client, method, pattern, refusal) => {
+    reply = client.call(method, "{path_for(pattern)}?{name}=", "")
+    if refusal is some(status) {
+      expect reply.status() == status
+    } else if has_parameter(method, pattern, name) {
+      expect reply.status() == 200
+    } else {
+      expect reply.status() == 400 and reply.text_at("field") == name
+    }
+  })
+}
+
+test "each write refuses a body that it doesn't take" {
+  body = each(`{"surprise":1}`, `{"":null}`, "[]", "null", `""`, `{}{}`, "bottles=1")
+  for_each_route((client, method, pattern, refusal) => {
+    if method == "GET" { return }
+    expect client.call(method, path_for(pattern), body).status() == (refusal else 400)
   })
 }
