@@ -8,6 +8,8 @@ limits src/main.stet
   // One file says which rows a statement can reach. Plain SQL can reach any (stet doc POSTGRES).
   only src/access may use server/tables
   only src/statements may use src/access.ListReader.as_steward
-  only src/access, src/estates may use http.SignedIn.admit
+
+  // A handler takes one of the callers in that file, since those refuse an unknown query parameter.
+  only src/access may use http.SignedIn.admit, http.Staff.admit
   nobody may use http.Anyone.admit
   nobody may use db.unchecked

@@ -8,11 +8,12 @@ import sql { Row }
 import unicode
 import server/auth
 import server/db { Tx }
-import server/http { SignedIn, Staff }
+import server/http { SignedIn }
 import server/owned
 import server/row_ids
 import server/tables { Admits }
-import server/verbs
+import server/verbs { NoDatabase }
+import ./inputs
 import ./plans
 
 // ## Accounts
@@ -43,6 +44,29 @@ pub fn sign_in(request: http.SignInRequest, admin_token: keys.Key) -> auth.SignI
   })
 }
 
+data Asked { request: http.Request }
+
+// Anyone who's signed in.
+pub check User { by: SignedIn<Text> }
+
+pub User is verbs.Caller<Text> {
+  checks = []
+  fn admit(take by: SignedIn<Text>, given: Asked, edit _tx: NoDatabase) -> User {
+    inputs.check_query(given.request)
+    User { by }
+  }
+}
+
+pub check Staff { by: http.Staff<Text> }
+
+pub Staff is verbs.Caller<Text> {
+  checks = []
+  fn admit(take by: http.Staff<Text>, given: Asked, edit _tx: NoDatabase) -> Staff {
+    inputs.check_query(given.request)
+    Staff { by }
+  }
+}
+
 pub type Accounts {}
 
 Accounts is tables.OfMember {
@@ -50,8 +74,8 @@ Accounts is tables.OfMember {
   member_column = "id"
 }
 
-pub fn accounts_for_staff(staff: Staff<Text>) -> sql.Writable<Accounts, sql.Everyone> {
-  Accounts.whole().for_staff(staff)
+pub fn accounts_for_staff(staff: Staff) -> sql.Writable<Accounts, sql.Everyone> {
+  Accounts.whole().for_staff(staff.by)
 }
 
 // ## Estates
@@ -67,8 +91,8 @@ Estates is tables.OfTenant {
   tenant_column = "id"
 }
 
-pub fn estates_for_staff(staff: Staff<Text>) -> sql.Writable<Estates, sql.Everyone> {
-  Estates.whole().for_staff(staff)
+pub fn estates_for_staff(staff: Staff) -> sql.Writable<Estates, sql.Everyone> {
+  Estates.whole().for_staff(staff.by)
 }
 
 // ## Members
@@ -93,22 +117,20 @@ Members is tables.Admits {
   member_column = "account_id"
 }
 
-pub fn members_for_staff(staff: Staff<Text>) -> sql.Writable<Members, sql.Everyone> {
-  Members.whole().for_staff(staff)
+pub fn members_for_staff(staff: Staff) -> sql.Writable<Members, sql.Everyone> {
+  Members.whole().for_staff(staff.by)
 }
 
-pub fn own_memberships(user: SignedIn<Text>) -> sql.Rows<Members> {
-  Members.rows_naming(user.owner())
-}
+pub fn own_memberships(user: User) -> sql.Rows<Members> { Members.rows_naming(user.by.owner()) }
 
-pub fn own_estates(user: SignedIn<Text>) -> sql.Rows<Estates> {
-  Estates.readable_in(Members.tenants_of(user.owner()))
+pub fn own_estates(user: User) -> sql.Rows<Estates> {
+  Estates.readable_in(Members.tenants_of(user.by.owner()))
 }
 
 // ## Callers within an estate
 // Whoever has no part in the path's estate gets 404, and whoever has the wrong part gets 403.
 
-data InEstate { estate_id: Int }
+data InEstate { estate_id: Int, request: http.Request }
 
 // In a change, this also locks the estate until the commit. A `read` route is admitted in a
 // transaction of its own, so its snapshot has to call `use_indexes` again.
@@ -120,6 +142,7 @@ fn admit_as(
 ) -> owned.TenantOf<Estate> {
   (estate, membership) = Members.admit_in(edit tx, by.owner(), "{given.estate_id}")
   if not parts.has(membership.part) { fail error.forbidden() }
+  inputs.check_query(given.request)
   plans.use_indexes(edit tx)
   estate
 }
@@ -160,7 +183,7 @@ pub fn Clerk.steward(self) -> Steward { Steward { estate: @estate } }
 // Someone who may see the collection list of the heir in the path: that heir, or a steward.
 pub check ListReader { estate: owned.TenantOf<Estate>, pub readonly heir_id: Int }
 
-data OfHeir { estate_id: Int, heir_id: Int }
+data OfHeir { estate_id: Int, heir_id: Int, request: http.Request }
 
 pub ListReader is verbs.Caller<Text> {
   checks = ["member", "that heir or a steward"]
@@ -172,6 +195,7 @@ pub ListReader is verbs.Caller<Text> {
     }
 
     if not may_read { fail error.forbidden() }
+    inputs.check_query(given.request)
     ListReader { estate, heir_id: given.heir_id }
   }
 }

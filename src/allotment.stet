@@ -7,6 +7,7 @@ import server/row
 import server/verbs { Verbs }
 import ./access { Executor }
 import ./cellar
+import ./inputs { NoBody }
 import ./movements { Numbers, Whereabouts }
 import ./plans
 
@@ -23,7 +24,7 @@ data Chosen is Json { bottles: Numbers }
 data Tally is Json { fixed: Int }
 
 // The estate is locked, so no movement comes between working out the lists and fixing them.
-fn fix_lists(executor: Executor, edit tx: Tx) -> Tally {
+fn fix_lists(executor: Executor, edit tx: Tx, _: NoBody) -> Tally {
   division = cellar.read_records(executor.steward(), edit tx).divide()
   unfixed = division.listings().filter(listing => listing.fixed_to != listing.heir_id)
   for heir_id, listings in unfixed.group_by(listing => listing.heir_id) {
@@ -47,7 +48,7 @@ fn release(executor: Executor, edit tx: Tx, chosen: Chosen) -> Tally {
   tally(executor, edit tx)
 }
 
-fn release_all(executor: Executor, edit tx: Tx) -> Tally {
+fn release_all(executor: Executor, edit tx: Tx, _: NoBody) -> Tally {
   tx.execute("delete from {executor.fixings()}")
   tally(executor, edit tx)
 }

@@ -3,11 +3,12 @@ import error
 import json { Json }
 import sql { Row }
 import server/db { Page, Tx }
-import server/http { Created, SignedIn, Staff }
+import server/http { Created }
 import server/row
 import server/verbs { Verbs }
-import ./access { Part }
+import ./access { Part, Staff, User }
 import ./fields { Name, Paging }
+import ./inputs { NoBody }
 
 pub fn add_routes(edit router: http.Router<Text>) {
   router.change("POST /estates", open_estate)
@@ -21,7 +22,7 @@ pub fn add_routes(edit router: http.Router<Text>) {
 data NewEstate is Json { name: Name }
 data Opened is Json, Row { id: Int }
 
-fn open_estate(staff: Staff<Text>, edit tx: Tx, new: NewEstate) -> Created<Opened> {
+fn open_estate(staff: Staff, edit tx: Tx, new: NewEstate) -> Created<Opened> {
   estates = access.estates_for_staff(staff)
   Created(
     row.required(
@@ -32,13 +33,13 @@ fn open_estate(staff: Staff<Text>, edit tx: Tx, new: NewEstate) -> Created<Opene
 
 data Estate is Json, Row { id: Int, name: Text }
 
-fn list_estates(staff: Staff<Text>, paging: Paging) -> Page<Estate> {
+fn list_estates(staff: Staff, paging: Paging) -> Page<Estate> {
   db.page<Estate>(access.estates_for_staff(staff), "id", paging.page())
 }
 
 data Member is Json, Row { account_id: Int, part: Part, heir_id: Int? }
 
-fn list_members(staff: Staff<Text>, estate_id: Int, paging: Paging) -> Page<Member> {
+fn list_members(staff: Staff, estate_id: Int, paging: Paging) -> Page<Member> {
   members = access.members_for_staff(staff).where("estate_id = {estate_id}")
   db.page<Member>(members, "account_id", paging.page())
 }
@@ -48,7 +49,7 @@ fn list_members(staff: Staff<Text>, estate_id: Int, paging: Paging) -> Page<Memb
 data Appointment is Json { part: Part, heir_id: Int? }
 
 // An account has one part in an estate, so this replaces any that it had.
-fn appoint(staff: Staff<Text>, edit tx: Tx, estate_id: Int, account_id: Int, new: Appointment) {
+fn appoint(staff: Staff, edit tx: Tx, estate_id: Int, account_id: Int, new: Appointment) {
   error.check(
     (new.part is :heir) == (new.heir_id is not none),
     "send heir_id for an heir, and only then",
@@ -64,7 +65,7 @@ fn appoint(staff: Staff<Text>, edit tx: Tx, estate_id: Int, account_id: Int, new
     """)
 }
 
-fn dismiss(staff: Staff<Text>, edit tx: Tx, estate_id: Int, account_id: Int) {
+fn dismiss(staff: Staff, edit tx: Tx, estate_id: Int, account_id: Int, _: NoBody) {
   tx.must_change("""
     delete from {access.members_for_staff(staff)}
     where estate_id = {estate_id} and account_id = {account_id}
@@ -73,7 +74,7 @@ fn dismiss(staff: Staff<Text>, edit tx: Tx, estate_id: Int, account_id: Int) {
 
 data OwnEstate is Json, Row { id: Int, name: Text, part: Part, heir_id: Int? }
 
-fn list_own_estates(user: SignedIn<Text>, paging: Paging) -> Page<OwnEstate> {
+fn list_own_estates(user: User, paging: Paging) -> Page<OwnEstate> {
   rows: sql.Rows<OwnEstate> = """
     select estate.id, estate.name, member.part, member.heir_id
     from {access.own_estates(user)} join {access.own_memberships(user)} on member.estate_id = estate.id

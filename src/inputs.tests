@@ -60,10 +60,16 @@ const paged: List<Text> = [
 
 const filters: List<Text> = ["wine_id", "case_number", "state"]
 
-fn has_parameter(method: Str, pattern: Str, name: Str) -> Bool {
+fn is_documented(method: Str, pattern: Str, name: Str) -> Bool {
   list = pattern.cut_last('/').1 else ""
   method == "GET"
     and (paged.has(list) and name is "after" | "limit" or list == "bottles" and filters.has(name))
+}
+
+table value_for(name: Str) -> Str {
+  "after" => ""
+  "state" => "held"
+  else    => "1"
 }
 
 // Every id is of something that a request could change.
@@ -121,10 +127,10 @@ fn for_each_route(check: fn(TestClient, Str, Str, Int?)) {
 test "each route refuses a query parameter that it doesn't have, by name, and only those" {
   name = each("surprise", "after", "limit", "wine_id", "case_number", "state", "heir_id", "Limit")
   for_each_route((client, method, pattern, refusal) => {
-    reply = client.call(method, "{path_for(pattern)}?{name}=", "")
+    reply = client.call(method, "{path_for(pattern)}?{name}={value_for(name)}", "")
     if refusal is some(status) {
       expect reply.status() == status
-    } else if has_parameter(method, pattern, name) {
+    } else if is_documented(method, pattern, name) {
       expect reply.status() == 200
     } else {
       expect reply.status() == 400 and reply.text_at("field") == name
@@ -137,5 +143,35 @@ test "each write refuses a body that it doesn't take" {
   for_each_route((client, method, pattern, refusal) => {
     if method == "GET" { return }
     expect client.call(method, path_for(pattern), body).status() == (refusal else 400)
+  })
+}
+
+test "an empty body, or an empty object, counts as none" {
+  body = each("", "\n", `{}`, " \{\r\n }\n")
+  with_red_and_white(estate => {
+    _ = estate.give(1, 2, 1, shrink_order: 1)
+    expect estate.executor.post("{estate.path}/allotment?", body).status() == 200
+    expect estate.executor.call("DELETE", "{estate.path}/allotment", body).status() == 200
+    for path in ["heirs/1/gifts/2", "wines/2/valuation"] {
+      expect estate.executor.call("DELETE", "{estate.path}/{path}", body).status() == 204
+    }
+
+    expect admin().post("/accounts/2/token", body).status() == 201
+    expect admin().call("DELETE", "{estate.path}/members/2", body).status() == 204
+  })
+}
+
+test "a parameter is known by its decoded name, wherever it comes, and even in a retry" {
+  with_red_and_white(estate => {
+    bottles = "{estate.path}/bottles"
+    expect bottles_in(estate.clerk.get("{bottles}?&wine%5Fid=2&")).size == 3
+    expect estate.clerk.call("HEAD", "{bottles}?limit=1", "").status() == 200
+    for query in ["limit=1&wine", "=2", "wine_id[]=2", "wine_id+=2", "%FF", "?limit=1"] {
+      expect estate.clerk.get("{bottles}?{query}").status() == 400
+    }
+
+    executor = estate.executor.with_header("idempotency-key", "a key for fixing the lists")
+    expect executor.post("{estate.path}/allotment", "").status() == 200
+    expect executor.post("{estate.path}/allotment?heir_id=1", "").text_at("field") == "heir_id"
   })
 }

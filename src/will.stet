@@ -8,6 +8,7 @@ import server/row
 import server/verbs { Verbs }
 import ./access { Executor, Steward }
 import ./fields { Paging, max_bottles }
+import ./inputs { NoBody }
 
 pub fn add_routes(edit router: http.Router<Text>) {
   router.change("PUT /estates/:estate_id/heirs/:heir_id/gifts/:wine_id", set_gift)
@@ -36,7 +37,7 @@ fn set_gift(executor: Executor, edit tx: Tx, heir_id: Int, wine_id: Int, terms: 
   fields.check_quota(count, fields.max_gifts, "gifts")
 }
 
-fn remove_gift(executor: Executor, edit tx: Tx, heir_id: Int, wine_id: Int) {
+fn remove_gift(executor: Executor, edit tx: Tx, heir_id: Int, wine_id: Int, _: NoBody) {
   tx.must_change("delete from {executor.gifts()} where heir_id = {heir_id} and wine_id = {wine_id}")
 }
 

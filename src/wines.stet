@@ -10,6 +10,7 @@ import server/verbs { Verbs }
 import ./access { Executor, Steward, Wines }
 import ./division/lots { BottleValue }
 import ./fields { Name, Paging }
+import ./inputs { NoBody }
 import ./stock
 
 pub fn add_routes(edit router: http.Router<Text>) {
@@ -48,7 +49,7 @@ fn value_wine(executor: Executor, edit tx: Tx, id: Int, valuation: Valuation) {
   )
 }
 
-fn take_back_valuation(executor: Executor, edit tx: Tx, id: Int) {
+fn take_back_valuation(executor: Executor, edit tx: Tx, id: Int, _: NoBody) {
   wine = error.found(tx.find<Wine>(executor.wines(), id))
   if wine.value_cents is none { return }
   require_unfixed(executor.steward(), edit tx, id)
