@@ -315,3 +315,40 @@ test "an estate from before there was fixing has nothing fixed, and can be fixed
     expect listed(estate, ann) == ([], [1, 2]) and estate.fix_lists().int_at("fixed") == 2
   })
 }
+
+// ## Fixed bottles whose find is voided
+
+test "a voided find's fixed bottles are withdrawn, until every bottle is released" {
+  scenes.with_red_and_white(estate => {
+    _ = estate.fix_lists()
+    expect listed(estate, ann).0 == span(1, 6) + [13, 15] and listed(estate, bo).0.has(14)
+    expect estate.void(2).status() == 200
+    expect withdrawn(estate, ann) == ["voided [13, 15]"]
+      and withdrawn(estate, bo) == ["voided [14]"]
+    expect payments(estate) == [0, 0] and [ann, bo].all(heir => {
+      estate.collection(estate.executor, heir).int_at("account.remainder_cents") == 60_000
+    })
+
+    _ = estate.find(2, [], loose: 2)
+    expect listed(estate, ann) == (span(1, 6), [16]) and listed(estate, bo) == (span(7, 12), [17])
+    expect estate.fix_lists().int_at("fixed") == 14
+    expect withdrawn(estate, ann) == ["voided [13, 15]"]
+      and withdrawn(estate, bo) == ["voided [14]"]
+
+    _ = estate.release_all()
+    expect withdrawn(estate, ann).is_empty() and withdrawn(estate, bo).is_empty()
+  })
+}
+
+test "a voided bottle is struck off elsewhere, and only withdrawn while its wine has a valuation" {
+  scenes.with_red_and_white(estate => {
+    _ = (estate.fix(bo, [14]), estate.void(2))
+    expect withdrawn(estate, bo) == ["voided [14]"] and withdrawn(estate, ann).is_empty()
+    all = json.decode<List<SeenBottle>>(estate.clerk.get("{estate.path}/bottles").json_at("items"))
+    expect all.map(each => each.number) == span(1, 12) and estate.release([14]).status() == 404
+
+    expect estate.take_back(2).status() == 204 and withdrawn(estate, bo).is_empty()
+    _ = estate.value(2, 4000)
+    expect withdrawn(estate, bo) == ["voided [14]"]
+  })
+}
