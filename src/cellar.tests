@@ -45,6 +45,7 @@ data ModelBottle {
 // Bottles, cases, finds, wines and heirs are all numbered from 1.
 data Model {
   bottles: List<ModelBottle> = [],
+  struck_off: List<ModelBottle> = [],
   last_number: Int = 0,
   finds: List<Int> = [],  // Their ids. Each has one case.
   values: Map<Int, Int> = Map(),
@@ -80,6 +81,7 @@ fn Model.act(edit self, estate: Estate, action: Action) {
     :fix_lists => @fix_lists(estate)
     :release_all => {
       for edit bottle in @bottles { bottle.fixed_to = none }
+      for edit bottle in @struck_off { bottle.fixed_to = none }
       @check_tally(estate.release_all())
     }
     :crash => {
@@ -140,7 +142,9 @@ fn Model.void_find(edit self, estate: Estate, id: Int) {
   found = @bottles.filter(bottle => bottle.found_by == id)
   can_void = not found.is_empty() and found.all(bottle => bottle.fate is :held)
   expect estate.void(id).status() == if can_void { 200 } else { 409 }
-  if can_void { @bottles.retain(bottle => bottle.found_by != id) }
+  if not can_void { return }
+  @bottles.retain(bottle => bottle.found_by != id)
+  @struck_off.append(found)
 }
 
 fn Model.move(edit self, estate: Estate, number: Int, fate: Fate) {
@@ -374,16 +378,19 @@ fn Model.check_fixed(self, heir: Int, list: SeenList) {
     expect (given.count(number => own.has(number)), given.count(number => unfixed.has(number)))
       == (@sources(id)[heir - 1].own, @sources(id)[heir - 1].unfixed)
 
-    missing = @bottles.filter(bottle => {
+    // Whatever is fixed to them, and neither listed nor collected, has to be withdrawn.
+    missing = (@bottles + @struck_off).filter(bottle => {
       bottle.wine == id
         and bottle.fixed_to == heir
         and bottle.fate != :with_heir(heir)
         and not lines.any(line => line.bottles.has(bottle.number))
     })
 
-    for reason in ["sold", "lost", "gift"] {
-      bottles =
-        missing.filter(bottle => reason_for(bottle.fate) == reason).map(bottle => bottle.number)
+    for reason in ["sold", "lost", "gift", "voided"] {
+      bottles = missing
+        .filter(bottle => reason_for(@struck_off.has(bottle), bottle.fate) == reason)
+        .map(bottle => bottle.number)
+        .sorted()
       if not bottles.is_empty() { withdrawn.push(SeenWithdrawal { wine, reason, bottles }) }
     }
   }
@@ -391,10 +398,11 @@ fn Model.check_fixed(self, heir: Int, list: SeenList) {
   expect list.withdrawn == withdrawn
 }
 
-table reason_for(fate: Fate) -> Str {
-  :sold => "sold"
-  :lost => "lost"
-  else  => "gift"
+table reason_for(is_struck_off: Bool, fate: Fate) -> Str {
+  true | _     => "voided"
+  _    | :sold => "sold"
+  _    | :lost => "lost"
+  _    | _     => "gift"
 }
 
 // `lists` has each heir's lines. The rules on cases are only about the unfixed bottles.
@@ -635,6 +643,23 @@ test "the lists agree with a plain list, as gifts take fixed bottles and give th
     :release_all,
     :move(5, :held),
   ])
+}
+
+test "the lists agree with a plain list, once a find of fixed bottles is voided" (
+  actions: Actions,
+) {
+  set_time_limit(120s)
+  opening: List<Action> = [
+    :value(1, 999),
+    :value(2, 0),
+    :find(1, 4),
+    :find(1, 4),
+    :find(2, 4),
+    :fix_lists,
+    :give(3, 1, 4, 1),
+    :move(1, :sold),
+  ]
+  run_history(opening, [Action.void_find(2)] + actions)
 }
 
 // Wine 1 has bottles 1 to 7, and no valuation. Ann's bottles 1 and 2 are back, and Bo's 3 is sold.
