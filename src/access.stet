@@ -288,6 +288,11 @@ pub Movements is row_ids.Table {
 }
 
 pub fn Steward.bottles(self) -> sql.Rows<Bottles> { Bottles.readable(@estate) }
+
+pub fn Steward.bottles_and_struck_off(self) -> sql.Rows<Bottles> {
+  Bottles.readable(@estate, hidden: :included)
+}
+
 pub fn Steward.movements(self) -> sql.Rows<Movements> { Movements.readable(@estate) }
 pub fn Clerk.bottles(self) -> sql.Writable<Bottles> { Bottles.writable(@estate) }
 pub fn Clerk.movements(self) -> sql.Writable<Movements> { Movements.writable(@estate) }
@@ -301,7 +306,7 @@ Fixings is tables.OfTenant {
   Tenant = Estate
   name = "fixing"
   tenant_column = "estate_id"
-  outlives = ["number"]  // A struck-off bottle's row stays, but it's only ever read by its bottle.
+  outlives = ["number"]  // A struck-off bottle stays fixed, so that its heir is told of it.
 }
 
 pub fn Steward.fixings(self) -> sql.Rows<Fixings> { Fixings.readable(@estate) }

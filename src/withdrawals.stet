@@ -4,26 +4,29 @@ import sql { Row }
 import server/db { Tx }
 import ./access { Steward }
 import ./cellar { Division, Pool }
-import ./stock
 
-pub type Reason = sold | lost | gift
+pub type Reason = sold | lost | gift | voided
 pub Reason is Json
 Reason is Row
 
 pub data Withdrawal is Row { wine_id: Int, reason: Reason, bottles: List<Int> }
 
-// Reads those that have left. A fixed bottle is only ever handed to another heir for their gift.
-// The `limit` is there for the same reason as in `stock.bottles`.
+// Reads those that have left, or been struck off. A fixed bottle is only ever handed to another
+// heir for their gift. Each `limit` is there for the same reason as in `stock.bottles`.
 pub fn departed(steward: Steward, edit tx: Tx, heir_id: Int) -> List<Withdrawal> {
   tx.all<Withdrawal>("""
     select wine_id, array_agg(fixing.number) as bottles,
-      coalesce(nullif(state, 'handed_over'), 'gift') as reason
+      case when is_struck_off then 'voided' else coalesce(nullif(kind, 'handed_over'), 'gift') end
+        as reason
     from {steward.fixings()} cross join lateral (
-      select wine_id, state, heir_id from {stock.bottles(steward)} known
-      where known.number = fixing.number limit 1
-    ) gone
-    where fixing.heir_id = {heir_id} and state <> 'held' and gone.heir_id is distinct from {heir_id}
-    group by wine_id, state
+      select wine_id, left_by, is_struck_off from {steward.bottles_and_struck_off()}
+      where bottle.number = fixing.number limit 1
+    ) known left join lateral (
+      select kind, heir_id from {steward.movements()} where movement.id = known.left_by limit 1
+    ) departure on true
+    where fixing.heir_id = {heir_id} and (is_struck_off or left_by is not null)
+      and departure.heir_id is distinct from {heir_id}
+    group by wine_id, reason
     """)
 }
 

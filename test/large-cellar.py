@@ -15,6 +15,7 @@ import time
 
 BOTTLES, HEIRS, MOST_MOVED = 200_000, 100, 10_000
 WINES = int(sys.argv[1]) if len(sys.argv) > 1 else 20
+REASONS = ("sold", "lost", "gift", "voided")
 ADMIN = "the admin's token for this script"
 connection = http.client.HTTPConnection("127.0.0.1", int(os.environ["PORT"]), timeout=60)
 slowest = {}
@@ -84,7 +85,7 @@ def open_estate(name):
 def read_list(estate, clerk, heir):
     """Returns the bottles to collect, and those that are withdrawn by their reason."""
     collection = call(clerk, "GET", f"{estate}/heirs/{heir}/collection")
-    withdrawn = {"sold": set(), "lost": set(), "gift": set()}
+    withdrawn = {reason: set() for reason in REASONS}
     for line in collection["withdrawn"]:
         withdrawn[line["reason"]].update(line["bottles"])
     return {number for line in collection["to_collect"] for number in line["bottles"]}, withdrawn
@@ -193,10 +194,12 @@ def check_quotas():
         check_taking_back(estate, executor, clerk)
 
     # The quota of voids has room to undo all of it.
+    bos = read_list(estate, clerk, heirs[-1])[0]
     for movement in reversed(list(read_pages(estate, clerk, "movements"))):
         if "voided_at" not in movement:
             call(clerk, "POST", f"{estate}/movements/{movement['id']}/void", {"reason": "Wrong estate"})
     assert call(clerk, "GET", f"{estate}/bottles")["items"] == []
+    assert read_list(estate, clerk, heirs[-1])[1]["voided"] == bos
 
 
 def check_many_sizes():
@@ -223,7 +226,7 @@ def check_many_sizes():
     call(executor, "DELETE", f"{estate}/wines/{wine}/valuation", status=409)
     loss = call(clerk, "POST", f"{estate}/losses", {"bottles": last})["id"]
     call(executor, "DELETE", f"{estate}/wines/{wine}/valuation")
-    assert read_list(estate, clerk, bo) == (set(), {"sold": set(), "lost": set(), "gift": set()})
+    assert read_list(estate, clerk, bo) == (set(), {reason: set() for reason in REASONS})
     call(clerk, "POST", f"{estate}/movements/{loss}/void", {"reason": "It turned up"})
     call(clerk, "POST", f"{estate}/handovers", {"bottles": last, "heir_id": ann}, status=409)
 

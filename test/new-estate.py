@@ -123,6 +123,7 @@ def check_new_estate():
     assert call("POST", "allotment", token=EXECUTOR)["fixed"] == 80_000
     check_reads()
     check_movements(are_fixed=True)
+    assert len(call("GET", f"heirs/{NEW}/collection")["withdrawn"][0]["bottles"]) == 10_000
     of_each_wine = list(range(1, 100_000, 50))
     handover = call("POST", "handovers", {"bottles": of_each_wine, "heir_id": NEW})
     call("POST", f"movements/{handover['id']}/void", {"reason": "A slip"})
