@@ -352,3 +352,22 @@ test "a voided bottle is struck off elsewhere, and only withdrawn while its wine
     expect withdrawn(estate, bo) == ["voided [14]"]
   })
 }
+
+// ## A gift beside a bottle that's fixed to another heir
+
+test "a gift takes an entire case and the loose bottles, and not the rest of another's case" {
+  with_estate(shares: [0, 1], cases: [12, 6], loose: 6, scene: estate => {
+    _ = (estate.give(ann, 1, 12, shrink_order: 1), estate.fix(bo, [1]))
+    expect listed(estate, ann) == ([], span(13, 24)) and listed(estate, bo) == ([1], span(2, 12))
+    expect payments(estate) == [0, 0]
+  })
+}
+
+test "a gift that no entire cases make up comes from the one that's partly fixed" {
+  with_estate(shares: [0, 1], cases: [12, 12], scene: estate => {
+    _ = (estate.give(ann, 1, 3, shrink_order: 1), estate.fix(bo, [13]))
+    expect listed(estate, ann) == ([], span(14, 16))
+    expect listed(estate, bo) == ([13], span(1, 12) + span(17, 24))
+    expect payments(estate) == [0, 0]
+  })
+}
