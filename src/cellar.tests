@@ -338,7 +338,11 @@ fn Model.check_lists(self, estate: Estate) {
     lines.push(list.to_collect)
   }
 
-  for wine, _ in @values { @check_cases(wine, lines) }
+  for wine, _ in @values {
+    @check_cases(wine, lines)
+    @check_promised_cases(wine, lines)
+  }
+
   @check_wines_at_zero(lines)
 
   listed = lines.flat_map(of_heir => of_heir.flat_map(line => copy line.bottles))
@@ -405,7 +409,7 @@ table reason_for(is_struck_off: Bool, fate: Fate) -> Str {
   _    | _     => "gift"
 }
 
-// `lists` has each heir's lines. The rules on cases are only about the unfixed bottles.
+// `lists` has each heir's lines. These rules on cases are only about the unfixed bottles.
 fn Model.check_cases(self, wine: Int, lists: [List<SeenLine>]) {
   var held = List<Int>(), whole = List<Int>(), splits_any = false, splits_whole = false
   unfixed = @held(wine, none)
@@ -431,6 +435,29 @@ fn Model.check_cases(self, wine: Int, lists: [List<SeenLine>]) {
   [need] = needs else return
   if plain.make_up(need, held, spare: all_held - held.sum()) { expect not splits_any }
   if plain.make_up(need, whole, spare: all_held - whole.sum()) { expect not splits_whole }
+}
+
+// A wine's only gift leaves other heirs' partly fixed cases alone, if it can do without them.
+fn Model.check_promised_cases(self, wine: Int, lists: [List<SeenLine>]) {
+  sources = @sources(wine)
+  [heir] = [1, 2, 3].filter(each => sources[each - 1].unfixed > 0) else return
+  held = @bottles.filter(bottle => bottle.wine == wine and bottle.fate is :held)
+  var loose = 0, cases = List<Int>()
+  for case_number, bottles in held.group_by(bottle => bottle.case_number) {
+    unfixed = bottles.count(bottle => bottle.fixed_to is none)
+    if case_number is none {
+      loose = unfixed
+    } else if bottles.all(bottle => (bottle.fixed_to else heir) == heir) {
+      cases.push(unfixed)
+    }
+  }
+
+  if not plain.make_up(sources[heir - 1].unfixed, cases, spare: loose) { return }
+  for line in lists[heir - 1] {
+    if line.wine.id != wine or line.basis != "gift" or line.case_number is none { continue }
+    if not line.bottles.any(number => @held(wine, none).has(number)) { continue }
+    expect lists.count(lines => lines.any(each => each.case_number == line.case_number)) == 1
+  }
 }
 
 // They go by number. No case here has over 6 bottles, so keeping one together is worth one at most.
@@ -588,6 +615,14 @@ test "the lists agree with a plain list, as cases are opened and made whole agai
   set_time_limit(120s)
   opening: List<Action> = [:value(1, 999), :find(1, 6), :find(1, 6), :give(3, 1, 3, 1)]
   run_history(opening, [Action.move(8, :sold)] + actions)
+}
+
+test "the lists agree with a plain list, when a gift could take the rest of a promised case" (
+  actions: Actions,
+) {
+  set_time_limit(120s)
+  opening: List<Action> = [:value(1, 999), :find(1, 6), :find(1, 3), :give(3, 1, 5, 1)]
+  run_history(opening, [Action.fix(2, 1)] + actions)
 }
 
 test "the lists agree with a plain list, when wines are valued at 0" (actions: Actions) {

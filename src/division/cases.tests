@@ -26,20 +26,33 @@ fn draw_wine(edit rng: Rng, id: Int) -> Wine {
   Wine { id, value, stakes, stock }
 }
 
-// Fixes a few bottles of some lots, and all of some others.
+// Fixes a few bottles of some lots, and all of some others. Most of a lot's go to one heir.
 fn fix_some(edit rng: Rng, edit wine: Wine) {
   wine.stock = wine.stock.flat_map(lot => {
     count = if rng.chance(0.5) { rng.between(1, 6) } else { 0 }
     heir: Size = rng.below(heirs)
     numbers = List.filled_by(lot.bottles.size, i => i)
-    Lot(wine.id, wine.value, lot.case_number, numbers, lot.has_gaps)
-      .parted(Map.of(numbers.first_items(count), number => (number, heir)))
+    var fixings = Map<Int, Size>()
+    for number in numbers.first_items(count) {
+      fixings[number] = if rng.chance(0.2) { rng.below(heirs) } else { heir }
+    }
+
+    Lot(wine.id, wine.value, lot.case_number, numbers, lot.has_gaps).parted(fixings)
   })
 }
 
 // Calls `check` with the unfixed lots of each wine in 400 estates, and what its gifts need of
 // those. Half of the estates have nothing fixed.
 fn for_drawn_wines(seed: u64, check: fn([Lot], [Int])) {
+  for_drawn_stock(seed, (stock, needs) => {
+    check(stock.filter(lot => lot.fixed_to is none), needs.map(need => need.bottles))
+  })
+}
+
+data Need { heir: Size, bottles: Int }
+
+// As above, but with the fixed lots too, and whose each gift is.
+fn for_drawn_stock(seed: u64, check: fn([Lot], [Need])) {
   var rng = random.new(seed)
   for n in 0..400 {
     var wines = List.filled_by(rng.between(1, 4), id => draw_wine(edit rng, id))
@@ -53,10 +66,11 @@ fn for_drawn_wines(seed: u64, check: fn([Lot], [Int])) {
       fixed = stock.filter(lot => lot.fixed_to is not none)
       needs = outcomes.map(outcome => {
         taker = Taker { heir: outcome.stake.heir, basis: :gift }
-        outcome.filling.reserved - fixed.sum(lot => lot.bottles_for(taker).size)
+        bottles = outcome.filling.reserved - fixed.sum(lot => lot.bottles_for(taker).size)
+        Need { heir: taker.heir, bottles }
       })
 
-      check(stock.filter(lot => lot.fixed_to is none), needs.filter(bottles => bottles > 0))
+      check(stock, needs.filter(need => need.bottles > 0))
     }
   }
 }
@@ -77,6 +91,32 @@ test "a wine's only gift splits no case, if cases and loose bottles make it up" 
     loose = sizes(stock, lot => not lot.is_case()).sum()
     if plain.make_up(need, sizes(stock, lot => lot.is_case()), loose) {
       expect not stock.any(lot => is_split_by_gift(lot))
+    }
+  })
+}
+
+test "a wine's only gift shares no case with anyone, if it can do without other heirs' cases" (
+  seed: u64,
+) {
+  for_drawn_stock(seed, (stock, needs) => {
+    [need] = needs else return
+    unfixed = stock.filter(lot => lot.fixed_to is none)
+    cases = sizes(
+      unfixed,
+      lot => lot.is_case() and stock.all(part => {
+        part.case_number != lot.case_number or (part.fixed_to else need.heir) == need.heir
+      }),
+    )
+
+    if not plain.make_up(need.bottles, cases, sizes(unfixed, lot => not lot.is_case()).sum()) {
+      return
+    }
+
+    for lot in unfixed {
+      if not lot.is_case() or not lot.takers.any(taker => taker.basis is :gift) { continue }
+      for part in stock.filter(each => each.case_number == lot.case_number) {
+        expect part.takers.all(taker => taker.heir == need.heir)
+      }
     }
   })
 }
