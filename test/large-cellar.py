@@ -220,6 +220,14 @@ def check_many_sizes():
             assert sum(len(line["bottles"]) for line in lists[0]) == bottles
             assert set.intersection(*({line["case_number"] for line in lines} for lines in lists)) == split
 
+    # A bottle of case 3 is promised, so the search first tries to do without that case.
+    call(executor, "POST", f"{estate}/heirs/{bo}/allotment", {"bottles": [7]})
+    for bottles, takes_from_it in [(sum(sizes) - 8, False), (sum(sizes) - 3, True)]:
+        call(executor, "PUT", f"{estate}/heirs/{ann}/gifts/{wine}", {"bottles": bottles, "shrink_order": 1})
+        assert (8 in read_list(estate, clerk, ann)[0]) == takes_from_it
+    call(executor, "PUT", f"{estate}/heirs/{ann}/gifts/{wine}", {"bottles": 190_001, "shrink_order": 1})
+    call(executor, "DELETE", f"{estate}/allotment")
+
     # Only the last bottle is fixed, so taking the valuation back has to look at all of them.
     last = [sum(sizes)]
     call(executor, "POST", f"{estate}/heirs/{bo}/allotment", {"bottles": last})

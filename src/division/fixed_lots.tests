@@ -99,6 +99,13 @@ test "given a choice, a gift takes the rest of its heir's case, and not of anoth
   expect gifts_from(stock, [gift(0, 5)])[0] == [4, 5, 6, 7, 8]
 }
 
+test "a gift takes loose bottles before the rest of a case that's fixed to another, or to several" {
+  second: Size = each(0, 1, 2)
+  fixings = Map.of_pairs([(1, Size(1)), (2, second)])
+  stock = case(1, [1, 2, 3, 4], none).parted(fixings) + [case(2, [5, 6], none), loose([7, 8], none)]
+  expect gifts_from(stock, [gift(0, 4)])[0].filter(number => number > 2).first() == 5
+}
+
 // ## Drawn estates
 
 const heirs = 3

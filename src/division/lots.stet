@@ -19,8 +19,8 @@ pub type Lot {
   pub readonly has_gaps: Bool,  // Some of the case has left, or only some of it is fixed.
   pub readonly fixed_to: Size?,
 
-  // For the unfixed part of a case, the heir who has all of its fixed bottles, if just one does.
-  pub readonly begun_by: Size?,
+  // For the unfixed part of a case, the heirs that its other bottles are fixed to.
+  pub readonly begun_by: List<Size>,
   pub readonly takers: List<Taker> = [],
 }
   claim @takers.size <= @bottles.size
@@ -41,7 +41,7 @@ pub fn Lot.new(
   take bottles: List<Int>,
   has_gaps: Bool = false,
   fixed_to: Size? = none,
-  begun_by: Size? = none,
+  take begun_by: List<Size> = [],
 ) -> Lot {
   Lot { wine_id, value, case_number, bottles, has_gaps, fixed_to, begun_by }
 }
@@ -55,8 +55,7 @@ pub fn Lot.parted(take self, fixings: Map<Int, Size>) -> List<Lot> {
   heirs = parts.keys().filter_map(heir => heir)
   has_gaps = @has_gaps or parts.has(none)
   parts.map((fixed_to, bottles) => {
-    is_begun = @is_case() and fixed_to is none and heirs.size == 1
-    begun_by: Size? = if is_begun { heirs[0] } else { none }
+    begun_by: List<Size> = if @is_case() and fixed_to is none { copy heirs } else { [] }
     Lot(@wine_id, @value, @case_number, bottles, has_gaps, fixed_to, begun_by)
   })
 }
@@ -65,6 +64,14 @@ pub fn Lot.is_case(self) -> Bool { @case_number is not none }
 
 // A case that isn't whole is called opened.
 pub fn Lot.is_whole_case(self) -> Bool { @is_case() and not @has_gaps }
+
+// Finds the heir who has all of this case's fixed bottles, if just one does.
+pub fn Lot.begun_only_by(self) -> Size? {
+  [heir] = @begun_by else return none
+  heir
+}
+
+pub fn Lot.is_begun_by_another(self, heir: Size) -> Bool { @begun_by.any(each => each != heir) }
 
 // How many bottles have no taker yet.
 pub fn Lot.free(self) -> Int { @bottles.size - @takers.size }

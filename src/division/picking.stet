@@ -27,8 +27,12 @@ pub fn pick(edit stock: List<Lot>, take picks: List<Pick>, edit room: List<Int>)
     Pick { heir, bottles } = picks[at]
 
     // Given a choice, it takes the rest of its own heir's partly fixed case, and not another's.
-    stock.sort_by(lot => (lot.is_case(), lot.begun_by != heir, lot.begun_by is not none))
-    for i in cases_for_only_gift(stock, bottles, room[heir]) {
+    stock.sort_by(
+      lot => (lot.is_case(), lot.begun_only_by() != heir, lot.begun_only_by() is not none)
+    )
+    chosen =
+      lots_sparing_others(stock, picks[at]) else cases_for_only_gift(stock, bottles, room[heir])
+    for i in chosen {
       invariant is_moved(old stock, old picks, stock, picks) and only_gives(old stock, stock)
 
       fill(edit picks[at], edit stock[i])
@@ -119,6 +123,19 @@ pub spec fn is_moved(old_stock: [Lot], old_picks: [Pick], stock: [Lot], picks: [
 fn only_unfilled(picks: [Pick]) -> Int? {
   if picks.count(each => each.bottles > 0) != 1 { return none }
   picks.find_where(each => each.bottles > 0)
+}
+
+// If some cases are partly fixed to other heirs, looks for entire other cases and then loose lots
+// that fill a wine's only gift, and returns their positions.
+fn lots_sparing_others(stock: [Lot], gift: Pick) -> List<Int>? {
+  if not stock.any(lot => lot.is_begun_by_another(gift.heir)) { return none }
+
+  positions = List.filled_by(stock.size, i => i)
+  cases = positions.filter(i => stock[i].is_case() and not stock[i].is_begun_by_another(gift.heir))
+  totals = Totals(cases.map(i => stock[i].free()), limit: gift.bottles)
+  in_cases = totals.largest_up_to(gift.bottles)
+  if gift.bottles - in_cases > loose_bottles(stock) { return none }
+  totals.cases_for(in_cases).map(at => cases[at]) + positions.filter(i => not stock[i].is_case())
 }
 
 // Returns the positions of the cases that a wine's only gift starts with.
