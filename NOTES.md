@@ -1,10 +1,7 @@
 # Notes
 
 ## Open questions
-- Should the executor be able to take back the valuation of a wine that has held bottles fixed to heirs?
-  That would take them off their lists, against rule 10. So it's a 409, `still_fixed`, until the executor
-  releases them, and released bottles may go to other heirs. If rule 10 gave way instead, they could stay
-  fixed, off the lists, and return with the next valuation.
+None.
 
 ## Rules that must always hold
 1. Every bottle is held, sold, lost or handed over, exactly once.
@@ -18,14 +15,18 @@
    an estate that they have no part in.
 7. When mine is a wine's only gift, the unfixed bottles that it takes split no case if they needn't, and
    no whole case if an opened one would do. A partly fixed case counts as an opened one of what's unfixed.
+   But the gift spares cases that are partly fixed to others, if entire cases and loose bottles would do.
 8. Which bottles are chosen changes nobody's entitlement, and nor does fixing or releasing them.
 9. Bottles valued at 0 never change anyone's payment, and those that aren't fixed go by the shares.
-10. A bottle that's fixed to me stays on my list until it leaves the cellar, the executor releases or
-    moves it, or a gift runs out of other bottles.
+10. A bottle that's fixed to me stays on my list until it leaves the cellar or is struck off, the executor
+    releases or moves it, or a gift runs out of other bottles.
 11. While every listed bottle is fixed to the heir whose list it's on, collecting changes nobody's
     payment, and moves no other bottle.
 12. A wine whose valuation has been taken back counts in nobody's figures until it's valued again.
 13. If a valuation is taken back, and then the same one is entered, every list and payment is as it was.
+14. While its wine has a valuation, a bottle that's fixed to me is on my list, collected by me, or in my
+    `withdrawn`.
+15. A request with a query parameter or a body that its route doesn't take changes nothing.
 
 ## Other rules
 - Bottles of one wine are interchangeable and have one value, so each vintage and size is its own wine.
@@ -45,9 +46,10 @@
 - A wine with no valuation is left out of the division, with its gifts and its handovers, and out of
   `withdrawn`. The proposal and every collection list name it, unless it has no gift and no bottle that's
   held or handed over.
-- Fixed bottles that have left don't stop a valuation from being taken back. If a void then puts one back,
-  it's still fixed, but on no list until the next valuation. It can only be handed to the heir whose list
-  it would then be on.
+- A valuation can't be taken back while any of the wine's held bottles is fixed. That's a 409, `still_fixed`.
+- Fixed bottles that have left or been struck off don't stop a valuation from being taken back. If a void
+  then puts one back, it's still fixed, but on no list until the next valuation. It can only be handed to
+  the heir whose list it would then be on.
 - The rest of the unfixed remainder goes out from the most valuable case or loose bottle down, each to whoever
   is owed most. A tie goes to the larger share. What's left of a case still counts as a case.
 - The remainder splits the unfixed bottles of a case, whole or opened, only if no heir is still owed
@@ -72,8 +74,10 @@
   depend on the shares, so fixed bottles can be handed over while nobody has one.
 - A bottle stays fixed when it leaves, so a void puts it back as it was. It can then only be released
   with all the others, since naming a bottle that has left is a 409, `not_held`.
-- `withdrawn` has one line for each wine and reason. A bottle drops out of it once it's back on the
-  list, released or fixed to someone else, and if its find is voided.
+- `withdrawn` has one line for each wine and reason, in the order `sold`, `lost`, `gift` and `voided`. A
+  bottle drops out of it once it's back on the list, released or fixed to someone else.
+- A fixed bottle whose find is voided stays `voided` until `DELETE /allotment`, since naming it is a 404.
+  It's struck off everywhere else.
 - The journal doesn't record fixing, releasing or valuations, so a figure that's taken back isn't kept.
 - A list has one line for each wine, case, basis and value of `fixed`.
 - A movement takes all of its bottles or none. One that has already left is a 409, `not_held`.
@@ -82,9 +86,14 @@
 - Each estate numbers its bottles and its cases from 1, and never uses a number again.
 - The ids of wines, heirs and movements run across all estates, so a gap in them shows how many were
   added elsewhere, though not what they are.
-- Heirs and wines aren't deleted. To leave an heir out, set their share to 0 and remove their gifts.
+- Heirs and wines aren't deleted. To leave an heir out, set their share to 0, remove their gifts and
+  release their bottles.
 - An account has one part in an estate, so an executor can't record movements. Staff see an estate's
   records only if they're appointed to it. A stranger gets 404, and the wrong part gets 403.
+- The 400 for a query names the first parameter that the route doesn't have. Spaces in or around an empty
+  body or `{}` don't count. A read ignores a body, and `/healthz` ignores a query.
+- Each request is about as fast in a new estate as in an old one of that size, whatever other estates
+  there are, and with no upkeep of the database.
 - Staff can make a token for any account but the admin's. The journal names the account, whoever used it.
 - An account's requests aren't limited, so hundreds at once on the largest estate delay other estates.
 - Only this service may write to the database, which would let a bottle be struck off without a void.
