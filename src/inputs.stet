@@ -28,7 +28,7 @@ fn has_parameter(route: Str, name: Str) -> Bool {
 }
 
 // A write that takes no body has this as an input.
-pub type NoBody = http.Body where is_empty_object(it.bytes), "this route takes no body"
+pub type NoBody = http.Body where is_empty_object(it.bytes)
 
 fn is_empty_object(body: [u8]) -> Bool {
   rest = body.trim().strip_prefix("\{") else return body.trim().is_empty()
