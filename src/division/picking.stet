@@ -23,21 +23,7 @@ pub fn pick(edit stock: List<Lot>, take picks: List<Pick>, edit room: List<Int>)
   claim only_gives(old stock, stock)
 
   stock.sort_by(lot => (lot.is_case(), -lot.free(), not lot.is_whole_case()))
-  if only_unfilled(picks) is some(at) {
-    Pick { heir, bottles } = picks[at]
-
-    // Given a choice, it takes the rest of its own heir's partly fixed case, and not another's.
-    stock.sort_by(
-      lot => (lot.is_case(), lot.begun_only_by() != heir, lot.begun_only_by() is not none)
-    )
-    chosen =
-      lots_sparing_others(stock, picks[at]) else cases_for_only_gift(stock, bottles, room[heir])
-    for i in chosen {
-      invariant is_moved(old stock, old picks, stock, picks) and only_gives(old stock, stock)
-
-      fill(edit picks[at], edit stock[i])
-    }
-  }
+  if only_unfilled(picks) is some(at) { start_only_gift(edit stock, edit picks, at, room) }
 
   for edit lot in stock {
     invariant is_moved(old stock, old picks, stock, picks) and only_gives(old stock, stock)
@@ -123,6 +109,26 @@ pub spec fn is_moved(old_stock: [Lot], old_picks: [Pick], stock: [Lot], picks: [
 fn only_unfilled(picks: [Pick]) -> Int? {
   if picks.count(each => each.bottles > 0) != 1 { return none }
   picks.find_where(each => each.bottles > 0)
+}
+
+// Gives the pick at this position the lots that a search chooses for it.
+fn start_only_gift(edit stock: List<Lot>, edit picks: List<Pick>, at: Int, room: [Int]) {
+  claim is_moved(old stock, old picks, stock, picks) and only_gives(old stock, stock)
+
+  // Given a choice, it takes the rest of its own heir's partly fixed case, and not another's.
+  Pick { heir, bottles } = picks[at]
+  stock.sort_by(lot => {
+    only = lot.begun_only_by()
+    (lot.is_case(), only != heir, only is not none)
+  })
+
+  chosen =
+    lots_sparing_others(stock, picks[at]) else cases_for_only_gift(stock, bottles, room[heir])
+  for i in chosen {
+    invariant is_moved(old stock, old picks, stock, picks) and only_gives(old stock, stock)
+
+    fill(edit picks[at], edit stock[i])
+  }
 }
 
 // If some cases are partly fixed to other heirs, looks for entire other cases and then loose lots
