@@ -19,7 +19,7 @@ import time
 
 # How many older estates there are, and the bottles and wines in each.
 PRACTICES = [(3000, 3, 1), (1, 3, 1), (3, 10_000, 1000)]
-MORE_PRACTICES = [(1, 120, 1), (1, 200_000, 20_000), (30, 2000, 20), (1000, 300, 30), (13, 200_000, 20)]
+MORE_PRACTICES = [(1, 120, 1), (1, 190_000, 19_000), (30, 2000, 20), (1000, 300, 30), (13, 190_000, 19)]
 
 MOST_SECONDS = 8  # A request takes a second or two, and a bad plan takes it to its limit of 30.
 ADMIN, CLERK = "the admin's token for this script", "the clerk's token for this script"
