@@ -155,7 +155,7 @@ test "a new token ends the last one" {
 
 test "the admin's token is only replaced by its setting" {
   rows: Sql = "update account set token_hash = sha256('a second token') where id = 1"
-  scenes.with_upgrade(19, rows, () => {
+  scenes.with_upgrade(:with_stored_admin_token, rows, () => {
     expect admin().post("/accounts/1/token", "").status() == 409
     expect scenes.with_token("thief", "a second token").get("/estates").status() == 401
   })
@@ -167,7 +167,7 @@ test "an account of any kind has just one token that works, after a request to r
     insert into account (name, role, token_hash)
     values ('sue', 'staff', sha256('token 2')), ('ann', 'member', sha256('token 3'))
     """
-  scenes.with_upgrade(19, rows, () => {
+  scenes.with_upgrade(:with_stored_admin_token, rows, () => {
     var holders: List<TestClient> = [
       if id == 1 { admin() } else { scenes.with_token("old", "token {id}") },
     ]

@@ -2,24 +2,9 @@
 import keys { KeyChecks }
 import sql
 import server/scenarios { Reply, kill, start }
-import ./scenes { Estate, open_estate, with_server }
+import ./scenes { Estate, ann, bo, open_estate, red, white, with_red, with_red_and_white }
 
 with scenarios, Keys, KeyChecks = scenes.fake_keys()
-
-const ann = 1
-const bo = 2
-
-// Wine 1 is worth 10,000 cents, and unless the test says otherwise it's in two cases of 6.
-fn with_estate(shares: [Int] = [1, 1], cases: [Int] = [6, 6], loose: Int = 0, scene: fn(Estate)) {
-  with_server(() => {
-    estate = open_estate()
-    names: List<Str> = ["ann", "bo", "cy"]
-    for i, share in shares { _ = estate.add_heir(names[i], share) }
-    wine = estate.add_wine("Latour")
-    _ = (estate.value(wine, 10_000), estate.find(wine, cases, loose))
-    scene(estate)
-  })
-}
 
 fn span(first: Int, last: Int) -> List<Int> { List.filled_by(last - first + 1, i => first + i) }
 
@@ -60,7 +45,7 @@ fn bottle(estate: Estate, number: Int) -> SeenBottle {
 fn is_conflict(reply: Reply, code: Str) -> Bool { reply.status() == 409 and reply.contains(code) }
 
 test "case 1: fixed lists stay put through a loss, a void and a new share" {
-  with_estate(estate => {
+  with_red(estate => {
     reply = estate.fix_lists()
     expect reply.status() == 200 and reply.int_at("fixed") == 12
     loss = estate.lose([1]).int_at("id")
@@ -78,8 +63,8 @@ test "case 1: fixed lists stay put through a loss, a void and a new share" {
 }
 
 test "case 2: later finds even out fixed lists, and releasing them starts afresh" {
-  with_estate(estate => {
-    _ = (estate.fix_lists(), estate.lose([1]), estate.find(1, [], loose: 3))
+  with_red(estate => {
+    _ = (estate.fix_lists(), estate.lose([1]), estate.find(red, [], loose: 3))
     expect listed(estate, ann) == (span(2, 6), [13, 14])
       and listed(estate, bo) == (span(7, 12), [15])
     expect payments(estate) == [0, 0]
@@ -94,7 +79,7 @@ test "case 2: later finds even out fixed lists, and releasing them starts afresh
 }
 
 test "case 3: a bottle is fixed to the heir who asked for it, and then released" {
-  with_estate(estate => {
+  with_red(estate => {
     wine = estate.add_wine("Port")
     _ = (estate.value(wine, 20_000), estate.find(wine, [], loose: 1))
     at_first = [ann, bo].map(heir => estate.collection(estate.executor, heir).body)
@@ -113,8 +98,8 @@ test "case 3: a bottle is fixed to the heir who asked for it, and then released"
 }
 
 test "case 4: a gift takes another heir's loose bottle, until one is found" {
-  with_estate(shares: [0, 1], loose: 1, scene: estate => {
-    _ = estate.give(ann, 1, 6, shrink_order: 1)
+  with_red(shares: [0, 1], loose: 1, scene: estate => {
+    _ = estate.give(ann, red, 6, shrink_order: 1)
     _ = (estate.fix(ann, span(1, 6)), estate.fix(bo, span(7, 13)), estate.lose([1]))
     expect listed(estate, ann) == (span(2, 6), [13]) and listed(estate, bo) == (span(7, 12), [])
     expect lines_of(estate, ann).all(line => line.basis == "gift")
@@ -122,7 +107,7 @@ test "case 4: a gift takes another heir's loose bottle, until one is found" {
     expect is_conflict(estate.hand_over(bo, [13]), "not_theirs")
     expect payments(estate) == [0, 0]
 
-    _ = estate.find(1, [], loose: 1)
+    _ = estate.find(red, [], loose: 1)
     expect listed(estate, ann) == (span(2, 6), [14]) and listed(estate, bo) == (span(7, 13), [])
     expect withdrawn(estate, bo).is_empty()
     expect payments(estate) == [0, 0]
@@ -130,8 +115,8 @@ test "case 4: a gift takes another heir's loose bottle, until one is found" {
 }
 
 test "case 5: a gift takes the bottle that another gift has shrunk by" {
-  with_estate(estate => {
-    _ = (estate.give(ann, 1, 6, shrink_order: 2), estate.give(bo, 1, 6, shrink_order: 1))
+  with_red(estate => {
+    _ = (estate.give(ann, red, 6, shrink_order: 2), estate.give(bo, red, 6, shrink_order: 1))
     _ = (estate.fix(ann, span(1, 6)), estate.fix(bo, span(7, 12)), estate.sell([1]))
     expect estate.collection(estate.executor, bo).int_at("gifts.0.awarded") == 5
     expect listed(estate, ann) == (span(2, 6), [12])
@@ -144,8 +129,8 @@ test "case 5: a gift takes the bottle that another gift has shrunk by" {
 }
 
 test "case 6: collecting from fixed lists takes nothing from another short gift" {
-  with_estate(shares: [0, 0, 1], cases: [], loose: 10, scene: estate => {
-    _ = (estate.give(ann, 1, 5, shrink_order: 1), estate.give(bo, 1, 5, shrink_order: 1))
+  with_red(shares: [0, 0, 1], cases: [], loose: 10, scene: estate => {
+    _ = (estate.give(ann, red, 5, shrink_order: 1), estate.give(bo, red, 5, shrink_order: 1))
     _ = estate.hand_over(3, span(1, 6))
     expect listed(estate, ann) == ([], [7, 8]) and listed(estate, bo) == ([], [9, 10])
     expect payments(estate) == [30_000, 30_000, -60_000]
@@ -158,22 +143,22 @@ test "case 6: collecting from fixed lists takes nothing from another short gift"
 }
 
 test "case 7: fixed bottles that are valued at 0 count by number, with no cash" {
-  with_estate(cases: [], loose: 6, scene: estate => {
-    _ = (estate.value(1, 0), estate.fix(bo, span(1, 4)))
+  with_red(cases: [], loose: 6, scene: estate => {
+    _ = (estate.value(red, 0), estate.fix(bo, span(1, 4)))
     expect listed(estate, ann) == ([], [5, 6])
     proposal = estate.executor.get("{estate.path}/proposal")
     for column in ["gifts", "remainder", "collected", "to_collect", "payment"] {
       expect [0, 1].all(i => proposal.int_at("accounts.{i}.{column}_cents") == 0)
     }
 
-    _ = estate.value(1, 1000)
+    _ = estate.value(red, 1000)
     expect listed(estate, ann) == ([], [5, 6]) and listed(estate, bo) == (span(1, 4), [])
     expect payments(estate) == [1000, -1000]
   })
 }
 
 test "case 8: only the executor fixes or releases bottles" {
-  with_estate(estate => {
+  with_red(estate => {
     (heir, stranger) = (estate.add_heir("cy", 0).client, open_estate("otto").executor)
     for (client, status) in [(copy estate.clerk, 403), (heir, 403), (stranger, 404)] {
       desk = Estate { ..copy estate, executor: client }
@@ -184,7 +169,7 @@ test "case 8: only the executor fixes or releases bottles" {
 }
 
 test "case 8: one bad bottle stops a fixing or a handover" {
-  with_estate(estate => {
+  with_red(estate => {
     _ = estate.find(estate.add_wine("Port"), [], loose: 1)
     expect is_conflict(estate.fix(bo, [1, 13]), "no_valuation")
     expect bottle(estate, 1).fixed_to is none
@@ -200,14 +185,14 @@ test "case 8: one bad bottle stops a fixing or a handover" {
 }
 
 test "an unfixed bottle can still go to anyone, beside a fixed one" {
-  with_estate(estate => {
+  with_red(estate => {
     _ = estate.fix(ann, [1])
     expect listed(estate, bo).1.has(7) and estate.hand_over(ann, [1, 7]).status() == 201
   })
 }
 
 test "the lists can't be fixed without shares, but chosen bottles can, and be handed over" {
-  with_estate(shares: [0, 0], scene: estate => {
+  with_red(shares: [0, 0], scene: estate => {
     expect is_conflict(estate.fix_lists(), "no_shares")
     expect estate.fix(bo, [1]).int_at("fixed") == 1
     expect is_conflict(estate.hand_over(ann, [1]), "not_theirs")
@@ -216,16 +201,16 @@ test "the lists can't be fixed without shares, but chosen bottles can, and be ha
 }
 
 test "fixing the lists gives a gift's heir the bottle that it took from another" {
-  with_estate(shares: [0, 1], scene: estate => {
-    _ = (estate.fix_lists(), estate.give(ann, 1, 1, shrink_order: 1))
+  with_red(shares: [0, 1], scene: estate => {
+    _ = (estate.fix_lists(), estate.give(ann, red, 1, shrink_order: 1))
     expect listed(estate, ann) == ([], [1]) and bottle(estate, 1).fixed_to == bo
-    _ = (estate.fix_lists(), estate.find(1, [], loose: 1))
+    _ = (estate.fix_lists(), estate.find(red, [], loose: 1))
     expect listed(estate, ann) == ([1], []) and bottle(estate, 1).fixed_to == ann
   })
 }
 
 test "bottles are fixed or released all together, or not at all" {
-  with_estate(estate => {
+  with_red(estate => {
     _ = (estate.fix(ann, [1]), estate.lose([2]))
     for (bottles, status) in [(span(1, 2), 409), ([1, 13], 404), ([1, 1], 400), ([], 400)] {
       expect estate.fix(bo, bottles).status() == status
@@ -239,7 +224,7 @@ test "bottles are fixed or released all together, or not at all" {
 }
 
 test "a bottle stays fixed when it leaves, until every bottle is released" {
-  with_estate(estate => {
+  with_red(estate => {
     _ = estate.fix(bo, [1, 2])
     sale = estate.sell([1]).int_at("id")
     expect estate.fix(bo, [3]).int_at("fixed") == 2 and bottle(estate, 1).fixed_to == bo
@@ -254,8 +239,8 @@ test "a bottle stays fixed when it leaves, until every bottle is released" {
 }
 
 test "voiding a find strikes off its fixed bottles too" {
-  with_estate(estate => {
-    find = estate.find(1, [], loose: 2).int_at("id")
+  with_red(estate => {
+    find = estate.find(red, [], loose: 2).int_at("id")
     _ = estate.fix(ann, [13, 14])
     expect estate.void(find).status() == 200
     expect listed(estate, ann) == ([], span(1, 6))
@@ -264,8 +249,8 @@ test "voiding a find strikes off its fixed bottles too" {
 }
 
 test "a gift's loose bottles are one line, whichever other heirs they're fixed to" {
-  with_estate(shares: [0, 1, 1], cases: [], loose: 5, scene: estate => {
-    _ = (estate.give(ann, 1, 5, shrink_order: 1), estate.fix(ann, [2]))
+  with_red(shares: [0, 1, 1], cases: [], loose: 5, scene: estate => {
+    _ = (estate.give(ann, red, 5, shrink_order: 1), estate.fix(ann, [2]))
     _ = (estate.fix(bo, [1, 5]), estate.fix(3, [3]))
     expect lines_of(estate, ann) == [
       SeenLine { basis: "gift", fixed: false, bottles: [1, 3, 4, 5] },
@@ -276,12 +261,12 @@ test "a gift's loose bottles are one line, whichever other heirs they're fixed t
 
 test "what's withdrawn has a line for each wine and reason, and names no other heir" {
   cents = each(0, 700)
-  with_estate(shares: [0, 1], scene: estate => {
-    _ = (estate.value(1, cents), estate.fix_lists(), estate.give(ann, 1, 2, shrink_order: 1))
+  with_red(shares: [0, 1], scene: estate => {
+    _ = (estate.value(red, cents), estate.fix_lists(), estate.give(ann, red, 2, shrink_order: 1))
     _ = (estate.hand_over(ann, [2]), estate.hand_over(bo, [3]))
     _ = (estate.lose([6]), estate.sell([5]), estate.lose([4]))
 
-    wine = json.object().int("id", 1).text("name", "Latour").int("value_cents", cents).finish()
+    wine = json.object().int("id", 1).text("name", "Red").int("value_cents", cents).finish()
     lines = [("sold", "[5]"), ("lost", "[4,6]"), ("gift", "[1,2]")].map(((reason, bottles)) => {
       `{"wine":` + wine + `,"reason":"` + reason + `","bottles":` + bottles + `}`
     })
@@ -292,10 +277,10 @@ test "what's withdrawn has a line for each wine and reason, and names no other h
 }
 
 test "a wine is still named in what's withdrawn, once all of it has gone" {
-  with_estate(estate => {
+  with_red(estate => {
     _ = (estate.fix_lists(), estate.sell(span(1, 12)))
     list = estate.collection(estate.executor, bo)
-    expect list.json_at("withdrawn.0.wine") == `{"id":1,"name":"Latour","value_cents":10000}`
+    expect list.json_at("withdrawn.0.wine") == `{"id":1,"name":"Red","value_cents":10000}`
     expect withdrawn(estate, bo) == ["sold {span(7, 12)}"]
   })
 }
@@ -309,7 +294,7 @@ test "an estate from before there was fixing has nothing fixed, and can be fixed
     insert into wine (estate_id, name, value_cents) values (1, 'Latour', 100);
     insert into bottle (estate_id, number, wine_id) values (1, 1, 1), (1, 2, 1)
     """
-  scenes.with_upgrade(21, rows, () => {
+  scenes.with_upgrade(:without_fixing, rows, () => {
     eve = scenes.with_token("eve", "eve")
     estate = Estate { path: "/estates/1", executor: eve, clerk: eve }
     expect listed(estate, ann) == ([], [1, 2]) and estate.fix_lists().int_at("fixed") == 2
@@ -319,7 +304,7 @@ test "an estate from before there was fixing has nothing fixed, and can be fixed
 // ## Fixed bottles whose find is voided
 
 test "a voided find's fixed bottles are withdrawn, until every bottle is released" {
-  scenes.with_red_and_white(estate => {
+  with_red_and_white(estate => {
     _ = estate.fix_lists()
     expect listed(estate, ann).0 == span(1, 6) + [13, 15] and listed(estate, bo).0.has(14)
     expect estate.void(2).status() == 200
@@ -329,7 +314,7 @@ test "a voided find's fixed bottles are withdrawn, until every bottle is release
       estate.collection(estate.executor, heir).int_at("account.remainder_cents") == 60_000
     })
 
-    _ = estate.find(2, [], loose: 2)
+    _ = estate.find(white, [], loose: 2)
     expect listed(estate, ann) == (span(1, 6), [16]) and listed(estate, bo) == (span(7, 12), [17])
     expect estate.fix_lists().int_at("fixed") == 14
     expect withdrawn(estate, ann) == ["voided [13, 15]"]
@@ -341,14 +326,14 @@ test "a voided find's fixed bottles are withdrawn, until every bottle is release
 }
 
 test "a voided bottle is struck off elsewhere, and only withdrawn while its wine has a valuation" {
-  scenes.with_red_and_white(estate => {
+  with_red_and_white(estate => {
     _ = (estate.fix(bo, [14]), estate.void(2))
     expect withdrawn(estate, bo) == ["voided [14]"] and withdrawn(estate, ann).is_empty()
     all = json.decode<List<SeenBottle>>(estate.clerk.get("{estate.path}/bottles").json_at("items"))
     expect all.map(each => each.number) == span(1, 12) and estate.release([14]).status() == 404
 
-    expect estate.take_back(2).status() == 204 and withdrawn(estate, bo).is_empty()
-    _ = estate.value(2, 4000)
+    expect estate.take_back(white).status() == 204 and withdrawn(estate, bo).is_empty()
+    _ = estate.value(white, 4000)
     expect withdrawn(estate, bo) == ["voided [14]"]
   })
 }
@@ -356,16 +341,16 @@ test "a voided bottle is struck off elsewhere, and only withdrawn while its wine
 // ## A gift beside a bottle that's fixed to another heir
 
 test "a gift takes an entire case and the loose bottles, and not the rest of another's case" {
-  with_estate(shares: [0, 1], cases: [12, 6], loose: 6, scene: estate => {
-    _ = (estate.give(ann, 1, 12, shrink_order: 1), estate.fix(bo, [1]))
+  with_red(shares: [0, 1], cases: [12, 6], loose: 6, scene: estate => {
+    _ = (estate.give(ann, red, 12, shrink_order: 1), estate.fix(bo, [1]))
     expect listed(estate, ann) == ([], span(13, 24)) and listed(estate, bo) == ([1], span(2, 12))
     expect payments(estate) == [0, 0]
   })
 }
 
 test "a gift that no entire cases make up comes from the one that's partly fixed" {
-  with_estate(shares: [0, 1], cases: [12, 12], scene: estate => {
-    _ = (estate.give(ann, 1, 3, shrink_order: 1), estate.fix(bo, [13]))
+  with_red(shares: [0, 1], cases: [12, 12], scene: estate => {
+    _ = (estate.give(ann, red, 3, shrink_order: 1), estate.fix(bo, [13]))
     expect listed(estate, ann) == ([], span(14, 16))
     expect listed(estate, bo) == ([13], span(1, 12) + span(17, 24))
     expect payments(estate) == [0, 0]

@@ -18,10 +18,16 @@ pub fn fake_keys() -> FakeKeys {
 
 pub fn with_server(scene: fn()) { test_db.run(main.main, database.Migrations.steps, scene) }
 
-// Starts the server on a database that has these rows, and has run only the first `done`
-// migrations.
-pub fn with_upgrade(done: Size, rows: Sql, scene: fn()) {
-  test_db.run(main.main, database.Migrations.steps[..done], inserts: [rows], scene)
+// What an earlier release's database was like, and how many of the migrations it had run.
+pub table OldDatabase     | migrations: Size {
+  with_stored_admin_token | 19
+  without_wine_name_keys  | 19
+  without_fixing          | 21
+}
+
+// Starts the server on an earlier release's database, which has these rows.
+pub fn with_upgrade(earlier: OldDatabase, rows: Sql, scene: fn()) {
+  test_db.run(main.main, database.Migrations.steps[..earlier.migrations], inserts: [rows], scene)
 }
 
 pub fn with_token(name: Str, token: Str) -> TestClient {
@@ -154,15 +160,30 @@ pub fn Estate.collection(self, client: TestClient, heir_id: Int) -> Reply {
   client.get("{@path}/heirs/{heir_id}/collection")
 }
 
-// Ann and Bo have a share each. Red is wine 1, in two cases of 6. White is wine 2, and movement 2
-// found its loose bottles 13 to 15.
-pub fn with_red_and_white(scene: fn(Estate)) {
+// ## Estates to start from
+
+// The ids of their heirs and wines.
+pub const ann = 1
+pub const bo = 2
+pub const red = 1
+pub const white = 2
+
+// Ann, Bo and perhaps Cy have these shares. The only wine is Red, which is worth 10,000 cents.
+pub fn with_red(shares: [Int] = [1, 1], cases: [Int] = [6, 6], loose: Int = 0, scene: fn(Estate)) {
   with_server(() => {
     estate = open_estate()
-    _ = (estate.add_heir("ann", 1), estate.add_heir("bo", 1))
-    (red, white) = (estate.add_wine("Red"), estate.add_wine("White"))
-    _ = (estate.value(red, 10_000), estate.find(red, [6, 6]))
-    _ = (estate.value(white, 4000), estate.find(white, [], loose: 3))
+    names: List<Str> = ["ann", "bo", "cy"]
+    for i, share in shares { _ = estate.add_heir(names[i], share) }
+    _ = (estate.add_wine("Red"), estate.value(red, 10_000), estate.find(red, cases, loose))
+    scene(estate)
+  })
+}
+
+// Ann and Bo have a share each. Red has bottles 1 to 12, in two cases. White is worth 4,000 cents,
+// and movement 2 found its loose bottles 13 to 15.
+pub fn with_red_and_white(scene: fn(Estate)) {
+  with_red(estate => {
+    _ = (estate.add_wine("White"), estate.value(white, 4000), estate.find(white, [], loose: 3))
     scene(estate)
   })
 }

@@ -1,7 +1,7 @@
 import keys { KeyChecks }
 import random
 import server/scenarios
-import ./scenes { Estate, open_estate, with_server }
+import ./scenes { Estate, open_estate, red, with_red, with_server }
 
 with scenarios, Keys, KeyChecks = scenes.fake_keys()
 
@@ -124,17 +124,7 @@ test "two heirs who each have a gift from two cases get a case each" {
 }
 
 // ## Which cases a gift comes from
-
-// Starts with one wine at 10,000 cents. Ann, who is heir 1, has no share, and Bo has all of it.
-fn with_cases(cases: [Int], loose: Int = 0, scene: fn(Estate)) {
-  with_server(() => {
-    estate = open_estate()
-    _ = (estate.add_heir("ann", 0), estate.add_heir("bo", 1), estate.add_wine("Latour"))
-    _ = (estate.value(1, 10_000), estate.find(1, cases, loose))
-    scene(estate)
-    expect accounts(estate).all(figures => figures.last() == 0)
-  })
-}
+// Ann is heir 1, and Bo is heir 2.
 
 fn lines_of(estate: Estate, heir_id: Int) -> List<Line> {
   json.decode<List<Line>>(estate.collection(estate.executor, heir_id).json_at("to_collect"))
@@ -146,53 +136,59 @@ fn listed(estate: Estate, heir_id: Int) -> List<(Int, Int)> {
 }
 
 test "a gift takes two small cases, if they make it up and a larger one doesn't" {
-  with_cases([12, 6, 6], estate => {
-    _ = (estate.lose([1]), estate.give(1, 1, 12, shrink_order: 1))
+  with_red(shares: [0, 1], cases: [12, 6, 6], scene: estate => {
+    _ = (estate.lose([1]), estate.give(1, red, 12, shrink_order: 1))
     expect listed(estate, 1) == [(2, 6), (3, 6)]
     expect listed(estate, 2) == [(1, 11)]
+    expect accounts(estate).all(figures => figures.last() == 0)
   })
 }
 
 test "a gift is made up of cases and a loose bottle" {
-  with_cases([6, 4, 4], loose: 1, estate => {
-    _ = estate.give(1, 1, 9, shrink_order: 1)
+  with_red(shares: [0, 1], cases: [6, 4, 4], loose: 1, scene: estate => {
+    _ = estate.give(1, red, 9, shrink_order: 1)
     expect listed(estate, 1) == [(2, 4), (3, 4), (0, 1)]
     expect listed(estate, 2) == [(1, 6)]
+    expect accounts(estate).all(figures => figures.last() == 0)
   })
 }
 
 test "a small gift comes from the opened case, and not the whole one" {
-  with_cases([12, 12], estate => {
-    _ = (estate.lose([1, 2]), estate.give(1, 1, 3, shrink_order: 1))
+  with_red(shares: [0, 1], cases: [12, 12], scene: estate => {
+    _ = (estate.lose([1, 2]), estate.give(1, red, 3, shrink_order: 1))
     expect listed(estate, 1) == [(1, 3)]
     expect listed(estate, 2) == [(1, 7), (2, 12)]
+    expect accounts(estate).all(figures => figures.last() == 0)
   })
 }
 
 test "a gift takes whole cases entire, and its odd bottle from the opened one" {
-  with_cases([12, 6, 6], estate => {
-    _ = (estate.lose([1]), estate.give(1, 1, 13, shrink_order: 1))
+  with_red(shares: [0, 1], cases: [12, 6, 6], scene: estate => {
+    _ = (estate.lose([1]), estate.give(1, red, 13, shrink_order: 1))
     expect listed(estate, 1) == [(1, 1), (2, 6), (3, 6)]
     expect listed(estate, 2) == [(1, 10)]
+    expect accounts(estate).all(figures => figures.last() == 0)
   })
 }
 
 test "a handover opens a case, and voiding a loss makes one whole again" {
-  with_cases([12, 12], estate => {
-    _ = estate.give(1, 1, 3, shrink_order: 1)
+  with_red(shares: [0, 1], cases: [12, 12], scene: estate => {
+    _ = estate.give(1, red, 3, shrink_order: 1)
     _ = (estate.void(estate.lose([1]).int_at("id")), estate.hand_over(2, [13]))
     expect listed(estate, 1) == [(2, 3)]
     expect listed(estate, 2) == [(1, 12), (2, 8)]
+    expect accounts(estate).all(figures => figures.last() == 0)
   })
 }
 
 test "two small gifts share the opened case" {
-  with_cases([12, 12], estate => {
+  with_red(shares: [0, 1], cases: [12, 12], scene: estate => {
     cy = estate.add_heir("cy", 0)
     _ = estate.lose([1])
-    _ = (estate.give(1, 1, 3, shrink_order: 1), estate.give(cy.id, 1, 4, shrink_order: 1))
+    _ = (estate.give(1, red, 3, shrink_order: 1), estate.give(cy.id, red, 4, shrink_order: 1))
     expect listed(estate, 1) == [(1, 3)] and listed(estate, cy.id) == [(1, 4)]
     expect listed(estate, 2) == [(1, 4), (2, 12)]
+    expect accounts(estate).all(figures => figures.last() == 0)
   })
 }
 

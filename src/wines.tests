@@ -1,6 +1,6 @@
 import keys { KeyChecks }
 import server/scenarios { Reply }
-import ./scenes { Estate, open_estate, with_server }
+import ./scenes { Estate, ann, bo, open_estate, red, white, with_red_and_white, with_server }
 
 with scenarios, Keys, KeyChecks = scenes.fake_keys()
 
@@ -57,7 +57,7 @@ test "wines from before names had keys are kept, even twins, and get no new twin
     insert into member (estate_id, account_id, part) values (1, 1, 'clerk');
     insert into wine (estate_id, name) values (1, 'Großes Gewächs '), (1, 'Großes Gewächs')
     """
-  scenes.with_upgrade(19, rows, () => {
+  scenes.with_upgrade(:without_wine_name_keys, rows, () => {
     clerk = scenes.admin()
     expect clerk.post("/estates/1/wines", `{"name":"Grosses Gewächs"}`).status() == 409
     expect clerk.put("/estates/1/wines/2", `{"name":"Großes Gewächs 2019"}`).status() == 204
@@ -67,22 +67,6 @@ test "wines from before names had keys are kept, even twins, and get no new twin
 
 // ## Taking a valuation back
 // The numbered cases are those of the ticket that brought this in.
-
-const ann = 1
-const bo = 2
-const red = 1
-const white = 2
-
-// Red has bottles 1 to 12, in two cases, and White has 13 to 15, loose.
-fn with_red_and_white(scene: fn(Estate)) {
-  with_server(() => {
-    estate = open_estate()
-    _ = (estate.add_heir("ann", 1), estate.add_heir("bo", 1))
-    _ = (estate.add_wine("Red"), estate.value(red, 10_000), estate.find(red, [6, 6]))
-    _ = (estate.add_wine("White"), estate.value(white, 4000), estate.find(white, [], loose: 3))
-    scene(estate)
-  })
-}
 
 fn Estate.read(self, path: Str) -> Reply { @executor.get("{@path}/{path}") }
 
