@@ -3,43 +3,15 @@ import keys { KeyChecks }
 import sql
 import server/scenarios { Reply, kill, start }
 import ./scenes { Estate, ann, bo, open_estate, red, white, with_red, with_red_and_white }
+import ./seen { SeenBottle, accounts, bottles_of, fixed_and_not, lines_of, payments, withdrawn }
 
 with scenarios, Keys, KeyChecks = scenes.fake_keys()
 
 fn span(first: Int, last: Int) -> List<Int> { List.filled_by(last - first + 1, i => first + i) }
 
-data SeenLine is Json { basis: Text, fixed: Bool, bottles: List<Int> }
-
-fn lines_of(estate: Estate, heir_id: Int) -> List<SeenLine> {
-  json.decode<List<SeenLine>>(estate.collection(estate.executor, heir_id).json_at("to_collect"))
-}
-
-// The bottles on an heir's list that are fixed to them, and the others.
-fn listed(estate: Estate, heir_id: Int) -> (List<Int>, List<Int>) {
-  lines = lines_of(estate, heir_id)
-  (
-    lines.filter(line => line.fixed).flat_map(line => copy line.bottles).sorted(),
-    lines.filter(line => not line.fixed).flat_map(line => copy line.bottles).sorted(),
-  )
-}
-
-data SeenWithdrawal is Json { reason: Text, bottles: List<Int> }
-
-fn withdrawn(estate: Estate, heir_id: Int) -> List<Text> {
-  lines = estate.collection(estate.executor, heir_id).json_at("withdrawn")
-  json.decode<List<SeenWithdrawal>>(lines).map(line => "{line.reason} {line.bottles}")
-}
-
-fn payments(estate: Estate) -> List<Int> {
-  reply = estate.executor.get("{estate.path}/proposal")
-  List.filled_by(reply.int_at("accounts.size"), i => reply.int_at("accounts.{i}.payment_cents"))
-}
-
-data SeenBottle is Json { number: Int, state: Text, fixed_to: Int? }
-
 fn bottle(estate: Estate, number: Int) -> SeenBottle {
-  all = json.decode<List<SeenBottle>>(estate.clerk.get("{estate.path}/bottles").json_at("items"))
-  all.first_where(each => each.number == number) else panic("the estate has that bottle")
+  bottles_of(estate).first_where(each => each.number == number)
+    else panic("the estate has that bottle")
 }
 
 fn is_conflict(reply: Reply, code: Str) -> Bool { reply.status() == 409 and reply.contains(code) }
@@ -49,15 +21,17 @@ test "case 1: fixed lists stay put through a loss, a void and a new share" {
     reply = estate.fix_lists()
     expect reply.status() == 200 and reply.int_at("fixed") == 12
     loss = estate.lose([1]).int_at("id")
-    expect listed(estate, ann) == (span(2, 6), []) and listed(estate, bo) == (span(7, 12), [])
+    expect fixed_and_not(estate, ann) == (span(2, 6), [])
+      and fixed_and_not(estate, bo) == (span(7, 12), [])
     expect payments(estate) == [5000, -5000]
     expect withdrawn(estate, ann) == ["lost [1]"] and withdrawn(estate, bo).is_empty()
 
     _ = estate.void(loss)
-    expect listed(estate, ann) == (span(1, 6), []) and withdrawn(estate, ann).is_empty()
+    expect fixed_and_not(estate, ann) == (span(1, 6), []) and withdrawn(estate, ann).is_empty()
 
     _ = estate.executor.put("{estate.path}/heirs/{bo}", `{"name":"bo","share":3}`)
-    expect listed(estate, ann) == (span(1, 6), []) and listed(estate, bo) == (span(7, 12), [])
+    expect fixed_and_not(estate, ann) == (span(1, 6), [])
+      and fixed_and_not(estate, bo) == (span(7, 12), [])
     expect payments(estate) == [-30_000, 30_000]
   })
 }
@@ -65,15 +39,15 @@ test "case 1: fixed lists stay put through a loss, a void and a new share" {
 test "case 2: later finds even out fixed lists, and releasing them starts afresh" {
   with_red(estate => {
     _ = (estate.fix_lists(), estate.lose([1]), estate.find(red, [], loose: 3))
-    expect listed(estate, ann) == (span(2, 6), [13, 14])
-      and listed(estate, bo) == (span(7, 12), [15])
+    expect fixed_and_not(estate, ann) == (span(2, 6), [13, 14])
+      and fixed_and_not(estate, bo) == (span(7, 12), [15])
     expect payments(estate) == [0, 0]
     expect estate.fix_lists().int_at("fixed") == 14
 
     reply = estate.release_all()
     expect reply.status() == 200 and reply.int_at("fixed") == 0
-    expect listed(estate, ann) == ([], span(7, 12) + [14])
-    expect listed(estate, bo) == ([], span(2, 6) + [13, 15])
+    expect fixed_and_not(estate, ann) == ([], span(7, 12) + [14])
+    expect fixed_and_not(estate, bo) == ([], span(2, 6) + [13, 15])
     expect withdrawn(estate, ann).is_empty() and withdrawn(estate, bo).is_empty()
   })
 }
@@ -83,13 +57,14 @@ test "case 3: a bottle is fixed to the heir who asked for it, and then released"
     wine = estate.add_wine("Port")
     _ = (estate.value(wine, 20_000), estate.find(wine, [], loose: 1))
     at_first = [ann, bo].map(heir => estate.collection(estate.executor, heir).body)
-    expect listed(estate, ann).1.has(13) and payments(estate) == [-10_000, 10_000]
+    expect fixed_and_not(estate, ann).1.has(13) and payments(estate) == [-10_000, 10_000]
 
     reply = estate.fix(bo, [13])
     expect reply.status() == 200 and reply.body == `{"fixed":1}`
     kill()
     start([])
-    expect listed(estate, ann) == ([], span(1, 6)) and listed(estate, bo) == ([13], span(7, 12))
+    expect fixed_and_not(estate, ann) == ([], span(1, 6))
+      and fixed_and_not(estate, bo) == ([13], span(7, 12))
     expect payments(estate) == [10_000, -10_000] and bottle(estate, 13).fixed_to == bo
 
     expect estate.release([12, 13]).body == `{"fixed":0}`
@@ -101,14 +76,16 @@ test "case 4: a gift takes another heir's loose bottle, until one is found" {
   with_red(shares: [0, 1], loose: 1, scene: estate => {
     _ = estate.give(ann, red, 6, shrink_order: 1)
     _ = (estate.fix(ann, span(1, 6)), estate.fix(bo, span(7, 13)), estate.lose([1]))
-    expect listed(estate, ann) == (span(2, 6), [13]) and listed(estate, bo) == (span(7, 12), [])
+    expect fixed_and_not(estate, ann) == (span(2, 6), [13])
+      and fixed_and_not(estate, bo) == (span(7, 12), [])
     expect lines_of(estate, ann).all(line => line.basis == "gift")
     expect withdrawn(estate, bo) == ["gift [13]"]
     expect is_conflict(estate.hand_over(bo, [13]), "not_theirs")
     expect payments(estate) == [0, 0]
 
     _ = estate.find(red, [], loose: 1)
-    expect listed(estate, ann) == (span(2, 6), [14]) and listed(estate, bo) == (span(7, 13), [])
+    expect fixed_and_not(estate, ann) == (span(2, 6), [14])
+      and fixed_and_not(estate, bo) == (span(7, 13), [])
     expect withdrawn(estate, bo).is_empty()
     expect payments(estate) == [0, 0]
   })
@@ -119,10 +96,10 @@ test "case 5: a gift takes the bottle that another gift has shrunk by" {
     _ = (estate.give(ann, red, 6, shrink_order: 2), estate.give(bo, red, 6, shrink_order: 1))
     _ = (estate.fix(ann, span(1, 6)), estate.fix(bo, span(7, 12)), estate.sell([1]))
     expect estate.collection(estate.executor, bo).int_at("gifts.0.awarded") == 5
-    expect listed(estate, ann) == (span(2, 6), [12])
+    expect fixed_and_not(estate, ann) == (span(2, 6), [12])
 
     expect estate.hand_over(ann, span(2, 6) + [12]).status() == 201
-    expect listed(estate, ann) == ([], []) and listed(estate, bo) == (span(7, 11), [])
+    expect fixed_and_not(estate, ann) == ([], []) and fixed_and_not(estate, bo) == (span(7, 11), [])
     expect withdrawn(estate, bo) == ["gift [12]"] and withdrawn(estate, ann) == ["sold [1]"]
     expect payments(estate) == [0, 0]
   })
@@ -132,12 +109,12 @@ test "case 6: collecting from fixed lists takes nothing from another short gift"
   with_red(shares: [0, 0, 1], cases: [], loose: 10, scene: estate => {
     _ = (estate.give(ann, red, 5, shrink_order: 1), estate.give(bo, red, 5, shrink_order: 1))
     _ = estate.hand_over(3, span(1, 6))
-    expect listed(estate, ann) == ([], [7, 8]) and listed(estate, bo) == ([], [9, 10])
+    expect fixed_and_not(estate, ann) == ([], [7, 8]) and fixed_and_not(estate, bo) == ([], [9, 10])
     expect payments(estate) == [30_000, 30_000, -60_000]
 
     _ = estate.fix_lists()
     expect estate.hand_over(ann, [7, 8]).status() == 201
-    expect listed(estate, ann) == ([], []) and listed(estate, bo) == ([9, 10], [])
+    expect fixed_and_not(estate, ann) == ([], []) and fixed_and_not(estate, bo) == ([9, 10], [])
     expect payments(estate) == [30_000, 30_000, -60_000]
   })
 }
@@ -145,14 +122,12 @@ test "case 6: collecting from fixed lists takes nothing from another short gift"
 test "case 7: fixed bottles that are valued at 0 count by number, with no cash" {
   with_red(cases: [], loose: 6, scene: estate => {
     _ = (estate.value(red, 0), estate.fix(bo, span(1, 4)))
-    expect listed(estate, ann) == ([], [5, 6])
-    proposal = estate.executor.get("{estate.path}/proposal")
-    for column in ["gifts", "remainder", "collected", "to_collect", "payment"] {
-      expect [0, 1].all(i => proposal.int_at("accounts.{i}.{column}_cents") == 0)
-    }
+    expect fixed_and_not(estate, ann) == ([], [5, 6])
+    expect accounts(estate) == [[0, 0, 0, 0, 0], [0, 0, 0, 0, 0]]
 
     _ = estate.value(red, 1000)
-    expect listed(estate, ann) == ([], [5, 6]) and listed(estate, bo) == (span(1, 4), [])
+    expect fixed_and_not(estate, ann) == ([], [5, 6])
+      and fixed_and_not(estate, bo) == (span(1, 4), [])
     expect payments(estate) == [1000, -1000]
   })
 }
@@ -187,7 +162,7 @@ test "case 8: one bad bottle stops a fixing or a handover" {
 test "an unfixed bottle can still go to anyone, beside a fixed one" {
   with_red(estate => {
     _ = estate.fix(ann, [1])
-    expect listed(estate, bo).1.has(7) and estate.hand_over(ann, [1, 7]).status() == 201
+    expect fixed_and_not(estate, bo).1.has(7) and estate.hand_over(ann, [1, 7]).status() == 201
   })
 }
 
@@ -203,9 +178,9 @@ test "the lists can't be fixed without shares, but chosen bottles can, and be ha
 test "fixing the lists gives a gift's heir the bottle that it took from another" {
   with_red(shares: [0, 1], scene: estate => {
     _ = (estate.fix_lists(), estate.give(ann, red, 1, shrink_order: 1))
-    expect listed(estate, ann) == ([], [1]) and bottle(estate, 1).fixed_to == bo
+    expect fixed_and_not(estate, ann) == ([], [1]) and bottle(estate, 1).fixed_to == bo
     _ = (estate.fix_lists(), estate.find(red, [], loose: 1))
-    expect listed(estate, ann) == ([1], []) and bottle(estate, 1).fixed_to == ann
+    expect fixed_and_not(estate, ann) == ([1], []) and bottle(estate, 1).fixed_to == ann
   })
 }
 
@@ -229,12 +204,12 @@ test "a bottle stays fixed when it leaves, until every bottle is released" {
     sale = estate.sell([1]).int_at("id")
     expect estate.fix(bo, [3]).int_at("fixed") == 2 and bottle(estate, 1).fixed_to == bo
     _ = estate.void(sale)
-    expect listed(estate, bo) == ([1, 2, 3], [4, 5, 6])
+    expect fixed_and_not(estate, bo) == ([1, 2, 3], [4, 5, 6])
 
     loss = estate.lose([1]).int_at("id")
     expect estate.release_all().body == `{"fixed":0}`
     _ = estate.void(loss)
-    expect listed(estate, ann) == ([], span(1, 6))
+    expect fixed_and_not(estate, ann) == ([], span(1, 6))
   })
 }
 
@@ -243,7 +218,7 @@ test "voiding a find strikes off its fixed bottles too" {
     find = estate.find(red, [], loose: 2).int_at("id")
     _ = estate.fix(ann, [13, 14])
     expect estate.void(find).status() == 200
-    expect listed(estate, ann) == ([], span(1, 6))
+    expect fixed_and_not(estate, ann) == ([], span(1, 6))
     expect estate.fix(ann, [1]).int_at("fixed") == 1 and estate.release([13]).status() == 404
   })
 }
@@ -252,10 +227,8 @@ test "a gift's loose bottles are one line, whichever other heirs they're fixed t
   with_red(shares: [0, 1, 1], cases: [], loose: 5, scene: estate => {
     _ = (estate.give(ann, red, 5, shrink_order: 1), estate.fix(ann, [2]))
     _ = (estate.fix(bo, [1, 5]), estate.fix(3, [3]))
-    expect lines_of(estate, ann) == [
-      SeenLine { basis: "gift", fixed: false, bottles: [1, 3, 4, 5] },
-      SeenLine { basis: "gift", fixed: true, bottles: [2] },
-    ]
+    expect lines_of(estate, ann).map(line => (copy line.basis, line.fixed, copy line.bottles))
+      == [("gift", false, [1, 3, 4, 5]), ("gift", true, [2])]
   })
 }
 
@@ -297,7 +270,7 @@ test "an estate from before there was fixing has nothing fixed, and can be fixed
   scenes.with_upgrade(:without_fixing, rows, () => {
     eve = scenes.with_token("eve", "eve")
     estate = Estate { path: "/estates/1", executor: eve, clerk: eve }
-    expect listed(estate, ann) == ([], [1, 2]) and estate.fix_lists().int_at("fixed") == 2
+    expect fixed_and_not(estate, ann) == ([], [1, 2]) and estate.fix_lists().int_at("fixed") == 2
   })
 }
 
@@ -306,7 +279,8 @@ test "an estate from before there was fixing has nothing fixed, and can be fixed
 test "a voided find's fixed bottles are withdrawn, until every bottle is released" {
   with_red_and_white(estate => {
     _ = estate.fix_lists()
-    expect listed(estate, ann).0 == span(1, 6) + [13, 15] and listed(estate, bo).0.has(14)
+    expect fixed_and_not(estate, ann).0 == span(1, 6) + [13, 15]
+      and fixed_and_not(estate, bo).0.has(14)
     expect estate.void(2).status() == 200
     expect withdrawn(estate, ann) == ["voided [13, 15]"]
       and withdrawn(estate, bo) == ["voided [14]"]
@@ -315,7 +289,8 @@ test "a voided find's fixed bottles are withdrawn, until every bottle is release
     })
 
     _ = estate.find(white, [], loose: 2)
-    expect listed(estate, ann) == (span(1, 6), [16]) and listed(estate, bo) == (span(7, 12), [17])
+    expect fixed_and_not(estate, ann) == (span(1, 6), [16])
+      and fixed_and_not(estate, bo) == (span(7, 12), [17])
     expect estate.fix_lists().int_at("fixed") == 14
     expect withdrawn(estate, ann) == ["voided [13, 15]"]
       and withdrawn(estate, bo) == ["voided [14]"]
@@ -329,8 +304,8 @@ test "a voided bottle is struck off elsewhere, and only withdrawn while its wine
   with_red_and_white(estate => {
     _ = (estate.fix(bo, [14]), estate.void(2))
     expect withdrawn(estate, bo) == ["voided [14]"] and withdrawn(estate, ann).is_empty()
-    all = json.decode<List<SeenBottle>>(estate.clerk.get("{estate.path}/bottles").json_at("items"))
-    expect all.map(each => each.number) == span(1, 12) and estate.release([14]).status() == 404
+    expect bottles_of(estate).map(each => each.number) == span(1, 12)
+      and estate.release([14]).status() == 404
 
     expect estate.take_back(white).status() == 204 and withdrawn(estate, bo).is_empty()
     _ = estate.value(white, 4000)
@@ -343,7 +318,8 @@ test "a voided bottle is struck off elsewhere, and only withdrawn while its wine
 test "a gift takes an entire case and the loose bottles, and not the rest of another's case" {
   with_red(shares: [0, 1], cases: [12, 6], loose: 6, scene: estate => {
     _ = (estate.give(ann, red, 12, shrink_order: 1), estate.fix(bo, [1]))
-    expect listed(estate, ann) == ([], span(13, 24)) and listed(estate, bo) == ([1], span(2, 12))
+    expect fixed_and_not(estate, ann) == ([], span(13, 24))
+      and fixed_and_not(estate, bo) == ([1], span(2, 12))
     expect payments(estate) == [0, 0]
   })
 }
@@ -351,8 +327,8 @@ test "a gift takes an entire case and the loose bottles, and not the rest of ano
 test "a gift that no entire cases make up comes from the one that's partly fixed" {
   with_red(shares: [0, 1], cases: [12, 12], scene: estate => {
     _ = (estate.give(ann, red, 3, shrink_order: 1), estate.fix(bo, [13]))
-    expect listed(estate, ann) == ([], span(14, 16))
-    expect listed(estate, bo) == ([13], span(1, 12) + span(17, 24))
+    expect fixed_and_not(estate, ann) == ([], span(14, 16))
+    expect fixed_and_not(estate, bo) == ([13], span(1, 12) + span(17, 24))
     expect payments(estate) == [0, 0]
   })
 }

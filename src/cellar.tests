@@ -3,6 +3,10 @@ import keys { KeyChecks }
 import server/scenarios { Reply, kill, start }
 import ./division/plain { Gift, Sources }
 import ./scenes { Estate, open_estate, with_server }
+import ./seen {
+  SeenCollected, SeenGift, SeenLine, SeenList, SeenWine, SeenWithdrawal, account_at, bottles_of,
+  lines_of,
+}
 
 with scenarios, Keys, KeyChecks = scenes.fake_keys()
 
@@ -242,7 +246,7 @@ fn Model.holders(edit self, estate: Estate) -> Map<Int, Int> {
 fn holders_in(estate: Estate) -> Map<Int, Int> {
   var holders = Map<Int, Int>()
   for heir in 1..=3 {
-    for line in json.decode<SeenList>(estate.collection(estate.executor, heir).body).to_collect {
+    for line in lines_of(estate, heir) {
       for number in line.bottles { holders[number] = heir }
     }
   }
@@ -296,27 +300,6 @@ fn Model.worth(self, bottles_of: fn(Int) -> Int) -> Int {
 }
 
 // ## Checking the replies
-
-data SeenWine is Json { id: Int, value_cents: Int }
-
-data SeenLine is Json {
-  wine: SeenWine,
-  basis: Text,
-  case_number: Int?,
-  fixed: Bool,
-  bottles: List<Int>,
-}
-
-data SeenWithdrawal is Json { wine: SeenWine, reason: Text, bottles: List<Int> }
-data SeenGift is Json { wine: SeenWine, promised: Int, awarded: Int }
-data SeenCollected is Json { wine: SeenWine, count: Int }
-
-data SeenList is Json {
-  to_collect: List<SeenLine>,
-  withdrawn: List<SeenWithdrawal>,
-  gifts: List<SeenGift>,
-  collected: List<SeenCollected>,
-}
 
 fn Model.check_lists(self, estate: Estate) {
   summary = estate.executor.get("{estate.path}/proposal")
@@ -509,17 +492,14 @@ fn Model.check_account(self, heir: Int, reply: Reply, lines: [SeenLine]) {
   collected = @worth(wine => @count(wine, :with_heir(heir)))
   to_collect = @worth(wine => count_of(lines, wine))
 
-  columns: List<Str> = ["gifts", "remainder", "collected", "to_collect", "payment"]
-  expect columns.map(column => reply.int_at("account.{column}_cents"))
+  expect account_at(reply, "account")
     == [gifts, remainder, collected, to_collect, gifts + remainder - collected - to_collect]
   expect reply.text_at("account.name") == heir_names[heir - 1]
 }
 
-data SeenBottle is Json { number: Int, fixed_to: Int? }
-
 fn Model.check_stock(self, estate: Estate) {
-  expect json.decode<List<SeenBottle>>(estate.clerk.get("{estate.path}/bottles").json_at("items"))
-    == @bottles.map(bottle => SeenBottle { number: bottle.number, fixed_to: bottle.fixed_to })
+  expect bottles_of(estate).map(bottle => (bottle.number, bottle.fixed_to))
+    == @bottles.map(bottle => (bottle.number, bottle.fixed_to))
 
   reply = estate.clerk.get("{estate.path}/stock")
   columns: List<Str> = ["held", "sold", "lost", "handed_over"]

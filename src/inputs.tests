@@ -1,20 +1,13 @@
-import json { Json }
 import keys { KeyChecks }
-import server/scenarios { Reply, TestClient, anonymous, served_routes }
+import server/scenarios { TestClient, anonymous, served_routes }
 import server/test_db
 import ./scenes { Estate, add_account, admin, open_estate, with_red_and_white }
+import ./seen { bottles_in, bottles_of }
 
 with scenarios, Keys, KeyChecks = scenes.fake_keys()
 
-data SeenBottle is Json { number: Int, state: Text, fixed_to: Int? }
-
-fn bottles_in(reply: Reply) -> List<SeenBottle> {
-  json.decode<List<SeenBottle>>(reply.json_at("items"))
-}
-
 fn held_and_fixed(estate: Estate) -> Int {
-  bottles_in(estate.clerk.get("{estate.path}/bottles"))
-    .count(bottle => bottle.state == "held" and bottle.fixed_to is not none)
+  bottles_of(estate).count(bottle => bottle.state == "held" and bottle.fixed_to is not none)
 }
 
 test "a request to fix, release or lose isn't carried out with part of it ignored" {

@@ -5,6 +5,7 @@ import server/db { Db }
 import server/scenarios { Reply, move_clock }
 import server/test_db
 import ./scenes { Estate, open_estate, with_server, with_three_clerks }
+import ./seen { bottles_of }
 
 with scenarios, Keys, KeyChecks = scenes.fake_keys()
 
@@ -200,13 +201,9 @@ fn race(count: Size, lag_ms: Int, send: concurrent fn(Int) -> Reply) -> List<Rep
 
 // The state of each bottle that isn't held, by its number.
 fn departed(estate: Estate) -> List<(Int, Text)> {
-  reply = estate.clerk.get("{estate.path}/bottles")
-  List
-    .filled_by(
-      reply.int_at("items.size"),
-      i => (reply.int_at("items.{i}.number"), reply.text_at("items.{i}.state")),
-    )
-    .filter(((_, state)) => state != "held")
+  bottles_of(estate)
+    .filter(bottle => bottle.state != "held")
+    .map(bottle => (bottle.number, copy bottle.state))
 }
 
 test "when a bottle is sold, lost and handed over at once, only one of those happens" {
@@ -277,13 +274,8 @@ test "a proposal that's read during a handover counts each bottle once" {
 
 const second_heir: Sql = "insert into heir (estate_id, name, share) values (1, 'bo', 1)"
 
-data SeenBottle is Json { fixed_to: Int? }
-
 // The heir that each bottle is fixed to, or 0.
-fn fixings(estate: Estate) -> List<Int> {
-  items = estate.clerk.get("{estate.path}/bottles").json_at("items")
-  json.decode<List<SeenBottle>>(items).map(bottle => bottle.fixed_to else 0)
-}
+fn fixings(estate: Estate) -> List<Int> { bottles_of(estate).map(bottle => bottle.fixed_to else 0) }
 
 test "lists that are fixed during a loss are those from before it, or those from after" {
   lag = each_lag() * 2  // Fixing the lists takes longer than a movement.

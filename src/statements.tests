@@ -2,17 +2,9 @@ import keys { KeyChecks }
 import random
 import server/scenarios
 import ./scenes { Estate, open_estate, red, with_red, with_server }
+import ./seen { SeenLine, accounts, counts_by_case, lines_of, payments }
 
 with scenarios, Keys, KeyChecks = scenes.fake_keys()
-
-// Each heir's gifts, remainder, collected, to collect and payment.
-fn accounts(estate: Estate) -> List<List<Int>> {
-  reply = estate.executor.get("{estate.path}/proposal")
-  columns: List<Str> = ["gifts", "remainder", "collected", "to_collect", "payment"]
-  List.filled_by(reply.int_at("accounts.size"), i => {
-    columns.map(column => reply.int_at("accounts.{i}.{column}_cents"))
-  })
-}
 
 test "the proposal follows each movement and valuation" {
   with_server(() => {
@@ -115,7 +107,7 @@ test "two heirs who each have a gift from two cases get a case each" {
 
     for (heir, more_given) in [(ann, to_ann - to_bo), (bo, to_bo - to_ann)] {
       list = estate.collection(heir.client, heir.id)
-      lines = json.decode<List<Line>>(list.json_at("to_collect"))
+      lines = json.decode<List<SeenLine>>(list.json_at("to_collect"))
       expect Set.of(lines.map(line => line.case_number)).size == 1
       expect lines.sum(line => line.bottles.size) == 12
       expect list.int_at("account.payment_cents") == 50 * more_given
@@ -126,48 +118,39 @@ test "two heirs who each have a gift from two cases get a case each" {
 // ## Which cases a gift comes from
 // Ann is heir 1, and Bo is heir 2.
 
-fn lines_of(estate: Estate, heir_id: Int) -> List<Line> {
-  json.decode<List<Line>>(estate.collection(estate.executor, heir_id).json_at("to_collect"))
-}
-
-// The case and the number of bottles on each line of a list. Loose bottles are case 0.
-fn listed(estate: Estate, heir_id: Int) -> List<(Int, Int)> {
-  lines_of(estate, heir_id).map(line => (line.case_number else 0, line.bottles.size))
-}
-
 test "a gift takes two small cases, if they make it up and a larger one doesn't" {
   with_red(shares: [0, 1], cases: [12, 6, 6], scene: estate => {
     _ = (estate.lose([1]), estate.give(1, red, 12, shrink_order: 1))
-    expect listed(estate, 1) == [(2, 6), (3, 6)]
-    expect listed(estate, 2) == [(1, 11)]
-    expect accounts(estate).all(figures => figures.last() == 0)
+    expect counts_by_case(estate, 1) == [(2, 6), (3, 6)]
+    expect counts_by_case(estate, 2) == [(1, 11)]
+    expect payments(estate) == [0, 0]
   })
 }
 
 test "a gift is made up of cases and a loose bottle" {
   with_red(shares: [0, 1], cases: [6, 4, 4], loose: 1, scene: estate => {
     _ = estate.give(1, red, 9, shrink_order: 1)
-    expect listed(estate, 1) == [(2, 4), (3, 4), (0, 1)]
-    expect listed(estate, 2) == [(1, 6)]
-    expect accounts(estate).all(figures => figures.last() == 0)
+    expect counts_by_case(estate, 1) == [(2, 4), (3, 4), (0, 1)]
+    expect counts_by_case(estate, 2) == [(1, 6)]
+    expect payments(estate) == [0, 0]
   })
 }
 
 test "a small gift comes from the opened case, and not the whole one" {
   with_red(shares: [0, 1], cases: [12, 12], scene: estate => {
     _ = (estate.lose([1, 2]), estate.give(1, red, 3, shrink_order: 1))
-    expect listed(estate, 1) == [(1, 3)]
-    expect listed(estate, 2) == [(1, 7), (2, 12)]
-    expect accounts(estate).all(figures => figures.last() == 0)
+    expect counts_by_case(estate, 1) == [(1, 3)]
+    expect counts_by_case(estate, 2) == [(1, 7), (2, 12)]
+    expect payments(estate) == [0, 0]
   })
 }
 
 test "a gift takes whole cases entire, and its odd bottle from the opened one" {
   with_red(shares: [0, 1], cases: [12, 6, 6], scene: estate => {
     _ = (estate.lose([1]), estate.give(1, red, 13, shrink_order: 1))
-    expect listed(estate, 1) == [(1, 1), (2, 6), (3, 6)]
-    expect listed(estate, 2) == [(1, 10)]
-    expect accounts(estate).all(figures => figures.last() == 0)
+    expect counts_by_case(estate, 1) == [(1, 1), (2, 6), (3, 6)]
+    expect counts_by_case(estate, 2) == [(1, 10)]
+    expect payments(estate) == [0, 0]
   })
 }
 
@@ -175,9 +158,9 @@ test "a handover opens a case, and voiding a loss makes one whole again" {
   with_red(shares: [0, 1], cases: [12, 12], scene: estate => {
     _ = estate.give(1, red, 3, shrink_order: 1)
     _ = (estate.void(estate.lose([1]).int_at("id")), estate.hand_over(2, [13]))
-    expect listed(estate, 1) == [(2, 3)]
-    expect listed(estate, 2) == [(1, 12), (2, 8)]
-    expect accounts(estate).all(figures => figures.last() == 0)
+    expect counts_by_case(estate, 1) == [(2, 3)]
+    expect counts_by_case(estate, 2) == [(1, 12), (2, 8)]
+    expect payments(estate) == [0, 0]
   })
 }
 
@@ -186,9 +169,9 @@ test "two small gifts share the opened case" {
     cy = estate.add_heir("cy", 0)
     _ = estate.lose([1])
     _ = (estate.give(1, red, 3, shrink_order: 1), estate.give(cy.id, red, 4, shrink_order: 1))
-    expect listed(estate, 1) == [(1, 3)] and listed(estate, cy.id) == [(1, 4)]
-    expect listed(estate, 2) == [(1, 4), (2, 12)]
-    expect accounts(estate).all(figures => figures.last() == 0)
+    expect counts_by_case(estate, 1) == [(1, 3)] and counts_by_case(estate, cy.id) == [(1, 4)]
+    expect counts_by_case(estate, 2) == [(1, 4), (2, 12)]
+    expect payments(estate) == [0, 0, 0]
   })
 }
 
@@ -204,8 +187,8 @@ test "an heir who owes for a shrunken gift doesn't open a whole case that they c
     _ = (estate.value(port_wine, 100), estate.find(port_wine, [6]))
     _ = (estate.give(ann.id, port_wine, 6, 1), estate.give(bo.id, port_wine, 6, 2))
     _ = estate.hand_over(ann.id, [19, 20, 21, 22, 23, 24])
-    expect listed(estate, ann.id).all(line => line.0 == 1)
-    expect listed(estate, bo.id).has((2, 6))
+    expect counts_by_case(estate, ann.id).all(line => line.0 == 1)
+    expect counts_by_case(estate, bo.id).has((2, 6))
   })
 }
 
@@ -218,7 +201,7 @@ test "three equal heirs each get a third of a wine that's valued at 0" {
     wine = estate.add_wine("Vin de table")
     _ = (estate.value(wine, 0), estate.find(wine, List.filled(10, 12)))
     for heir in 1..=3 {
-      expect listed(estate, heir) == [(heir, 12), (heir + 3, 12), (heir + 6, 12), (10, 4)]
+      expect counts_by_case(estate, heir) == [(heir, 12), (heir + 3, 12), (heir + 6, 12), (10, 4)]
     }
 
     expect accounts(estate).all(figures => figures == [0, 0, 0, 0, 0])

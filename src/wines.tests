@@ -1,6 +1,7 @@
 import keys { KeyChecks }
 import server/scenarios { Reply }
 import ./scenes { Estate, ann, bo, open_estate, red, white, with_red_and_white, with_server }
+import ./seen { accounts, bottles_by_line, cents, payments }
 
 with scenarios, Keys, KeyChecks = scenes.fake_keys()
 
@@ -77,43 +78,29 @@ fn Estate.statements(self) -> List<Reply> {
 
 fn Estate.bodies(self) -> List<Text> { @statements().map(reply => copy reply.body) }
 
-// One figure from Ann's account, and the same from Bo's.
-fn Estate.cents(self, column: Str) -> (Int, Int) {
-  proposal = @read("proposal")
-  (proposal.int_at("accounts.0.{column}_cents"), proposal.int_at("accounts.1.{column}_cents"))
-}
-
-data SeenLine is Json { bottles: List<Int> }
-
-fn Estate.listed(self, heir_id: Int) -> List<List<Int>> {
-  lines = json.decode<List<SeenLine>>(@collection(@executor, heir_id).json_at("to_collect"))
-  lines.map(line => copy line.bottles)
-}
-
-data SeenWine is Json { name: Text, value_cents: Int? }
+data NamedWine is Json { name: Text, value_cents: Int? }
 
 fn Estate.values(self) -> List<Int?> {
-  json.decode<List<SeenWine>>(@read("wines").json_at("items")).map(wine => wine.value_cents)
+  json.decode<List<NamedWine>>(@read("wines").json_at("items")).map(wine => wine.value_cents)
 }
 
 // Whether the proposal and both lists name just these wines.
 fn Estate.awaits(self, names: [Text]) -> Bool {
   @statements().all(reply => {
-    wines = json.decode<List<SeenWine>>(reply.json_at("awaiting_valuation"))
+    wines = json.decode<List<NamedWine>>(reply.json_at("awaiting_valuation"))
     wines.map(wine => copy wine.name) == names
   })
 }
 
 test "case 1: a wine whose valuation is taken back is left out, but stays in stock" {
   with_red_and_white(estate => {
-    expect estate.cents("remainder") == (66_000, 66_000)
-      and estate.cents("payment") == (-2000, 2000)
+    expect cents(estate, :remainder) == [66_000, 66_000] and payments(estate) == [-2000, 2000]
     before = estate.read("stock").body
     expect estate.take_back(white).status() == 204
 
-    expect estate.listed(ann) == [[1, 2, 3, 4, 5, 6]]
-      and estate.listed(bo) == [[7, 8, 9, 10, 11, 12]]
-    expect estate.cents("remainder") == (60_000, 60_000) and estate.cents("payment") == (0, 0)
+    expect bottles_by_line(estate, ann) == [[1, 2, 3, 4, 5, 6]]
+      and bottles_by_line(estate, bo) == [[7, 8, 9, 10, 11, 12]]
+    expect cents(estate, :remainder) == [60_000, 60_000] and payments(estate) == [0, 0]
     expect estate.awaits(["White"]) and estate.values() == [10_000, none]
     expect estate.read("stock").body == before
   })
@@ -126,23 +113,25 @@ test "case 2: the same valuation puts everything back, and another counts as usu
     expect estate.bodies() == at_first
 
     _ = (estate.take_back(white), estate.value(white, 6000))
-    expect estate.cents("remainder") == (69_000, 69_000)
-      and estate.cents("payment") == (-3000, 3000)
+    expect cents(estate, :remainder) == [69_000, 69_000] and payments(estate) == [-3000, 3000]
   })
 }
 
 test "case 3: a wine's gifts and handovers stay on record, and count again once it's valued" {
   with_red_and_white(estate => {
     _ = (estate.give(ann, white, 2, shrink_order: 1), estate.hand_over(bo, [15]))
-    expect estate.cents("payment") == (2000, -2000)
+    expect payments(estate) == [2000, -2000]
 
     _ = estate.take_back(white)
-    for column in ["gifts", "collected", "payment"] { expect estate.cents(column) == (0, 0) }
+    for figure in [seen.Figure.gifts, :collected, :payment] {
+      expect cents(estate, figure) == [0, 0]
+    }
+
     expect estate.read("gifts").int_at("items.0.bottles") == 2
     expect estate.read("bottles?state=handed_over").int_at("items.0.number") == 15
 
     _ = estate.value(white, 4000)
-    expect estate.cents("payment") == (2000, -2000)
+    expect payments(estate) == [2000, -2000]
   })
 }
 
@@ -150,29 +139,26 @@ test "case 4: clerks go on recording a wine whose valuation is taken back" {
   with_red_and_white(estate => {
     _ = estate.take_back(white)
     expect estate.lose([13]).status() == 201 and estate.hand_over(bo, [14]).status() == 201
-    expect estate.cents("payment") == (0, 0)
+    expect payments(estate) == [0, 0]
 
     _ = estate.value(white, 4000)
-    expect estate.cents("remainder") == (64_000, 64_000) and estate.cents("payment") == (0, 0)
-    expect estate.listed(ann).last() == [15]
+    expect cents(estate, :remainder) == [64_000, 64_000] and payments(estate) == [0, 0]
+    expect bottles_by_line(estate, ann).last() == [15]
   })
 }
 
 test "case 5: a valuation of 0 is taken back like any other, and so is the last one" {
   with_red_and_white(estate => {
     _ = estate.value(white, 0)
-    expect estate.listed(ann)[1].size == 2 and estate.listed(bo)[1].size == 1
+    expect bottles_by_line(estate, ann)[1].size == 2 and bottles_by_line(estate, bo)[1].size == 1
     expect estate.take_back(white).status() == 204
-    expect estate.listed(ann) == [[1, 2, 3, 4, 5, 6]]
-      and estate.listed(bo) == [[7, 8, 9, 10, 11, 12]]
+    expect bottles_by_line(estate, ann) == [[1, 2, 3, 4, 5, 6]]
+      and bottles_by_line(estate, bo) == [[7, 8, 9, 10, 11, 12]]
     expect estate.awaits(["White"])
 
     _ = estate.take_back(red)
-    expect estate.listed(ann).is_empty() and estate.listed(bo).is_empty()
-    for column in ["gifts", "remainder", "collected", "to_collect", "payment"] {
-      expect estate.cents(column) == (0, 0)
-    }
-
+    expect bottles_by_line(estate, ann).is_empty() and bottles_by_line(estate, bo).is_empty()
+    expect accounts(estate) == [[0, 0, 0, 0, 0], [0, 0, 0, 0, 0]]
     expect estate.awaits(["Red", "White"])
   })
 }
@@ -241,12 +227,12 @@ fn with_fixed_bottle_unvalued(scene: fn(Estate)) {
 
 test "a fixed bottle that a void puts back waits for its wine's next valuation" {
   with_fixed_bottle_unvalued(estate => {
-    expect estate.listed(bo) == [[7, 8, 9, 10, 11, 12]] and estate.awaits(["White"])
+    expect bottles_by_line(estate, bo) == [[7, 8, 9, 10, 11, 12]] and estate.awaits(["White"])
     expect estate.take_back(white).status() == 204
     expect estate.fix_lists().int_at("fixed") == 13
 
     _ = estate.value(white, 4000)
-    expect estate.listed(bo).has([13])
+    expect bottles_by_line(estate, bo).has([13])
   })
 }
 
