@@ -1,4 +1,3 @@
-// The numbered cases are those of the ticket that brought in fixing.
 import keys { KeyChecks }
 import sql
 import server/scenarios { Reply, kill, start }
@@ -16,7 +15,7 @@ fn bottle(estate: Estate, number: Int) -> SeenBottle {
 
 fn is_conflict(reply: Reply, code: Str) -> Bool { reply.status() == 409 and reply.contains(code) }
 
-test "case 1: fixed lists stay put through a loss, a void and a new share" {
+test "fixed lists stay put through a loss, a void and a new share" {
   with_red(estate => {
     reply = estate.fix_lists()
     expect reply.status() == 200 and reply.int_at("fixed") == 12
@@ -36,7 +35,7 @@ test "case 1: fixed lists stay put through a loss, a void and a new share" {
   })
 }
 
-test "case 2: later finds even out fixed lists, and releasing them starts afresh" {
+test "later finds even out fixed lists, and releasing them starts afresh" {
   with_red(estate => {
     _ = (estate.fix_lists(), estate.lose([1]), estate.find(red, [], loose: 3))
     expect fixed_and_not(estate, ann) == (span(2, 6), [13, 14])
@@ -52,7 +51,7 @@ test "case 2: later finds even out fixed lists, and releasing them starts afresh
   })
 }
 
-test "case 3: a bottle is fixed to the heir who asked for it, and then released" {
+test "a bottle is fixed to the heir who asked for it, and then released" {
   with_red(estate => {
     wine = estate.add_wine("Port")
     _ = (estate.value(wine, 20_000), estate.find(wine, [], loose: 1))
@@ -72,7 +71,7 @@ test "case 3: a bottle is fixed to the heir who asked for it, and then released"
   })
 }
 
-test "case 4: a gift takes another heir's loose bottle, until one is found" {
+test "a gift takes another heir's loose bottle, until one is found" {
   with_red(shares: [0, 1], loose: 1, scene: estate => {
     _ = estate.give(ann, red, 6, shrink_order: 1)
     _ = (estate.fix(ann, span(1, 6)), estate.fix(bo, span(7, 13)), estate.lose([1]))
@@ -91,7 +90,7 @@ test "case 4: a gift takes another heir's loose bottle, until one is found" {
   })
 }
 
-test "case 5: a gift takes the bottle that another gift has shrunk by" {
+test "a gift takes the bottle that another gift has shrunk by" {
   with_red(estate => {
     _ = (estate.give(ann, red, 6, shrink_order: 2), estate.give(bo, red, 6, shrink_order: 1))
     _ = (estate.fix(ann, span(1, 6)), estate.fix(bo, span(7, 12)), estate.sell([1]))
@@ -105,7 +104,7 @@ test "case 5: a gift takes the bottle that another gift has shrunk by" {
   })
 }
 
-test "case 6: collecting from fixed lists takes nothing from another short gift" {
+test "collecting from fixed lists takes nothing from another short gift" {
   with_red(shares: [0, 0, 1], cases: [], loose: 10, scene: estate => {
     _ = (estate.give(ann, red, 5, shrink_order: 1), estate.give(bo, red, 5, shrink_order: 1))
     _ = estate.hand_over(3, span(1, 6))
@@ -119,7 +118,7 @@ test "case 6: collecting from fixed lists takes nothing from another short gift"
   })
 }
 
-test "case 7: fixed bottles that are valued at 0 count by number, with no cash" {
+test "fixed bottles that are valued at 0 count by number, with no cash" {
   with_red(cases: [], loose: 6, scene: estate => {
     _ = (estate.value(red, 0), estate.fix(bo, span(1, 4)))
     expect fixed_and_not(estate, ann) == ([], [5, 6])
@@ -132,7 +131,7 @@ test "case 7: fixed bottles that are valued at 0 count by number, with no cash" 
   })
 }
 
-test "case 8: only the executor fixes or releases bottles" {
+test "only the executor fixes or releases bottles" {
   with_red(estate => {
     (heir, stranger) = (estate.add_heir("cy", 0).client, open_estate("otto").executor)
     for (client, status) in [(copy estate.clerk, 403), (heir, 403), (stranger, 404)] {
@@ -143,7 +142,7 @@ test "case 8: only the executor fixes or releases bottles" {
   })
 }
 
-test "case 8: one bad bottle stops a fixing or a handover" {
+test "one bad bottle stops a fixing or a handover" {
   with_red(estate => {
     _ = estate.find(estate.add_wine("Port"), [], loose: 1)
     expect is_conflict(estate.fix(bo, [1, 13]), "no_valuation")

@@ -67,7 +67,6 @@ test "wines from before names had keys are kept, even twins, and get no new twin
 }
 
 // ## Taking a valuation back
-// The numbered cases are those of the ticket that brought this in.
 
 fn Estate.read(self, path: Str) -> Reply { @executor.get("{@path}/{path}") }
 
@@ -92,7 +91,7 @@ fn Estate.awaits(self, names: [Text]) -> Bool {
   })
 }
 
-test "case 1: a wine whose valuation is taken back is left out, but stays in stock" {
+test "a wine whose valuation is taken back is left out, but stays in stock" {
   with_red_and_white(estate => {
     expect cents(estate, :remainder) == [66_000, 66_000] and payments(estate) == [-2000, 2000]
     before = estate.read("stock").body
@@ -106,7 +105,7 @@ test "case 1: a wine whose valuation is taken back is left out, but stays in sto
   })
 }
 
-test "case 2: the same valuation puts everything back, and another counts as usual" {
+test "the same valuation puts everything back, and another counts as usual" {
   with_red_and_white(estate => {
     at_first = estate.bodies()
     expect estate.take_back(white).status() == 204 and estate.value(white, 4000).status() == 204
@@ -117,7 +116,7 @@ test "case 2: the same valuation puts everything back, and another counts as usu
   })
 }
 
-test "case 3: a wine's gifts and handovers stay on record, and count again once it's valued" {
+test "a wine's gifts and handovers stay on record, and count again once it's valued" {
   with_red_and_white(estate => {
     _ = (estate.give(ann, white, 2, shrink_order: 1), estate.hand_over(bo, [15]))
     expect payments(estate) == [2000, -2000]
@@ -135,7 +134,7 @@ test "case 3: a wine's gifts and handovers stay on record, and count again once 
   })
 }
 
-test "case 4: clerks go on recording a wine whose valuation is taken back" {
+test "clerks go on recording a wine whose valuation is taken back" {
   with_red_and_white(estate => {
     _ = estate.take_back(white)
     expect estate.lose([13]).status() == 201 and estate.hand_over(bo, [14]).status() == 201
@@ -147,7 +146,7 @@ test "case 4: clerks go on recording a wine whose valuation is taken back" {
   })
 }
 
-test "case 5: a valuation of 0 is taken back like any other, and so is the last one" {
+test "a valuation of 0 is taken back like any other, and so is the last one" {
   with_red_and_white(estate => {
     _ = estate.value(white, 0)
     expect bottles_by_line(estate, ann)[1].size == 2 and bottles_by_line(estate, bo)[1].size == 1
@@ -163,7 +162,7 @@ test "case 5: a valuation of 0 is taken back like any other, and so is the last 
   })
 }
 
-test "case 6: only the estate's own executor takes a valuation back, and may do it twice" {
+test "only the estate's own executor takes a valuation back, and may do it twice" {
   with_red_and_white(estate => {
     (heir, other) = (estate.add_heir("cy", 0).client, open_estate("otto"))
     for (client, status) in [(copy estate.clerk, 403), (heir, 403), (copy other.executor, 404)] {
