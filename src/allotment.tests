@@ -2,7 +2,9 @@ import keys { KeyChecks }
 import sql
 import server/scenarios { Reply, kill, start }
 import ./scenes { Estate, ann, bo, open_estate, red, white, with_red, with_red_and_white }
-import ./seen { SeenBottle, accounts, bottles_of, fixed_and_not, lines_of, payments, withdrawn }
+import ./seen {
+  SeenBottle, accounts, bottles_listed, bottles_of, fixed_and_not, lines_of, payments, withdrawn,
+}
 
 with scenarios, Keys, KeyChecks = scenes.fake_keys()
 
@@ -312,13 +314,42 @@ test "a voided bottle is struck off elsewhere, and only withdrawn while its wine
   })
 }
 
+test "one wine can be withdrawn for all four reasons, which come in a set order" {
+  with_red_and_white(estate => {
+    find = estate.find(red, [], loose: 1).int_at("id")
+    _ = (estate.fix(bo, span(1, 12) + [16]), estate.void(find))
+    _ = (estate.lose([2]), estate.sell([3]), estate.give(ann, red, 1, shrink_order: 1))
+    expect withdrawn(estate, bo) == ["sold [3]", "lost [2]", "gift [1]", "voided [16]"]
+    expect bottles_listed(estate, ann) == [1, 13, 14, 15] and payments(estate) == [39_000, -39_000]
+  })
+}
+
+test "an heir who is left out is listed for nothing, but is still told of a voided bottle" {
+  with_red_and_white(estate => {
+    _ = (estate.fix_lists(), estate.void(2))
+    _ = estate.executor.put("{estate.path}/heirs/{bo}", `{"name":"bo","share":0}`)
+    expect estate.release(span(7, 12)).int_at("fixed") == 6
+    expect bottles_listed(estate, ann) == span(1, 12) and payments(estate) == [0, 0]
+    expect bottles_listed(estate, bo).is_empty() and withdrawn(estate, bo) == ["voided [14]"]
+  })
+}
+
 // ## A gift beside a bottle that's fixed to another heir
 
 test "a gift takes an entire case and the loose bottles, and not the rest of another's case" {
+  cents = each(10_000, 0)
   with_red(shares: [0, 1], cases: [12, 6], loose: 6, scene: estate => {
-    _ = (estate.give(ann, red, 12, shrink_order: 1), estate.fix(bo, [1]))
+    _ = (estate.value(red, cents), estate.give(ann, red, 12, shrink_order: 1), estate.fix(bo, [1]))
     expect fixed_and_not(estate, ann) == ([], span(13, 24))
       and fixed_and_not(estate, bo) == ([1], span(2, 12))
+    expect payments(estate) == [0, 0]
+  })
+}
+
+test "a gift takes the rest of another's case, if it takes that to make it up of entire ones" {
+  with_red(shares: [0, 1], cases: [12, 7, 4], scene: estate => {
+    _ = (estate.give(ann, red, 10, shrink_order: 1), estate.fix(bo, [13]))
+    expect bottles_listed(estate, ann) == span(14, 23) and bottles_listed(estate, bo) == span(1, 13)
     expect payments(estate) == [0, 0]
   })
 }

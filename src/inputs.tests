@@ -1,7 +1,7 @@
 import keys { KeyChecks }
 import server/scenarios { TestClient, anonymous, served_routes }
 import server/test_db
-import ./scenes { Estate, add_account, admin, open_estate, with_red_and_white }
+import ./scenes { Estate, add_account, admin, ann, open_estate, red, with_red_and_white }
 import ./seen { bottles_in, bottles_of }
 
 with scenarios, Keys, KeyChecks = scenes.fake_keys()
@@ -41,6 +41,34 @@ test "a filter that the bottles don't have is refused by name" {
     second = estate.executor.get("{white}&after={first.text_at("next")}")
     expect bottles_in(first).map(bottle => bottle.number) == [13, 14]
     expect bottles_in(second).map(bottle => bottle.number) == [15]
+  })
+}
+
+test "a read ignores a body, and the health check a query, but a list names the first wrong one" {
+  with_red_and_white(estate => {
+    proposal = "{estate.path}/proposal"
+    with_body = estate.executor.call("GET", proposal, `{"bottles": [1]}`)
+    expect with_body.status() == 200 and with_body.body == estate.executor.get(proposal).body
+    expect anonymous().get("/healthz?x=1").status() == 200
+
+    refusal = estate.executor.get("{estate.path}/bottles?limit=2&case=1&wine=2")
+    expect refusal.status() == 400 and refusal.text_at("field") == "case"
+  })
+}
+
+test "an heir or a wine that the estate doesn't have is a 404, which says which if it's in a body" {
+  with_red_and_white(estate => {
+    other = open_estate("otto")
+    (heir, wine) = (other.add_heir("cy", 1).id, other.add_wine("Port"))
+    for (reply, reason) in [
+      (estate.hand_over(heir, [99]), "the estate has no such heir"),
+      (estate.find(wine, [6]), "the estate has no such wine"),
+      (estate.fix(heir, [99]), "it wasn't found"),
+      (estate.give(heir, red, 1, shrink_order: 1), "it wasn't found"),
+      (estate.give(ann, wine, 1, shrink_order: 1), "it wasn't found"),
+    ] {
+      expect reply.status() == 404 and reply.contains(reason)
+    }
   })
 }
 

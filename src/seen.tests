@@ -35,6 +35,11 @@ pub fn lines_of(estate: Estate, heir_id: Int) -> List<SeenLine> {
   list_of(estate, heir_id).to_collect
 }
 
+// All of the bottles on a list, in order.
+pub fn bottles_listed(estate: Estate, heir_id: Int) -> List<Int> {
+  lines_of(estate, heir_id).flat_map(line => copy line.bottles).sorted()
+}
+
 // The bottles on each line of a list.
 pub fn bottles_by_line(estate: Estate, heir_id: Int) -> List<List<Int>> {
   lines_of(estate, heir_id).map(line => copy line.bottles)

@@ -1,8 +1,8 @@
 import keys { KeyChecks }
 import random
 import server/scenarios
-import ./scenes { Estate, open_estate, red, with_red, with_server }
-import ./seen { SeenLine, accounts, counts_by_case, lines_of, payments }
+import ./scenes { Estate, open_estate, red, white, with_red, with_red_and_white, with_server }
+import ./seen { SeenLine, accounts, bottles_listed, counts_by_case, lines_of, list_of, payments }
 
 with scenarios, Keys, KeyChecks = scenes.fake_keys()
 
@@ -221,6 +221,29 @@ test "wines at 0 are divided together, apart from the others, and early bottles 
     expect [1, 2, 3].map(heir => lines_of(estate, heir).map(line => line.wine.value_cents))
       == [[0, 0, 0, 0, 10_000], [0], []]
     expect accounts(estate) == [[0, 6667, 0, 10_000, -3333], [0, 3333, 0, 0, 3333], [0, 0, 0, 0, 0]]
+  })
+}
+
+test "a wine at 0 keeps its place among the others in each part of a list, and shows as 0" {
+  with_red_and_white(estate => {
+    (ann, bo) = (scenes.ann, scenes.bo)
+    _ = (estate.value(red, 0), estate.give(ann, red, 6, 1), estate.give(ann, white, 2, 1))
+    _ = (estate.hand_over(ann, [1, 13]), estate.fix(ann, [2, 15]), estate.lose([2, 15]))
+
+    list = list_of(estate, ann)
+    for wines in [
+      list.to_collect.map(line => line.wine),
+      list.gifts.map(line => line.wine),
+      list.collected.map(line => line.wine),
+      list.withdrawn.map(line => line.wine),
+    ] {
+      in_order = wines.chunks_by(wine => wine).map(run => (run[0].id, run[0].value_cents))
+      expect in_order == [(red, 0), (white, 4000)]
+    }
+
+    expect bottles_listed(estate, ann) == [3, 4, 7, 8, 9, 10, 11, 12, 14]
+    expect bottles_listed(estate, bo) == [5, 6]
+    expect accounts(estate)[0] == [8000, 0, 4000, 4000, 0]
   })
 }
 
