@@ -20,7 +20,7 @@ pub type Lot {
   pub readonly fixed_to: Size?,
 
   // For the unfixed part of a case, the heirs that its other bottles are fixed to.
-  pub readonly begun_by: List<Size>,
+  pub readonly partly_fixed_to: List<Size>,
   pub readonly takers: List<Taker> = [],
 }
   claim @takers.size <= @bottles.size
@@ -41,9 +41,9 @@ pub fn Lot.new(
   take bottles: List<Int>,
   has_gaps: Bool = false,
   fixed_to: Size? = none,
-  take begun_by: List<Size> = [],
+  take partly_fixed_to: List<Size> = [],
 ) -> Lot {
-  Lot { wine_id, value, case_number, bottles, has_gaps, fixed_to, begun_by }
+  Lot { wine_id, value, case_number, bottles, has_gaps, fixed_to, partly_fixed_to }
 }
 
 // Parts a lot that has no takers into one for each heir that its bottles are fixed to, and one for
@@ -55,8 +55,8 @@ pub fn Lot.parted(take self, fixings: Map<Int, Size>) -> List<Lot> {
   heirs = parts.keys().filter_map(heir => heir)
   has_gaps = @has_gaps or parts.has(none)
   parts.map((fixed_to, bottles) => {
-    begun_by: List<Size> = if @is_case() and fixed_to is none { copy heirs } else { [] }
-    Lot(@wine_id, @value, @case_number, bottles, has_gaps, fixed_to, begun_by)
+    partly_fixed_to: List<Size> = if @is_case() and fixed_to is none { copy heirs } else { [] }
+    Lot(@wine_id, @value, @case_number, bottles, has_gaps, fixed_to, partly_fixed_to)
   })
 }
 
@@ -66,12 +66,14 @@ pub fn Lot.is_case(self) -> Bool { @case_number is not none }
 pub fn Lot.is_whole_case(self) -> Bool { @is_case() and not @has_gaps }
 
 // Finds the heir who has all of this case's fixed bottles, if just one does.
-pub fn Lot.begun_only_by(self) -> Size? {
-  [heir] = @begun_by else return none
+pub fn Lot.partly_fixed_only_to(self) -> Size? {
+  [heir] = @partly_fixed_to else return none
   heir
 }
 
-pub fn Lot.is_begun_by_another(self, heir: Size) -> Bool { @begun_by.any(each => each != heir) }
+pub fn Lot.is_partly_fixed_to_another(self, heir: Size) -> Bool {
+  @partly_fixed_to.any(each => each != heir)
+}
 
 // How many bottles have no taker yet.
 pub fn Lot.free(self) -> Int { @bottles.size - @takers.size }

@@ -118,7 +118,7 @@ fn start_only_gift(edit stock: List<Lot>, edit picks: List<Pick>, at: Int, room:
   // Given a choice, it takes the rest of its own heir's partly fixed case, and not another's.
   Pick { heir, bottles } = picks[at]
   stock.sort_by(lot => {
-    only = lot.begun_only_by()
+    only = lot.partly_fixed_only_to()
     (lot.is_case(), only != heir, only is not none)
   })
 
@@ -134,10 +134,11 @@ fn start_only_gift(edit stock: List<Lot>, edit picks: List<Pick>, at: Int, room:
 // If some cases are partly fixed to other heirs, looks for entire other cases and then loose lots
 // that fill a wine's only gift, and returns their positions.
 fn lots_sparing_others(stock: [Lot], gift: Pick) -> List<Int>? {
-  if not stock.any(lot => lot.is_begun_by_another(gift.heir)) { return none }
+  if not stock.any(lot => lot.is_partly_fixed_to_another(gift.heir)) { return none }
 
   positions = List.filled_by(stock.size, i => i)
-  cases = positions.filter(i => stock[i].is_case() and not stock[i].is_begun_by_another(gift.heir))
+  cases =
+    positions.filter(i => stock[i].is_case() and not stock[i].is_partly_fixed_to_another(gift.heir))
   totals = Totals(cases.map(i => stock[i].free()), limit: gift.bottles)
   in_cases = totals.largest_up_to(gift.bottles)
   if gift.bottles - in_cases > loose_bottles(stock) { return none }

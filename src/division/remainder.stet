@@ -136,7 +136,7 @@ fn complete_case(edit lot: Lot, edit owed: List<Int>) {
 fn complete_fixed_case(edit lot: Lot, edit owed: List<Int>) {
   proved require has_placed_fixed([lot])
 
-  heir = lot.begun_only_by() else return
+  heir = lot.partly_fixed_only_to() else return
   if 0 < lot.value * lot.free() <= owed[heir] { give_rest(edit lot, heir, edit owed) }
 }
 
