@@ -12,6 +12,7 @@ test "it finds the totals that trying every choice does" (drawn: Sizes, limit: L
     for n in 0..=limit {
       expect totals.largest_up_to(n) == expected.last_where(total => total <= n)
       expect totals.smallest_above(n) == expected.first_where(total => total > n)
+      expect (totals.cases_making_up(n, loose: 2) is not none) == plain.make_up(n, sizes, spare: 2)
     }
 
     for total in expected {
