@@ -51,26 +51,14 @@ pub fn divide(edit stock: List<Lot>, edit owed: List<Int>, shares: [Int]) {
   claim limits_debts(stock, old owed, owed)
 
   for i in 0..stock.size {
-    invariant every bottle: Bottle { copies(stock, bottle) == copies(old stock, bottle) }
-    invariant owed.sum() == free_value(stock)
-    invariant keeps_gifts(old stock, stock)
-    invariant is_charged(old stock, old owed, stock, owed)
-    invariant spares_the_paid(old owed, owed)
-    invariant limits_debts(stock, old owed, owed)
-    invariant has_placed_fixed(stock)
+    invariant is_fair_so_far(old stock, old owed, stock, owed)
 
     complete_case(edit stock[i], edit owed)
   }
 
   // These come second, since a gift only opened its case because its heir had room for the rest.
   for i in 0..stock.size {
-    invariant every bottle: Bottle { copies(stock, bottle) == copies(old stock, bottle) }
-    invariant owed.sum() == free_value(stock)
-    invariant keeps_gifts(old stock, stock)
-    invariant is_charged(old stock, old owed, stock, owed)
-    invariant spares_the_paid(old owed, owed)
-    invariant limits_debts(stock, old owed, owed)
-    invariant has_placed_fixed(stock)
+    invariant is_fair_so_far(old stock, old owed, stock, owed)
 
     complete_fixed_case(edit stock[i], edit owed)
   }
@@ -78,17 +66,22 @@ pub fn divide(edit stock: List<Lot>, edit owed: List<Int>, shares: [Int]) {
   stock.sort_by(lot => -piece_value(lot))
   for i in 0..stock.size {
     invariant every j in 0..i { stock[j].free() == 0 }
-    invariant every bottle: Bottle { copies(stock, bottle) == copies(old stock, bottle) }
-    invariant owed.sum() == free_value(stock)
-    invariant keeps_gifts(old stock, stock)
-    invariant is_charged(old stock, old owed, stock, owed)
-    invariant spares_the_paid(old owed, owed)
-    invariant limits_debts(stock, old owed, owed)
-    invariant has_placed_fixed(stock)
+    invariant is_fair_so_far(old stock, old owed, stock, owed)
 
     prove every lot in stock { lot.value * lot.free() >= 0 }
     divide_lot(edit stock[i], edit owed, shares)
   }
+}
+
+// What holds after each lot that `divide` hands out.
+spec fn is_fair_so_far(old_stock: [Lot], old_owed: [Int], stock: [Lot], owed: [Int]) -> Bool {
+  (every bottle: Bottle { copies(stock, bottle) == copies(old_stock, bottle) })
+    and owed.sum() == free_value(stock)
+    and keeps_gifts(old_stock, stock)
+    and is_charged(old_stock, old_owed, stock, owed)
+    and spares_the_paid(old_owed, owed)
+    and limits_debts(stock, old_owed, owed)
+    and has_placed_fixed(stock)
 }
 
 pub spec fn keeps_gifts(old_stock: [Lot], stock: [Lot]) -> Bool {
