@@ -70,7 +70,7 @@ pub fn divide(records: Records, request: http.Request) -> Division {
 // depends on no other wine, no share and no value, so a handover needn't divide the whole cellar,
 // or wait for the shares or a valuation to be entered.
 pub fn fixed_listings(steward: Steward, edit tx: Tx, wine_ids: [Int]) -> List<Listing> {
-  var records = read_wines(steward, edit tx, plans.has_wine_in(wine_ids))
+  var records = read_records_where(steward, edit tx, plans.has_wine_in(wine_ids))
   for edit heir in records.heirs { heir.share = 1 }
   for edit wine in records.wines {
     if wine.value_cents is none { wine.value_cents = 1 }
@@ -78,6 +78,8 @@ pub fn fixed_listings(steward: Steward, edit tx: Tx, wine_ids: [Int]) -> List<Li
 
   records.divide().listings().filter(listing => listing.fixed_to is not none)
 }
+
+// ## Reading the records
 
 pub data WineRow is Row { id: Int, name: Text, value_cents: BottleValue? }
 data LotRow is Row { wine_id: Int, case_number: Int?, bottles: List<Int>, has_gaps: Bool }
@@ -102,12 +104,12 @@ pub type Records {
 
 // The records agree with each other if `tx` is a snapshot, or a change that has locked the estate.
 pub fn read_records(steward: Steward, edit tx: Tx) -> Records {
-  read_wines(steward, edit tx, "true")
+  read_records_where(steward, edit tx, "true")
 }
 
-// Each list has a set order, since that's what breaks ties, and every heir has to see the same
-// division.
-fn read_wines(steward: Steward, edit tx: Tx, is_wanted: sql.Fragment<OfWine>) -> Records {
+// `is_wanted` says which wines' lots and stakes to read. Each list has a set order, since that's
+// what breaks ties, and every heir has to see the same division.
+fn read_records_where(steward: Steward, edit tx: Tx, is_wanted: sql.Fragment<OfWine>) -> Records {
   Records {
     heirs: tx.all<Heir>("select id, name, share from {steward.heirs()} order by id"),
     wines: tx.all<WineRow>("select id, name, value_cents from {steward.wines()} order by id"),
@@ -134,44 +136,12 @@ fn read_wines(steward: Steward, edit tx: Tx, is_wanted: sql.Fragment<OfWine>) ->
   }
 }
 
+// ## Dividing
+
 // A change can't use `request.compute`, so it calls this itself.
 pub fn Records.divide(self) -> Division {
-  if @heirs.all(heir => heir.share == 0) {
-    fail error.conflict("no heir has a share of the remainder yet", code: "no_shares")
-  }
-
-  positions = Map.of(List.filled_by(@heirs.size, i => i), i => (@heirs[i].id, i))
-  lots_by_wine = @lots.group_by(lot => lot.wine_id)
-  stakes_by_wine = @stakes.group_by(stake => stake.wine_id)
-  var fixings = Map<Int, Size>()
-  for row in @fixed {
-    heir = positions.get(row.heir_id) else panic("a foreign key keeps a fixed bottle's heir")
-    for number in row.bottles { fixings[number] = heir }
-  }
-
-  var by_value = List<Wine>(), by_count = List<Wine>(), awaiting_valuation = List<UnvaluedWine>()
-  for wine in @wines {
-    lots = lots_by_wine.get(wine.id) else []
-    stakes = stakes_by_wine.get(wine.id) else []
-    if lots.is_empty() and stakes.is_empty() { continue }
-    cents = wine.value_cents else {
-      awaiting_valuation.push(UnvaluedWine { wine_id: wine.id, name: wine.name })
-      continue
-    }
-
-    value = if cents == 0 { 1 } else { cents }
-    edit pool = if cents == 0 { by_count } else { by_value }
-    pool.push(Wine {
-      id: wine.id,
-      value,
-      stakes: stakes.map(stake => stake.with_heir_in(positions)),
-      stock: lots.flat_map(lot => {
-        Lot(wine.id, value, lot.case_number, lot.bottles, lot.has_gaps).parted(fixings)
-      }),
-    })
-  }
-
-  shares = @heirs.map(heir => heir.share)
+  shares = shares_of(@heirs)
+  Pools { by_value, by_count, awaiting_valuation } = take pools_of(@wines, Index(self))
   Division {
     heirs: @heirs,
     wines: Map.of(@wines, wine => (wine.id, copy wine)),
@@ -189,7 +159,78 @@ pub fn Records.divide(self) -> Division {
   }
 }
 
-fn StakeRow.with_heir_in(self, positions: Map<Int, Int>) -> Stake {
+fn shares_of(heirs: [Heir]) -> List<Int> {
+  if heirs.all(heir => heir.share == 0) {
+    fail error.conflict("no heir has a share of the remainder yet", code: "no_shares")
+  }
+
+  heirs.map(heir => heir.share)
+}
+
+// The wines that have anything to divide, by how they're divided.
+data Pools {
+  by_value: List<Wine> = [],
+
+  // Those that are valued at 0. Each bottle counts as 1 here, so that they go out by number.
+  by_count: List<Wine> = [],
+  awaiting_valuation: List<UnvaluedWine> = [],
+}
+
+fn pools_of(wines: [WineRow], index: Index) -> Pools {
+  var pools = Pools {}
+  for wine in wines {
+    if not index.has_any_of(wine.id) { continue }
+    match wine.value_cents {
+      none => pools.awaiting_valuation.push(UnvaluedWine { wine_id: wine.id, name: wine.name })
+      some(0) => pools.by_count.push(index.wine(wine.id, value: 1))
+      some(cents) => pools.by_value.push(index.wine(wine.id, value: cents))
+    }
+  }
+
+  pools
+}
+
+// The records, arranged for looking up one wine's.
+type Index {
+  lots: Map<Int, List<LotRow>>,      // By wine.
+  stakes: Map<Int, List<StakeRow>>,  // By wine.
+  positions: Map<Int, Size>,         // Of each heir, by their id.
+  fixings: Map<Int, Size>,           // The position of each fixed bottle's heir, by its number.
+}
+
+fn Index.new(records: Records) -> Index {
+  var positions = Map<Int, Size>(), fixings = Map<Int, Size>()
+  for at, heir in records.heirs { positions[heir.id] = at }
+  for row in records.fixed {
+    heir = positions.get(row.heir_id) else panic("a foreign key keeps a fixed bottle's heir")
+    for number in row.bottles { fixings[number] = heir }
+  }
+
+  Index {
+    lots: records.lots.group_by(lot => lot.wine_id),
+    stakes: records.stakes.group_by(stake => stake.wine_id),
+    positions,
+    fixings,
+  }
+}
+
+// Whether a wine has a gift, or a bottle that's held or handed over.
+fn Index.has_any_of(self, wine_id: Int) -> Bool { @lots.has(wine_id) or @stakes.has(wine_id) }
+
+fn Index.wine(self, id: Int, value: BottleValue) -> Wine {
+  lots = @lots.get(id) else []
+  stakes = @stakes.get(id) else []
+  Wine {
+    id,
+    value,
+    stakes: stakes.map(stake => stake.with_heir_in(@positions)),
+    stock: lots.flat_map(lot => {
+      Lot(id, value, lot.case_number, lot.bottles, lot.has_gaps).parted(@fixings)
+    }),
+  }
+}
+
+fn StakeRow.with_heir_in(self, positions: Map<Int, Size>) -> Stake {
   Stake {
     heir: positions.get(@heir_id) else panic("a foreign key keeps a stake's heir"),
     gift: Demand { bottles: @promised, shrink_order: @shrink_order },
