@@ -8,53 +8,47 @@ import ./access { Steward }
 import ./division/abatement { Demand }
 import ./division/gifts { Stake }
 import ./division/lots { BottleValue, Lot, value_taken_by }
-import ./division/proposal { Proposal }
-import ./division/wine { Wine }
+import ./division/proposal { Account, Proposal }
+import ./division/wine { Outcome, Wine }
 import ./plans { OfWine }
 import ./stock
 
 pub data Heir is Row { id: Int, name: Text, share: Int }
+pub data ValuedWine is Json { id: Int, name: Text, value_cents: Int }
 pub data UnvaluedWine is Json { wine_id: Int, name: Text }
 
-// Wines that are divided together, and apart from any others.
-pub data Pool { wines: List<Wine>, proposal: Proposal, is_by_count: Bool }
+// What the heirs were promised of one wine and have collected, and what became of their gifts.
+pub data Holdings { wine_id: Int, stakes: List<Stake>, outcomes: List<Outcome> }
 
-// Converts a value that the pool's proposal uses to the one that the executor entered.
-pub fn Pool.in_cents(self, value: Int) -> Int {
-  if @is_by_count { 0 } else { value }
-}
-
+// Wines that are valued at 0 are divided apart from the others, but they're together again here.
 pub type Division {
-  pub readonly heirs: List<Heir>,  // A proposal knows each by their position here.
-  pub readonly wines: Map<Int, WineRow>,
+  pub readonly heirs: List<Heir>,  // The other fields know each by their position here.
+  pub readonly accounts: List<Account>,
+  pub readonly stock: List<Lot>,
+  pub readonly holdings: List<Holdings>,  // In order of wine.
+  pub readonly valued: Map<Int, ValuedWine>,
   pub readonly awaiting_valuation: List<UnvaluedWine>,
-  pub readonly by_value: Pool,
-
-  // The wines that are valued at 0. Each bottle counts as 1, so its accounts are in bottles, and
-  // nobody pays them.
-  pub readonly by_count: Pool,
 }
   // What the claims about the replies rely on.
-  claim @by_count.is_by_count and not @by_value.is_by_count
-  claim @by_value.proposal.accounts.size == @heirs.size
-  claim @by_value.proposal.accounts.sum(account => account.payment) == 0
-  claim every heir, account in @by_value.proposal.accounts {
-    account.allotted == value_taken_by(@by_value.proposal.stock, heir)
+  claim @accounts.size == @heirs.size
+  claim @accounts.sum(account => account.payment) == 0
+  claim every heir, account in @accounts {
+    account.allotted == value_taken_by(@stock, heir)
       and account.collected + account.allotted + account.payment
         == account.gifts + account.remainder
   }
+
+pub fn Division.wine(self, id: Int) -> ValuedWine {
+  @valued.get(id) else panic("a wine that's divided has a valuation")
+}
 
 // A bottle, and the heir whose list it's on.
 pub data Listing { number: Int, heir_id: Int, fixed_to: Int? }
 
 pub fn Division.listings(self) -> List<Listing> {
-  listings_in(@by_value, @heirs) + listings_in(@by_count, @heirs)
-}
-
-fn listings_in(pool: Pool, heirs: [Heir]) -> List<Listing> {
-  pool.proposal.stock.flat_map(lot => List.filled_by(lot.bottles.size, i => {
-    fixed_to = lot.fixed_to.map(heir => heirs[heir].id)
-    Listing { number: lot.bottles[i], heir_id: heirs[lot.takers[i].heir].id, fixed_to }
+  @stock.flat_map(lot => List.filled_by(lot.bottles.size, i => {
+    fixed_to = lot.fixed_to.map(heir => @heirs[heir].id)
+    Listing { number: lot.bottles[i], heir_id: @heirs[lot.takers[i].heir].id, fixed_to }
   }))
 }
 
@@ -81,7 +75,7 @@ pub fn fixed_listings(steward: Steward, edit tx: Tx, wine_ids: [Int]) -> List<Li
 
 // ## Reading the records
 
-pub data WineRow is Row { id: Int, name: Text, value_cents: BottleValue? }
+data WineRow is Row { id: Int, name: Text, value_cents: BottleValue? }
 data LotRow is Row { wine_id: Int, case_number: Int?, bottles: List<Int>, has_gaps: Bool }
 
 data StakeRow is Row {
@@ -141,22 +135,46 @@ fn read_records_where(steward: Steward, edit tx: Tx, is_wanted: sql.Fragment<OfW
 // A change can't use `request.compute`, so it calls this itself.
 pub fn Records.divide(self) -> Division {
   shares = shares_of(@heirs)
-  Pools { by_value, by_count, awaiting_valuation } = take pools_of(@wines, Index(self))
+  pools = pools_of(@wines, Index(self))
+  by_value = proposal.propose(shares, pools.by_value)
+  by_count = proposal.propose(shares, pools.by_count)
+  var holdings = holdings_in(pools.by_value, by_value) + holdings_in(pools.by_count, by_count)
+  holdings.sort_by(each => each.wine_id)
   Division {
     heirs: @heirs,
-    wines: Map.of(@wines, wine => (wine.id, copy wine)),
-    awaiting_valuation,
-    by_value: Pool {
-      proposal: proposal.propose(shares, by_value),
-      wines: by_value,
-      is_by_count: false,
-    },
-    by_count: Pool {
-      proposal: proposal.propose(shares, by_count),
-      wines: by_count,
-      is_by_count: true,
-    },
+    accounts: by_value.accounts,  // Those by count are in bottles, and nobody pays them.
+    stock: with_lots_at_zero(by_value.stock, by_count.stock),
+    holdings,
+    valued: valued_wines(@wines),
+    awaiting_valuation: pools.awaiting_valuation,
   }
+}
+
+fn holdings_in(wines: [Wine], divided: Proposal) -> List<Holdings> {
+  List.filled_by(wines.size, at => {
+    Holdings { wine_id: wines[at].id, stakes: wines[at].stakes, outcomes: divided.outcomes[at] }
+  })
+}
+
+// Adds the lots that were divided by count, at their real value.
+fn with_lots_at_zero(take stock: List<Lot>, take by_count: List<Lot>) -> List<Lot> {
+  claim every heir: Int {
+    value_taken_by(result, heir) == value_taken_by(old stock, heir)
+  }
+
+  for lot in take by_count { stock.push(lot.at_zero()) }
+
+  stock
+}
+
+fn valued_wines(wines: [WineRow]) -> Map<Int, ValuedWine> {
+  var valued = Map<Int, ValuedWine>()
+  for wine in wines {
+    value_cents = wine.value_cents else continue
+    valued[wine.id] = ValuedWine { id: wine.id, name: wine.name, value_cents }
+  }
+
+  valued
 }
 
 fn shares_of(heirs: [Heir]) -> List<Int> {

@@ -5,7 +5,7 @@ import server/db
 import server/http
 import server/verbs { Verbs }
 import ./access { ListReader, Steward }
-import ./cellar { Division, Pool, UnvaluedWine }
+import ./cellar { Division, UnvaluedWine, ValuedWine }
 import ./division/lots { Basis, Lot, Taker, value_taken_by }
 import ./plans
 import ./withdrawals { Reason }
@@ -33,7 +33,7 @@ spec fn Account.balances(self) -> Bool {
 }
 
 fn account_of(division: Division, heir: Size) -> Account {
-  account = division.by_value.proposal.accounts[heir]
+  account = division.accounts[heir]
   Account {
     heir_id: division.heirs[heir].id,
     name: division.heirs[heir].name,
@@ -65,12 +65,10 @@ fn show_proposal(steward: Steward, request: http.Request) -> Summary {
   }
 }
 
-data WineLabel is Json { id: Int, name: Text, value_cents: Int }
-
 // Bottles to collect from one case, or loose ones if there's no `case_number`. If `fixed` is true,
 // they're fixed to the heir whose list this is.
 data Line is Json {
-  wine: WineLabel,
+  wine: ValuedWine,
   basis: Basis,
   case_number: Int?,
   fixed: Bool,
@@ -83,9 +81,9 @@ spec fn value_of(lines: [Line]) -> Int {
   lines.sum(line => line.wine.value_cents * line.bottles.size)
 }
 
-data WithdrawnLine is Json { wine: WineLabel, reason: Reason, bottles: List<Int> }
-data GiftLine is Json { wine: WineLabel, promised: Int, awarded: Int }
-data CollectedLine is Json { wine: WineLabel, count: Int }
+data WithdrawnLine is Json { wine: ValuedWine, reason: Reason, bottles: List<Int> }
+data GiftLine is Json { wine: ValuedWine, promised: Int, awarded: Int }
+data CollectedLine is Json { wine: ValuedWine, count: Int }
 
 data Collection is Json {
   account: Account,
@@ -113,83 +111,67 @@ fn show_collection(reader: ListReader, request: http.Request) -> Collection {
   division = cellar.divide(records, request)
   heir = error.found(division.heirs.find_where(each => each.id == reader.heir_id))
 
-  Division { by_value, by_count, .. } = division
-  var to_collect = joined(lines_for(division, by_value, heir) + lines_for(division, by_count, heir))
-  var gifts = gifts_of(division, by_value, heir) + gifts_of(division, by_count, heir)
-  var collected = collected_by(division, by_value, heir) + collected_by(division, by_count, heir)
+  var to_collect = joined(lines_for(division, heir))
   to_collect.sort_by(line => (line.wine.id, line.bottles[0]))
-  gifts.sort_by(line => line.wine.id)
-  collected.sort_by(line => line.wine.id)
   withdrawn = withdrawals.with_listed(departed, division, heir).filter_map(each => {
-    wine = division.wines.get(each.wine_id) else panic("the division has each wine")
-    cents = try wine.value_cents  // If that's been taken back, the wine is left out of here too.
-    WithdrawnLine {
-      wine: label(division, each.wine_id, cents),
-      reason: each.reason,
-      bottles: each.bottles,
-    }
+    // If its valuation has been taken back, the wine is left out of here too.
+    wine = try division.valued.get(each.wine_id)
+    WithdrawnLine { wine, reason: each.reason, bottles: each.bottles }
   })
 
   Collection {
     account: account_of(division, heir),
     to_collect,
     withdrawn,
-    gifts,
-    collected,
+    gifts: gifts_of(division, heir),
+    collected: collected_by(division, heir),
     awaiting_valuation: division.awaiting_valuation,
   }
 }
 
-fn gifts_of(division: Division, pool: Pool, heir: Size) -> List<GiftLine> {
-  var lines = List<GiftLine>()
-  for at, wine in pool.wines {
-    outcome = pool.proposal.outcomes[at].first_where(each => each.stake.heir == heir) else continue
-    lines.push(GiftLine {
-      wine: label(division, wine.id, pool.in_cents(wine.value)),
+fn gifts_of(division: Division, heir: Size) -> List<GiftLine> {
+  division.holdings.filter_map(of_wine => {
+    outcome = try of_wine.outcomes.first_where(each => each.stake.heir == heir)
+    GiftLine {
+      wine: division.wine(of_wine.wine_id),
       promised: outcome.stake.gift.bottles,
       awarded: outcome.filling.awarded,
-    })
-  }
-
-  lines
-}
-
-fn collected_by(division: Division, pool: Pool, heir: Size) -> List<CollectedLine> {
-  pool.wines.filter_map(wine => {
-    stake = try wine.stakes.first_where(each => each.heir == heir and each.collected > 0)
-    CollectedLine {
-      wine: label(division, wine.id, pool.in_cents(wine.value)),
-      count: stake.collected,
     }
   })
 }
 
-fn lines_for(division: Division, pool: Pool, heir: Size) -> List<Line> {
-  claim value_of(result)
-    == if pool.is_by_count { 0 } else { value_taken_by(pool.proposal.stock, heir) }
+fn collected_by(division: Division, heir: Size) -> List<CollectedLine> {
+  division.holdings.filter_map(of_wine => {
+    stake = try of_wine.stakes.first_where(each => each.heir == heir and each.collected > 0)
+    CollectedLine { wine: division.wine(of_wine.wine_id), count: stake.collected }
+  })
+}
+
+fn lines_for(division: Division, heir: Size) -> List<Line> {
+  claim value_of(result) == value_taken_by(division.stock, heir)
 
   var lines = List<Line>()
-  for at, lot in pool.proposal.stock {
-    invariant value_of(lines)
-      == if pool.is_by_count { 0 } else { value_taken_by(pool.proposal.stock[..at], heir) }
+  for at, lot in division.stock {
+    invariant value_of(lines) == value_taken_by(division.stock[..at], heir)
 
     prove lot.taken_by(heir)
       == lot.takers.count(each => each == Taker { heir, basis: :gift })
         + lot.takers.count(each => each == Taker { heir, basis: :remainder })
-    cents = pool.in_cents(lot.value)
-    add_line(edit lines, division, lot, cents, Taker { heir, basis: :gift })
-    add_line(edit lines, division, lot, cents, Taker { heir, basis: :remainder })
+    add_line(edit lines, division, lot, Taker { heir, basis: :gift })
+    add_line(edit lines, division, lot, Taker { heir, basis: :remainder })
   }
 
   lines
 }
 
-fn add_line(edit lines: List<Line>, division: Division, lot: Lot, cents: Int, taker: Taker) {
-  claim value_of(lines) == value_of(old lines) + cents * lot.takers.count(each => each == taker)
+fn add_line(edit lines: List<Line>, division: Division, lot: Lot, taker: Taker) {
+  claim value_of(lines) == value_of(old lines) + lot.value * lot.takers.count(each => each == taker)
 
   bottles = lot.bottles_for(taker)
   if bottles.is_empty() { return }
-  wine = label(division, lot.wine_id, cents)
+
+  // The value is the same, but the claim can only follow the lot's.
+  wine = ValuedWine { ..division.wine(lot.wine_id), value_cents: lot.value }
   fixed = lot.fixed_to == taker.heir
   lines.push(Line { wine, basis: taker.basis, case_number: lot.case_number, fixed, bottles })
 }
@@ -212,9 +194,4 @@ fn joined(take lines: List<Line>) -> List<Line> {
   }
 
   all
-}
-
-fn label(division: Division, id: Int, value_cents: Int) -> WineLabel {
-  wine = division.wines.get(id) else panic("the division has each wine")
-  WineLabel { id, name: wine.name, value_cents }
 }

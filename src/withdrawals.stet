@@ -3,7 +3,7 @@ import json { Json }
 import sql { Row }
 import server/db { Tx }
 import ./access { Steward }
-import ./cellar { Division, Pool }
+import ./cellar { Division }
 
 pub type Reason = sold | lost | gift | voided
 pub Reason is Json
@@ -37,15 +37,15 @@ pub fn with_listed(
   division: Division,
   heir: Size,
 ) -> List<Withdrawal> {
-  var all = departed + listed(division.by_value, heir) + listed(division.by_count, heir)
+  var all = departed + listed(division, heir)
   all.sort_by(each => (each.wine_id, Int(each.reason)))
   all.chunks_by(each => (each.wine_id, each.reason)).map(group => {
     Withdrawal { ..group[0], bottles: group.flat_map(each => copy each.bottles).sorted() }
   })
 }
 
-fn listed(pool: Pool, heir: Size) -> List<Withdrawal> {
-  pool.proposal.stock.filter_map(lot => {
+fn listed(division: Division, heir: Size) -> List<Withdrawal> {
+  division.stock.filter_map(lot => {
     if lot.fixed_to != heir { return none }
     var bottles = List<Int>()
     for i, taker in lot.takers {

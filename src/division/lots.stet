@@ -60,6 +60,9 @@ pub fn Lot.parted(take self, fixings: Map<Int, Size>) -> List<Lot> {
   })
 }
 
+// The same bottles and takers, with no value.
+pub fn Lot.at_zero(take self) -> Lot { Lot { ..self, value: 0 } }
+
 pub fn Lot.is_case(self) -> Bool { @case_number is not none }
 
 // A case that isn't whole is called opened.
