@@ -8,7 +8,7 @@ import ./access { ListReader, Steward }
 import ./cellar { Division, UnvaluedWine, ValuedWine }
 import ./division/lots { Basis, Lot, Taker, value_taken_by }
 import ./plans
-import ./withdrawals { Reason }
+import ./withdrawals
 
 pub fn add_routes(edit router: http.Router<Text>) {
   router.with(cellar.limits, group => {
@@ -81,14 +81,13 @@ spec fn value_of(lines: [Line]) -> Int {
   lines.sum(line => line.wine.value_cents * line.bottles.size)
 }
 
-data WithdrawnLine is Json { wine: ValuedWine, reason: Reason, bottles: List<Int> }
 data GiftLine is Json { wine: ValuedWine, promised: Int, awarded: Int }
 data CollectedLine is Json { wine: ValuedWine, count: Int }
 
 data Collection is Json {
   account: Account,
   to_collect: List<Line>,
-  withdrawn: List<WithdrawnLine>,
+  withdrawn: List<withdrawals.Line>,
   gifts: List<GiftLine>,
   collected: List<CollectedLine>,
   awaiting_valuation: List<UnvaluedWine>,
@@ -105,7 +104,10 @@ fn show_collection(reader: ListReader, request: http.Request) -> Collection {
   steward = reader.as_steward()
   (records, departed) = db.snapshot(tx => {
     plans.use_indexes(edit tx)
-    (cellar.read_records(steward, edit tx), withdrawals.departed(steward, edit tx, reader.heir_id))
+    (
+      cellar.read_records(steward, edit tx),
+      withdrawals.read_departed(steward, edit tx, reader.heir_id),
+    )
   })
 
   division = cellar.divide(records, request)
@@ -113,16 +115,10 @@ fn show_collection(reader: ListReader, request: http.Request) -> Collection {
 
   var to_collect = joined(lines_for(division, heir))
   to_collect.sort_by(line => (line.wine.id, line.bottles[0]))
-  withdrawn = withdrawals.with_listed(departed, division, heir).filter_map(each => {
-    // If its valuation has been taken back, the wine is left out of here too.
-    wine = try division.valued.get(each.wine_id)
-    WithdrawnLine { wine, reason: each.reason, bottles: each.bottles }
-  })
-
   Collection {
     account: account_of(division, heir),
     to_collect,
-    withdrawn,
+    withdrawn: withdrawals.lines_for(division, heir, departed),
     gifts: gifts_of(division, heir),
     collected: collected_by(division, heir),
     awaiting_valuation: division.awaiting_valuation,

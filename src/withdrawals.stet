@@ -3,17 +3,20 @@ import json { Json }
 import sql { Row }
 import server/db { Tx }
 import ./access { Steward }
-import ./cellar { Division }
+import ./cellar { Division, ValuedWine }
 
 pub type Reason = sold | lost | gift | voided
 pub Reason is Json
 Reason is Row
 
+// A line of an heir's `withdrawn`.
+pub data Line is Json { wine: ValuedWine, reason: Reason, bottles: List<Int> }
+
 pub data Withdrawal is Row { wine_id: Int, reason: Reason, bottles: List<Int> }
 
 // Reads those that have left, or been struck off. A fixed bottle is only ever handed to another
 // heir for their gift. Each `limit` is there for the same reason as in `stock.bottles`.
-pub fn departed(steward: Steward, edit tx: Tx, heir_id: Int) -> List<Withdrawal> {
+pub fn read_departed(steward: Steward, edit tx: Tx, heir_id: Int) -> List<Withdrawal> {
   tx.all<Withdrawal>("""
     select wine_id, array_agg(fixing.number) as bottles,
       case when is_struck_off then 'voided' else coalesce(nullif(kind, 'handed_over'), 'gift') end
@@ -30,21 +33,20 @@ pub fn departed(steward: Steward, edit tx: Tx, heir_id: Int) -> List<Withdrawal>
     """)
 }
 
-// Adds those that are listed for other heirs' gifts, and returns one withdrawal for each wine and
-// reason.
-pub fn with_listed(
-  take departed: List<Withdrawal>,
-  division: Division,
-  heir: Size,
-) -> List<Withdrawal> {
-  var all = departed + listed(division, heir)
+// Returns one line for each wine and reason. `departed` is from `read_departed`.
+pub fn lines_for(division: Division, heir: Size, take departed: List<Withdrawal>) -> List<Line> {
+  var all = departed + held_for_others_gifts(division, heir)
   all.sort_by(each => (each.wine_id, Int(each.reason)))
-  all.chunks_by(each => (each.wine_id, each.reason)).map(group => {
-    Withdrawal { ..group[0], bottles: group.flat_map(each => copy each.bottles).sorted() }
+  all.chunks_by(each => (each.wine_id, each.reason)).filter_map(group => {
+    // If its valuation has been taken back, the wine is left out of here too.
+    wine = try division.valued.get(group[0].wine_id)
+    bottles = group.flat_map(each => copy each.bottles).sorted()
+    Line { wine, reason: group[0].reason, bottles }
   })
 }
 
-fn listed(division: Division, heir: Size) -> List<Withdrawal> {
+// Finds an heir's fixed bottles that are still held, but are on other heirs' lists.
+fn held_for_others_gifts(division: Division, heir: Size) -> List<Withdrawal> {
   division.stock.filter_map(lot => {
     if lot.fixed_to != heir { return none }
     var bottles = List<Int>()
