@@ -132,8 +132,7 @@ pub fn own_estates(user: User) -> sql.Rows<Estates> {
 
 data InEstate { estate_id: Int, request: http.Request }
 
-// In a change, this also locks the estate until the commit. A `read` route is admitted in a
-// transaction of its own, so its snapshot has to call `use_indexes` again.
+// In a change, this also locks the estate until the commit.
 fn admit_as(
   parts: [Part],
   by: SignedIn<Text>,

@@ -3,7 +3,6 @@ import error
 import json { Json }
 import server/db { Tx }
 import server/http
-import server/row
 import server/verbs { Verbs }
 import ./access { Executor }
 import ./cellar
@@ -68,13 +67,11 @@ fn fix(executor: Executor, edit tx: Tx, heir_id: Int, numbers: [Int]) {
     """)
 }
 
-// Unlike a join, `intersect` has no slow plan for an estate that's newer than Postgres's
-// statistics.
 fn tally(executor: Executor, edit tx: Tx) -> Tally {
-  fixed = row.required(tx.one<Int>("""
-    select count(*) from (
-      select number from {executor.fixings()}
-      intersect select number from {executor.steward().bottles()} where left_by is null) held
-    """))
+  fixed = plans.count_in_both(
+    edit tx,
+    "select number from {executor.fixings()}",
+    "select number from {executor.steward().bottles()} where left_by is null",
+  )
   Tally { fixed }
 }

@@ -8,6 +8,7 @@ import system
 import server/config
 import server/db { Db, Tx }
 import server/http
+import server/verbs
 import ./access { Role }
 import ./accounts
 import ./allotment
@@ -16,12 +17,17 @@ import ./estates
 import ./finds
 import ./heirs
 import ./movements
+import ./plans
 import ./statements
 import ./stock
 import ./will
 import ./wines
 
 fn add_routes(edit router: http.Router<Text>) {
+  // No handler can take a snapshot that forgets `plans.use_indexes`. The other two are the
+  // library's own, for admitting a caller and for a `query`.
+  claim never uses db.snapshot except [plans.snapshot, db.Wraps.in_snapshot, verbs.Verbs.query]
+
   accounts.add_routes(edit router)
   estates.add_routes(edit router)
   wines.add_routes(edit router)

@@ -144,14 +144,13 @@ fn void_movement(clerk: Clerk, edit tx: Tx, id: Int, voiding: Voiding) -> Moveme
 
 pub data Whereabouts is Row { number: Int, wine_id: Int, left_by: Int?, fixed_to: Int? }
 
-// Each bottle is looked up by itself. Given `number = any(…)` a few times, Postgres can settle on a
-// plan that compares every bottle with every number, in an estate that's newer than its statistics.
 pub fn require_held(steward: Steward, edit tx: Tx, numbers: [Int]) -> List<Whereabouts> {
   error.check(Set.of(numbers).size == numbers.size, "a bottle is listed twice")
   rows = tx.all<Whereabouts>("""
     select known.*, (select heir_id from {steward.fixings()} where number = known.number) as fixed_to
     from unnest({numbers}::bigint[]) wanted (number) cross join lateral (
-      select number, wine_id, left_by from {steward.bottles()} where number = wanted.number limit 1
+      select number, wine_id, left_by from {steward.bottles()} where number = wanted.number
+      {plans.one_by_one}
     ) known
     """)
   left_by = Map.of(rows, bottle => (bottle.number, bottle.left_by))

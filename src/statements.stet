@@ -1,7 +1,6 @@
 // What each heir should still receive.
 import error
 import json { Json }
-import server/db
 import server/http
 import server/verbs { Verbs }
 import ./access { ListReader, Steward }
@@ -53,10 +52,7 @@ fn show_proposal(steward: Steward, request: http.Request) -> Summary {
     every account in result.accounts { account.balances() }
   }
 
-  records = db.snapshot(tx => {
-    plans.use_indexes(edit tx)
-    cellar.read_records(steward, edit tx)
-  })
+  records = plans.snapshot(tx => cellar.read_records(steward, edit tx))
 
   division = cellar.divide(records, request)
   Summary {
@@ -102,8 +98,7 @@ fn show_collection(reader: ListReader, request: http.Request) -> Collection {
   }
 
   steward = reader.as_steward()
-  (records, departed) = db.snapshot(tx => {
-    plans.use_indexes(edit tx)
+  (records, departed) = plans.snapshot(tx => {
     (
       cellar.read_records(steward, edit tx),
       withdrawals.read_departed(steward, edit tx, reader.heir_id),

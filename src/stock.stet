@@ -26,15 +26,14 @@ pub data Bottle is Json, Row {
   fixed_to: Int?,
 }
 
-// The `limit` makes Postgres look up each bottle's movement by its id. Given a plain join, it
-// compares every bottle with every movement, in an estate that's newer than its statistics.
 pub fn bottles(steward: Steward) -> sql.Rows<Bottle> {
   """
     select bottle.number, bottle.wine_id, bottle.case_number,
       coalesce(departure.kind, 'held') as state, departure.heir_id,
       (select heir_id from {steward.fixings()} where fixing.number = bottle.number) as fixed_to
     from {steward.bottles()} left join lateral (
-      select kind, heir_id from {steward.movements()} where movement.id = bottle.left_by limit 1
+      select kind, heir_id from {steward.movements()} where movement.id = bottle.left_by
+      {plans.one_by_one}
     ) departure on true
     """
 }
@@ -61,7 +60,6 @@ data Stock is Json {
 
 data Named is Row { wine_id: Int, name: Text }
 
-// The page's bottles are counted together. Counting by wine can read a new estate once for each.
 fn list_stock(steward: Steward, edit tx: Tx, paging: Paging) -> Page<Stock> {
   wines: sql.Rows<Named> = "select id as wine_id, name from {steward.wines()}"
   page = tx.page<Named>(wines, "wine_id", paging.page())

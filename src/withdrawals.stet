@@ -4,6 +4,7 @@ import sql { Row }
 import server/db { Tx }
 import ./access { Steward }
 import ./cellar { Division, ValuedWine }
+import ./plans
 
 pub type Reason = sold | lost | gift | voided
 pub Reason is Json
@@ -15,7 +16,7 @@ pub data Line is Json { wine: ValuedWine, reason: Reason, bottles: List<Int> }
 pub data Withdrawal is Row { wine_id: Int, reason: Reason, bottles: List<Int> }
 
 // Reads those that have left, or been struck off. A fixed bottle is only ever handed to another
-// heir for their gift. Each `limit` is there for the same reason as in `stock.bottles`.
+// heir for their gift.
 pub fn read_departed(steward: Steward, edit tx: Tx, heir_id: Int) -> List<Withdrawal> {
   tx.all<Withdrawal>("""
     select wine_id, array_agg(fixing.number) as bottles,
@@ -23,9 +24,10 @@ pub fn read_departed(steward: Steward, edit tx: Tx, heir_id: Int) -> List<Withdr
         as reason
     from {steward.fixings()} cross join lateral (
       select wine_id, left_by, is_struck_off from {steward.bottles_and_struck_off()}
-      where bottle.number = fixing.number limit 1
+      where bottle.number = fixing.number {plans.one_by_one}
     ) known left join lateral (
-      select kind, heir_id from {steward.movements()} where movement.id = known.left_by limit 1
+      select kind, heir_id from {steward.movements()} where movement.id = known.left_by
+      {plans.one_by_one}
     ) departure on true
     where fixing.heir_id = {heir_id} and (is_struck_off or left_by is not null)
       and departure.heir_id is distinct from {heir_id}
