@@ -133,15 +133,26 @@ pub fn own_estates(user: User) -> sql.Rows<Estates> {
 data InEstate { estate_id: Int, request: http.Request }
 
 // In a change, this also locks the estate until the commit.
+fn admit_if(
+  by: SignedIn<Text>,
+  given: InEstate,
+  edit tx: Tx,
+  is_allowed: fn(Membership) -> Bool,
+) -> owned.TenantOf<Estate> {
+  (estate, membership) = Members.admit_in(edit tx, by.owner(), "{given.estate_id}")
+  if not is_allowed(membership) { fail error.forbidden() }
+  inputs.check_query(given.request)
+  estate
+}
+
+// Admits a steward, whose handler may go on to use this transaction.
 fn admit_as(
   parts: [Part],
   by: SignedIn<Text>,
   given: InEstate,
   edit tx: Tx,
 ) -> owned.TenantOf<Estate> {
-  (estate, membership) = Members.admit_in(edit tx, by.owner(), "{given.estate_id}")
-  if not parts.has(membership.part) { fail error.forbidden() }
-  inputs.check_query(given.request)
+  estate = admit_if(by, given, edit tx, membership => parts.has(membership.part))
   plans.use_indexes(edit tx)
   estate
 }
@@ -187,14 +198,12 @@ data OfHeir { estate_id: Int, heir_id: Int, request: http.Request }
 pub ListReader is verbs.Caller<Text> {
   checks = ["member", "that heir or a steward"]
   fn admit(take by: SignedIn<Text>, given: OfHeir, edit tx: Tx) -> ListReader {
-    (estate, membership) = Members.admit_in(edit tx, by.owner(), "{given.estate_id}")
-    may_read = match membership.part {
+    in_estate = InEstate { estate_id: given.estate_id, request: given.request }
+    estate = admit_if(by, in_estate, edit tx, membership => match membership.part {
       :executor | :clerk => true
       :heir => membership.heir_id == given.heir_id
-    }
+    })
 
-    if not may_read { fail error.forbidden() }
-    inputs.check_query(given.request)
     ListReader { estate, heir_id: given.heir_id }
   }
 }
@@ -220,6 +229,10 @@ pub Wines is row_ids.Table {
 
 pub fn Steward.wines(self) -> sql.Rows<Wines> { Wines.readable(@estate) }
 pub fn Executor.wines(self) -> sql.Writable<Wines> { Wines.writable(@estate) }
+
+pub fn Steward.has_wine(self, edit tx: Tx, id: Int) -> Bool {
+  tx.one<Int>("select id from {@wines()} where id = {id}") is not none
+}
 
 // These two return statements and not rows, so that a clerk can't write a valuation.
 pub fn Steward.add_wine(self, name: Str) -> sql.Statement<sql.Returning<Int>> {
@@ -249,6 +262,10 @@ pub Heirs is row_ids.Table {
 
 pub fn Steward.heirs(self) -> sql.Rows<Heirs> { Heirs.readable(@estate) }
 pub fn Executor.heirs(self) -> sql.Writable<Heirs> { Heirs.writable(@estate) }
+
+pub fn Steward.has_heir(self, edit tx: Tx, id: Int) -> Bool {
+  tx.one<Int>("select id from {@heirs()} where id = {id}") is not none
+}
 
 pub type Gifts {}
 

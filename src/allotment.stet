@@ -34,7 +34,7 @@ fn fix_lists(executor: Executor, edit tx: Tx, _: NoBody) -> Tally {
 }
 
 fn fix_to_heir(executor: Executor, edit tx: Tx, heir_id: Int, chosen: Chosen) -> Tally {
-  _ = error.found(tx.one<Int>("select id from {executor.heirs()} where id = {heir_id}"))
+  if not executor.steward().has_heir(edit tx, heir_id) { fail error.not_found() }
   bottles = movements.require_held(executor.steward(), edit tx, chosen.bottles)
   require_valued(executor, edit tx, bottles)
   fix(executor, edit tx, heir_id, chosen.bottles)

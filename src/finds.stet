@@ -30,8 +30,9 @@ data NewBottle is Row { number: Int, wine_id: Int, case_number: Int? }
 fn record_find(clerk: Clerk, edit tx: Tx, new: NewFind) -> Created<Find> {
   count = new.cases.sum() + new.loose
   error.check(1 <= count <= max_bottles_moved, "a find has 1 to {max_bottles_moved} bottles")
-  wine = tx.one<Int>("select id from {clerk.steward().wines()} where id = {new.wine_id}")
-  if wine is none { fail error.not_found("the estate has no such wine") }
+  if not clerk.steward().has_wine(edit tx, new.wine_id) {
+    fail error.not_found("the estate has no such wine")
+  }
 
   known = row.required(tx.one<Int>("select count(*) from {clerk.bottles()}"))
   fields.check_quota(known + count, fields.max_bottles, "bottles")

@@ -82,8 +82,9 @@ fn record_loss(clerk: Clerk, edit tx: Tx, new: NewLoss) -> Created<Movement> {
 // Unfixed bottles needn't be on the heir's list. The next proposal charges the heir for whatever
 // they took.
 fn record_handover(clerk: Clerk, edit tx: Tx, new: NewHandover) -> Created<Movement> {
-  heir = tx.one<Int>("select id from {clerk.steward().heirs()} where id = {new.heir_id}")
-  if heir is none { fail error.not_found("the estate has no such heir") }
+  if not clerk.steward().has_heir(edit tx, new.heir_id) {
+    fail error.not_found("the estate has no such heir")
+  }
 
   handover = Departure { kind: :handed_over, note: new.note, heir_id: new.heir_id }
   Created(take_out(clerk, edit tx, new.bottles, handover))

@@ -23,8 +23,8 @@ data Terms is Json { bottles: GiftSize, shrink_order: ShrinkOrder }
 
 // A gift may be for more bottles than there are, since more may yet be found.
 fn set_gift(executor: Executor, edit tx: Tx, heir_id: Int, wine_id: Int, terms: Terms) {
-  _ = error.found(tx.one<Int>("select id from {executor.heirs()} where id = {heir_id}"))
-  _ = error.found(tx.one<Int>("select id from {executor.wines()} where id = {wine_id}"))
+  if not executor.steward().has_heir(edit tx, heir_id) { fail error.not_found() }
+  if not executor.steward().has_wine(edit tx, wine_id) { fail error.not_found() }
 
   gifts = executor.gifts()
   tx.execute("""
