@@ -1,8 +1,11 @@
 // The library ignores a query parameter or a body that a handler doesn't read, and carries out the
 // rest of the request. These refuse it instead.
 import error
+import format
 import url
 import server/http
+import ./fields
+import ./stock
 
 // Each caller's `admit` ends with this, so a route has no query parameters unless it's listed
 // below.
@@ -15,14 +18,15 @@ pub fn check_query(request: http.Request) {
   }
 }
 
-// These are the fields of `fields.Paging` and `stock.Filter`.
+const paging = format.names_of<fields.Paging, http.InQuery>()
+const bottle_filters = format.names_of<stock.Filter, http.InQuery>()
+
 fn has_parameter(route: Str, name: Str) -> Bool {
-  is_paging = name is "after" | "limit"
   match route {
-    "/estates/:estate_id/bottles" => is_paging or name is "wine_id" | "case_number" | "state"
+    "/estates/:estate_id/bottles" => paging.has(name) or bottle_filters.has(name)
     "/estates" | "/my/estates" | "/estates/:estate_id/gifts" | "/estates/:estate_id/heirs"
       | "/estates/:estate_id/members" | "/estates/:estate_id/movements"
-      | "/estates/:estate_id/stock" | "/estates/:estate_id/wines" => is_paging
+      | "/estates/:estate_id/stock" | "/estates/:estate_id/wines" => paging.has(name)
     else => false
   }
 }

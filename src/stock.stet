@@ -38,7 +38,11 @@ pub fn bottles(steward: Steward) -> sql.Rows<Bottle> {
     """
 }
 
-data Filter is http.Query { wine_id: Int? = none, case_number: Int? = none, state: State? = none }
+pub data Filter is http.Query {
+  wine_id: Int? = none,
+  case_number: Int? = none,
+  state: State? = none,
+}
 
 fn list_bottles(steward: Steward, edit tx: Tx, filter: Filter, paging: Paging) -> Page<Bottle> {
   var rows = bottles(steward)
