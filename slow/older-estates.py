@@ -4,25 +4,16 @@
 It takes some minutes, and needs psql, the built server in PROGRAM, a free port in PORT, and an empty
 database in DATABASE_URL. Its arguments are the cases to run, which are otherwise all three.
 """
-import contextlib
-import http.client
-import json
-import os
-import subprocess
+import pathlib
 import sys
 import time
 
+sys.path.append(str(pathlib.Path(__file__).resolve().parent.parent / "test"))
+from client import Client, create_schema
+
 MOST_SECONDS = 3
-ADMIN = "the admin's token for this script"
-
-
-def call(token, method, path, body=None):
-    with contextlib.closing(http.client.HTTPConnection("127.0.0.1", int(os.environ["PORT"]), timeout=60)) as link:
-        link.request(method, path, body and json.dumps(body), {"authorization": f"Bearer {token}"})
-        reply = link.getresponse()
-        text = reply.read()
-    assert reply.status < 300, (path, reply.status, text)
-    return json.loads(text) if text else None
+client = Client(keeps_connection=False)  # The server would close it while this waits for Postgres.
+call = client.call
 
 
 def timed(token, method, path, body=None):
@@ -38,8 +29,7 @@ class Estate:
     """Ann and Bo have equal shares, and each wine is found as up to 1,000 cases of 10."""
 
     def __init__(self, bottles, is_fixed):
-        self.path = "/estates/%d" % call(ADMIN, "POST", "/estates", {"name": "A great house"})["id"]
-        self.executor, self.clerk = self.appoint("executor"), self.appoint("clerk")
+        self.path, self.executor, self.clerk = client.open_estate("A great house")
         self.heirs = [
             call(self.executor, "POST", f"{self.path}/heirs", {"name": name, "share": 1})["id"]
             for name in ("Ann", "Bo")
@@ -51,11 +41,6 @@ class Estate:
             self.last_find = call(self.clerk, "POST", f"{self.path}/finds", {"wine_id": wine, "cases": cases})["id"]
         if is_fixed:
             assert call(self.executor, "POST", f"{self.path}/allotment")["fixed"] == bottles
-
-    def appoint(self, part):
-        account = call(ADMIN, "POST", "/accounts", {"name": part, "role": "member"})["id"]
-        call(ADMIN, "PUT", f"{self.path}/members/{account}", {"part": part})
-        return call(ADMIN, "POST", f"/accounts/{account}/token")["token"]
 
     def check_fixed_lists(self, bottles):
         for heir in self.heirs:
@@ -96,23 +81,8 @@ def case_3():
     assert sum(wine["held"] for wine in timed(new.clerk, "GET", f"{new.path}/stock")["items"]) == 190_000
 
 
-def wait_for_server():
-    for _ in range(300):
-        with contextlib.suppress(OSError):
-            return call(ADMIN, "GET", "/estates")
-        time.sleep(0.1)
-    sys.exit("the server didn't start")
-
-
 # Each case has a schema of its own, so that it starts with no other estate.
 for case in sys.argv[1:] or "123":
-    url = os.environ["DATABASE_URL"]
-    subprocess.run(["psql", "-qX", url, "-c", f"create schema case_{case}"], check=True)
-    url += f"{'&' if '?' in url else '?'}schema=case_{case}"
-    server = subprocess.Popen([os.environ["PROGRAM"]], env={**os.environ, "ADMIN_TOKEN": ADMIN, "DATABASE_URL": url})
-    try:
-        wait_for_server()
+    create_schema(f"case_{case}")
+    with client.serving(f"case_{case}"):
         {"1": case_1, "2": case_2, "3": case_3}[case]()
-    finally:
-        server.terminate()
-        server.wait()

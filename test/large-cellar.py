@@ -6,47 +6,24 @@ estate has as many bottles of one wine, in cases of hundreds of sizes. Given an 
 fixes every bottle twice more, and takes back every valuation, which is too slow for the gate.
 """
 import concurrent.futures
-import http.client
-import json
-import os
-import subprocess
 import sys
 import time
+
+from client import Client
 
 BOTTLES, HEIRS, MOST_MOVED = 200_000, 100, 10_000
 WINES = int(sys.argv[1]) if len(sys.argv) > 1 else 20
 REASONS = ("sold", "lost", "gift", "voided")
-ADMIN = "the admin's token for this script"
-connection = http.client.HTTPConnection("127.0.0.1", int(os.environ["PORT"]), timeout=60)
 slowest = {}
 
 
-def call(token, method, path, body=None, status=None, connection=connection):
-    began = time.monotonic()
-    headers = {"authorization": f"Bearer {token}", "content-type": "application/json"}
-    connection.request(method, path, None if body is None else json.dumps(body), headers)
-    reply = connection.getresponse()
-    text = reply.read()
+def note_if_slowest(method, path, seconds):
     route = method + " " + "".join(c for c in path.split("?after=")[0] if not c.isdigit())
-    slowest[route] = max(slowest.get(route, 0), time.monotonic() - began)
-    assert reply.status == status if status else reply.status < 300, (path, reply.status, text)
-    return json.loads(text) if text else None
+    slowest[route] = max(slowest.get(route, 0), seconds)
 
 
-def wait_for_server():
-    for _ in range(300):
-        try:
-            return call(ADMIN, "GET", "/estates")
-        except OSError:
-            connection.close()
-            time.sleep(0.1)
-    sys.exit("the server didn't start")
-
-
-def appoint(estate, part):
-    account = call(ADMIN, "POST", "/accounts", {"name": part, "role": "member"})["id"]
-    call(ADMIN, "PUT", f"{estate}/members/{account}", {"part": part})
-    return call(ADMIN, "POST", f"/accounts/{account}/token")["token"]
+client = Client(note_if_slowest)
+call = client.call
 
 
 def fill_cellar(estate, executor, clerk, heirs):
@@ -77,11 +54,6 @@ def read_pages(estate, clerk, listing):
         after = page.get("next")
 
 
-def open_estate(name):
-    estate = "/estates/%d" % call(ADMIN, "POST", "/estates", {"name": name})["id"]
-    return estate, appoint(estate, "executor"), appoint(estate, "clerk")
-
-
 def read_list(estate, clerk, heir):
     """Returns the bottles to collect, and those that are withdrawn by their reason."""
     collection = call(clerk, "GET", f"{estate}/heirs/{heir}/collection")
@@ -94,8 +66,7 @@ def read_list(estate, clerk, heir):
 def fix_lists_beside_clerks(estate, executor, clerk, numbers):
     """A clerk loses each of these bottles and voids that, while the executor fixes the lists."""
     def send(token, path, body=None):
-        own = http.client.HTTPConnection(connection.host, connection.port, timeout=60)
-        return call(token, "POST", f"{estate}/{path}", body, connection=own)
+        return Client(note_if_slowest, keeps_connection=False).call(token, "POST", f"{estate}/{path}", body)
 
     def lose(number):
         time.sleep(0.3)
@@ -159,7 +130,7 @@ def check_taking_back(estate, executor, clerk):
 
 
 def check_quotas():
-    estate, executor, clerk = open_estate("A great house")
+    estate, executor, clerk = client.open_estate("A great house")
     heirs = [
         call(executor, "POST", f"{estate}/heirs", {"name": f"Heir {i}", "share": 1_000_000 - i})["id"]
         for i in range(HEIRS)
@@ -204,7 +175,7 @@ def check_quotas():
 
 def check_many_sizes():
     """An odd gift from even cases is the search's worst: it tries every total, and then has to again."""
-    estate, executor, clerk = open_estate("An odd house")
+    estate, executor, clerk = client.open_estate("An odd house")
     ann, bo = (call(executor, "POST", f"{estate}/heirs", {"name": "Heir", "share": n})["id"] for n in (0, 1))
     wine = call(clerk, "POST", f"{estate}/wines", {"name": "Port"})["id"]
     sizes = list(range(2, 894, 2))
@@ -239,13 +210,10 @@ def check_many_sizes():
     call(clerk, "POST", f"{estate}/handovers", {"bottles": last, "heir_id": ann}, status=409)
 
 
-server = subprocess.Popen([os.environ["PROGRAM"]], env={**os.environ, "ADMIN_TOKEN": ADMIN})
 try:
-    wait_for_server()
-    check_quotas()
-    check_many_sizes()
+    with client.serving():
+        check_quotas()
+        check_many_sizes()
 finally:
-    server.terminate()
-    server.wait()
     for route, seconds in slowest.items():
         print(f"{seconds:6.2f} s  {route}")

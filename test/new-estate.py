@@ -8,25 +8,21 @@ in a way that depends on the practice's other estates. This tries each route bes
 Given an argument, it tries more kinds, and compares each request with the same one in an estate that
 has been analyzed. That's too slow for the gate, and needs a quiet machine.
 """
-import contextlib
-import http.client
-import json
 import os
 import shutil
-import subprocess
 import sys
-import time
+
+from client import Client, create_schema, run_sql
 
 # How many older estates there are, and the bottles and wines in each.
 PRACTICES = [(3000, 3, 1), (1, 3, 1), (3, 10_000, 1000)]
 MORE_PRACTICES = [(1, 120, 1), (1, 190_000, 19_000), (30, 2000, 20), (1000, 300, 30), (13, 190_000, 19)]
 
 MOST_SECONDS = 8  # A request takes a second or two, and a bad plan takes it to its limit of 30.
-ADMIN, CLERK = "the admin's token for this script", "the clerk's token for this script"
+CLERK = "the clerk's token for this script"
 EXECUTOR = "the executor's token for this script"
 OLD, NEW = 1, 100_000  # Each is the id of an estate, of its heir and of its first wine.
 ANALYZE = "analyze estate, heir, wine, bottle, movement, fixing"
-connection = http.client.HTTPConnection("127.0.0.1", int(os.environ["PORT"]), timeout=60)
 timings = []
 
 
@@ -77,127 +73,95 @@ NEW_BOTTLES = f"""
 """
 
 
-def call(method, path, body=None, token=CLERK, estate=NEW):
-    began = time.monotonic()
-    headers = {"authorization": f"Bearer {token}", "content-type": "application/json"}
-    connection.request(method, f"/estates/{estate}/{path}", body and json.dumps(body), headers)
-    reply = connection.getresponse()
-    text = reply.read()
-    seconds = time.monotonic() - began
-    if estate == NEW:
+def check_time(method, path, seconds):
+    if path.startswith(f"/estates/{NEW}/"):
         print(f"{seconds:6.2f} s  {method} {path}", flush=True)
         timings.append((f"{method} {path}", seconds))
-    assert reply.status < 300 and seconds < MOST_SECONDS, (path, reply.status, seconds)
-    return json.loads(text) if text else None
+    assert seconds < MOST_SECONDS, (path, seconds)
 
 
-def wait_for_server():
-    for _ in range(300):
-        try:
-            connection.request("GET", "/healthz")
-            return connection.getresponse().read()
-        except OSError:
-            connection.close()
-            time.sleep(0.1)
-    sys.exit("the server didn't start")
+client = Client(check_time)
+
+
+def send(method, path, body=None, token=CLERK, estate=NEW):
+    """Sends a request about one estate, which is the new one unless it says otherwise."""
+    return client.call(token, method, f"/estates/{estate}/{path}", body)
 
 
 def settle_plans():
     """Postgres may keep a statement's plan from its sixth run, and these are before the new estate."""
     for _ in range(6):
         check_movements(are_fixed=True, estate=OLD, bottles=2)
-        call("POST", "allotment/releases", {"bottles": [1, 2]}, EXECUTOR, OLD)
+        send("POST", "allotment/releases", {"bottles": [1, 2]}, EXECUTOR, OLD)
         for listing in ["proposal", f"heirs/{OLD}/collection", "stock", "bottles", "movements"]:
-            call("GET", listing, estate=OLD)
+            send("GET", listing, estate=OLD)
 
 
 def check_new_estate():
     # This comes first, since a connection may lose its plans after any slow request.
     last_held = {"bottles": [n for n in range(87_500, 100_000) if n % 5]}
-    assert call("POST", f"heirs/{NEW}/allotment", last_held, EXECUTOR)["fixed"] == 10_000
-    assert call("POST", "allotment/releases", last_held, EXECUTOR)["fixed"] == 0
+    assert send("POST", f"heirs/{NEW}/allotment", last_held, EXECUTOR)["fixed"] == 10_000
+    assert send("POST", "allotment/releases", last_held, EXECUTOR)["fixed"] == 0
 
     check_reads()
     check_movements(are_fixed=False)
 
-    assert call("POST", "allotment", token=EXECUTOR)["fixed"] == 80_000
+    assert send("POST", "allotment", token=EXECUTOR)["fixed"] == 80_000
     check_reads()
     check_movements(are_fixed=True)
-    assert len(call("GET", f"heirs/{NEW}/collection")["withdrawn"][0]["bottles"]) == 10_000
+    assert len(send("GET", f"heirs/{NEW}/collection")["withdrawn"][0]["bottles"]) == 10_000
     of_each_wine = list(range(1, 100_000, 50))
-    handover = call("POST", "handovers", {"bottles": of_each_wine, "heir_id": NEW})
-    call("POST", f"movements/{handover['id']}/void", {"reason": "A slip"})
-    assert call("POST", "allotment/releases", {"bottles": list(range(1, 50_000, 5))}, EXECUTOR)["fixed"] == 70_000
-    call("POST", "allotment/releases", {"bottles": [n for n in range(51, 100) if n % 5]}, EXECUTOR)
-    call("DELETE", f"wines/{NEW + 1}/valuation", token=EXECUTOR)
-    call("POST", "losses", {"bottles": [99_999]})
-    call("PUT", f"heirs/{NEW}/gifts/{NEW}", {"bottles": 1, "shrink_order": 1}, EXECUTOR)
-    assert call("DELETE", "allotment", token=EXECUTOR)["fixed"] == 0
+    handover = send("POST", "handovers", {"bottles": of_each_wine, "heir_id": NEW})
+    send("POST", f"movements/{handover['id']}/void", {"reason": "A slip"})
+    assert send("POST", "allotment/releases", {"bottles": list(range(1, 50_000, 5))}, EXECUTOR)["fixed"] == 70_000
+    send("POST", "allotment/releases", {"bottles": [n for n in range(51, 100) if n % 5]}, EXECUTOR)
+    send("DELETE", f"wines/{NEW + 1}/valuation", token=EXECUTOR)
+    send("POST", "losses", {"bottles": [99_999]})
+    send("PUT", f"heirs/{NEW}/gifts/{NEW}", {"bottles": 1, "shrink_order": 1}, EXECUTOR)
+    assert send("DELETE", "allotment", token=EXECUTOR)["fixed"] == 0
 
 
 def check_reads():
-    assert call("GET", "proposal")["accounts"][0]["collected_cents"] == 2_000_000
-    assert call("GET", f"heirs/{NEW}/collection")["account"]["to_collect_cents"] == 8_000_000
-    assert call("GET", "stock")["items"][-1]["handed_over"] == 10
+    assert send("GET", "proposal")["accounts"][0]["collected_cents"] == 2_000_000
+    assert send("GET", f"heirs/{NEW}/collection")["account"]["to_collect_cents"] == 8_000_000
+    assert send("GET", "stock")["items"][-1]["handed_over"] == 10
     for listing, count in [
         ("bottles", 1000), ("bottles?state=held", 1000), ("bottles?state=lost", 0),
         ("bottles?case_number=1", 0), (f"bottles?wine_id={NEW + 1999}", 50),
         ("movements", 1000), ("wines", 1000), ("heirs", 1), ("gifts", 0),
     ]:
-        assert len(call("GET", listing)["items"]) == count, listing
+        assert len(send("GET", listing)["items"]) == count, listing
 
 
 def check_movements(are_fixed, estate=NEW, bottles=10_000):
-    find = call("POST", "finds", {"wine_id": estate, "loose": bottles}, estate=estate)
+    find = send("POST", "finds", {"wine_id": estate, "loose": bottles}, estate=estate)
     if are_fixed:
-        call("POST", f"heirs/{estate}/allotment", {"bottles": find["loose"]}, EXECUTOR, estate)
+        send("POST", f"heirs/{estate}/allotment", {"bottles": find["loose"]}, EXECUTOR, estate)
     else:
-        call("DELETE", f"wines/{estate}/valuation", None, EXECUTOR, estate)
-        call("PUT", f"wines/{estate}/valuation", {"value_cents": 100}, EXECUTOR, estate)
+        send("DELETE", f"wines/{estate}/valuation", None, EXECUTOR, estate)
+        send("PUT", f"wines/{estate}/valuation", {"value_cents": 100}, EXECUTOR, estate)
     for route, terms in [("sales", {"proceeds_cents": 1}), ("losses", {}), ("handovers", {"heir_id": estate})]:
-        departure = call("POST", route, {"bottles": find["loose"], **terms}, estate=estate)
-        call("POST", f"movements/{departure['id']}/void", {"reason": "A slip"}, estate=estate)
-    call("POST", f"movements/{find['id']}/void", {"reason": "A slip"}, estate=estate)
-
-
-def write(schema, rows, meanwhile=lambda: None):
-    psql = subprocess.Popen(["psql", "-qX", os.environ["DATABASE_URL"], "-c", f"set search_path = {schema}; {rows}"])
-    while psql.poll() is None:
-        meanwhile()
-        time.sleep(0.1)
-    assert psql.returncode == 0
-
-
-@contextlib.contextmanager
-def serving(schema):
-    url = os.environ["DATABASE_URL"]
-    settings = {"ADMIN_TOKEN": ADMIN, "DATABASE_URL": f"{url}{'&' if '?' in url else '?'}schema={schema}"}
-    server = subprocess.Popen([os.environ["PROGRAM"]], env={**os.environ, **settings})
-    try:
-        wait_for_server()
-        yield
-    finally:
-        connection.close()
-        server.terminate()
-        server.wait()
+        departure = send("POST", route, {"bottles": find["loose"], **terms}, estate=estate)
+        send("POST", f"movements/{departure['id']}/void", {"reason": "A slip"}, estate=estate)
+    send("POST", f"movements/{find['id']}/void", {"reason": "A slip"}, estate=estate)
 
 
 def enter_practice(schema, practice):
     print("Beside %d estates of %d bottles and %d wines:" % practice, flush=True)
-    write(schema, f"create schema {schema}")
-    with serving(schema):
-        write(schema, older_rows(*practice))
+    create_schema(schema)
+    with client.serving(schema):
+        run_sql(schema, older_rows(*practice))
 
 
 def time_beside(practice, is_analyzed=False):
     """Returns each request to the new estate, and its time."""
     schema = "practice_%d_%d_%d_%d" % (*practice, is_analyzed)
     enter_practice(schema, practice)
-    with serving(schema):
+    with client.serving(schema):
         settle_plans()
         # A connection to Postgres that's left idle loses its plans.
         rows = f"{NEW_ESTATE}; {NEW_BOTTLES}; {ANALYZE if is_analyzed else ''}"
-        write(schema, rows, meanwhile=lambda: call("GET", "heirs", estate=OLD))
+        run_sql(schema, rows, meanwhile=lambda: send("GET", "heirs", estate=OLD))
         timings.clear()
         check_new_estate()
     return list(timings)
@@ -206,14 +170,14 @@ def time_beside(practice, is_analyzed=False):
 def check_stock_as_it_grows():
     """Which index seems best also depends on their depths, and each gets deeper at its own size."""
     enter_practice("growing", (2, 1000, 10))
-    write("growing", NEW_ESTATE)
+    run_sql("growing", NEW_ESTATE)
     for at in range(0, 80_000, 10_000):
-        write("growing", f"""
+        run_sql("growing", f"""
             insert into bottle (estate_id, number, wine_id)
               select {NEW}, n + 1, {NEW} + n / 50 from generate_series({at}, {at + 9999}) n
         """)
-        with serving("growing"):
-            assert call("GET", "stock")["items"][0]["held"] == 50
+        with client.serving("growing"):
+            assert send("GET", "stock")["items"][0]["held"] == 50
         assert timings[-1][1] < 2, (at, timings[-1])
 
 
