@@ -2,7 +2,7 @@
 """Times a new, large estate beside older ones, which Postgres has had time to analyze by itself.
 
 It takes some minutes, and needs psql, the built server in PROGRAM, a free port in PORT, and an empty
-database in DATABASE_URL. Its arguments are the cases to run, which are otherwise all three.
+database in DATABASE_URL. Its arguments name the checks to run, which are otherwise all three.
 """
 import pathlib
 import sys
@@ -59,12 +59,12 @@ def enter_older(estates, bottles, are_fixed):
     time.sleep(75)
 
 
-def case_1():
+def check_fixed_lists_beside_a_small_estate():
     enter_older(1, 120, are_fixed=True)
     Estate(100_000, is_fixed=True).check_fixed_lists(50_000)
 
 
-def case_2():
+def check_fixing_beside_large_fixed_estates():
     enter_older(5, 200_000, are_fixed=True)
     new, last = Estate(90_000, is_fixed=True), {"bottles": list(range(80_001, 90_001))}
     new.check_fixed_lists(45_000)
@@ -72,7 +72,7 @@ def case_2():
     assert timed(new.executor, "POST", f"{new.path}/allotment/releases", last)["fixed"] == 80_000
 
 
-def case_3():
+def check_movements_beside_millions_of_bottles():
     enter_older(13, 200_000, are_fixed=False)
     new, last = Estate(200_000, is_fixed=False), {"bottles": list(range(190_001, 200_001))}
     new.void(timed(new.clerk, "POST", f"{new.path}/sales", {**last, "proceeds_cents": 1})["id"])
@@ -81,8 +81,18 @@ def case_3():
     assert sum(wine["held"] for wine in timed(new.clerk, "GET", f"{new.path}/stock")["items"]) == 190_000
 
 
-# Each case has a schema of its own, so that it starts with no other estate.
-for case in sys.argv[1:] or "123":
-    create_schema(f"case_{case}")
-    with client.serving(f"case_{case}"):
-        {"1": case_1, "2": case_2, "3": case_3}[case]()
+CHECKS = {
+    "lists": check_fixed_lists_beside_a_small_estate,
+    "fixing": check_fixing_beside_large_fixed_estates,
+    "movements": check_movements_beside_millions_of_bottles,
+}
+
+names = sys.argv[1:] or CHECKS
+if any(name not in CHECKS for name in names):
+    sys.exit(f"the checks are {', '.join(CHECKS)}")
+
+# Each check has a schema of its own, so that it starts with no other estate.
+for name in names:
+    create_schema(name)
+    with client.serving(name):
+        CHECKS[name]()

@@ -1,18 +1,15 @@
 #!/usr/bin/env python3
 """Runs the built server on an estate with the most bottles and heirs that the quotas allow.
 
-The argument is the number of wines, each of which has a gift. It has to divide 200,000. A second
-estate has as many bottles of one wine, in cases of hundreds of sizes. Given an argument, it also
-fixes every bottle twice more, and takes back every valuation, which is too slow for the gate.
+A second estate has as many bottles of one wine, in cases of hundreds of sizes.
 """
+import argparse
 import concurrent.futures
-import sys
 import time
 
 from client import Client
 
 BOTTLES, HEIRS, MOST_MOVED = 200_000, 100, 10_000
-WINES = int(sys.argv[1]) if len(sys.argv) > 1 else 20
 REASONS = ("sold", "lost", "gift", "voided")
 slowest = {}
 
@@ -26,10 +23,10 @@ client = Client(note_if_slowest)
 call = client.call
 
 
-def fill_cellar(estate, executor, clerk, heirs):
+def fill_cellar(estate, executor, clerk, heirs, wines):
     """Returns the value of each bottle, by its number."""
-    values, per_wine = {}, BOTTLES // WINES
-    for i in range(WINES):
+    values, per_wine = {}, BOTTLES // wines
+    for i in range(wines):
         wine = call(clerk, "POST", f"{estate}/wines", {"name": f"Wine {i}"})["id"]
         value = 1_000_000_000 - i * 49_999
         call(executor, "PUT", f"{estate}/wines/{wine}/valuation", {"value_cents": value})
@@ -61,6 +58,32 @@ def read_list(estate, clerk, heir):
     for line in collection["withdrawn"]:
         withdrawn[line["reason"]].update(line["bottles"])
     return {number for line in collection["to_collect"] for number in line["bottles"]}, withdrawn
+
+
+def record_largest_movements(estate, clerk, heir, found):
+    """Returns the bottles that are still held, and those that this heir has collected."""
+    sold, lost, collected = (list(range(first, BOTTLES + 1, BOTTLES // MOST_MOVED)) for first in (1, 2, 3))
+    call(clerk, "POST", f"{estate}/sales", {"bottles": sold, "proceeds_cents": 1})
+    loss = call(clerk, "POST", f"{estate}/losses", {"bottles": lost})["id"]
+    call(clerk, "POST", f"{estate}/movements/{loss}/void", {"reason": "They turned up"})
+    call(clerk, "POST", f"{estate}/handovers", {"bottles": collected, "heir_id": heir})
+    return found - set(sold) - set(collected), collected
+
+
+def check_accounts(estate, executor, clerk, values, held, collected):
+    """The accounts agree with the bottles, and with the first and the last heirs' lists."""
+    accounts = call(executor, "GET", f"{estate}/proposal")["accounts"]
+    assert sum(account["payment_cents"] for account in accounts) == 0
+    assert accounts[0]["collected_cents"] == sum(values[number] for number in collected)
+    assert sum(account["to_collect_cents"] for account in accounts) == sum(values[n] for n in held)
+
+    unlisted = set(held)
+    for account in accounts[:2] + accounts[-2:]:
+        collection = call(clerk, "GET", f"{estate}/heirs/{account['heir_id']}/collection")
+        numbers = [number for line in collection["to_collect"] for number in line["bottles"]]
+        assert collection["account"] == account and unlisted.issuperset(numbers)
+        assert sum(values[number] for number in numbers) == account["to_collect_cents"]
+        unlisted -= set(numbers)
 
 
 def fix_lists_beside_clerks(estate, executor, clerk, numbers):
@@ -129,48 +152,35 @@ def check_taking_back(estate, executor, clerk):
     assert read_list(estate, clerk, proposal["accounts"][-1]["heir_id"])[0] == set()
 
 
-def check_quotas():
+def check_voiding_everything(estate, clerk, bo):
+    """The quota of voids has room to undo all of it."""
+    bos = read_list(estate, clerk, bo)[0]
+    for movement in reversed(list(read_pages(estate, clerk, "movements"))):
+        if "voided_at" not in movement:
+            call(clerk, "POST", f"{estate}/movements/{movement['id']}/void", {"reason": "Wrong estate"})
+    assert call(clerk, "GET", f"{estate}/bottles")["items"] == []
+    assert read_list(estate, clerk, bo)[1]["voided"] == bos
+
+
+def check_largest_estate(wines, is_long):
     estate, executor, clerk = client.open_estate("A great house")
     heirs = [
         call(executor, "POST", f"{estate}/heirs", {"name": f"Heir {i}", "share": 1_000_000 - i})["id"]
         for i in range(HEIRS)
     ]
-    values = fill_cellar(estate, executor, clerk, heirs)
+    values = fill_cellar(estate, executor, clerk, heirs, wines)
     assert len(values) == BOTTLES
 
-    sold, lost, collected = (list(range(first, BOTTLES + 1, BOTTLES // MOST_MOVED)) for first in (1, 2, 3))
-    call(clerk, "POST", f"{estate}/sales", {"bottles": sold, "proceeds_cents": 1})
-    loss = call(clerk, "POST", f"{estate}/losses", {"bottles": lost})["id"]
-    call(clerk, "POST", f"{estate}/movements/{loss}/void", {"reason": "They turned up"})
-    call(clerk, "POST", f"{estate}/handovers", {"bottles": collected, "heir_id": heirs[0]})
+    held, collected = record_largest_movements(estate, clerk, heirs[0], set(values))
     for listing in ("wines", "gifts", "stock", "bottles?state=handed_over", "movements"):
         call(clerk, "GET", f"{estate}/{listing}")
+    check_accounts(estate, executor, clerk, values, held, collected)
 
-    accounts = call(executor, "GET", f"{estate}/proposal")["accounts"]
-    assert sum(account["payment_cents"] for account in accounts) == 0
-    assert accounts[0]["collected_cents"] == sum(values[number] for number in collected)
-    held = set(values) - set(sold) - set(collected)
-    assert sum(account["to_collect_cents"] for account in accounts) == sum(values[n] for n in held)
-
-    for account in accounts[:2] + accounts[-2:]:
-        collection = call(clerk, "GET", f"{estate}/heirs/{account['heir_id']}/collection")
-        numbers = [number for line in collection["to_collect"] for number in line["bottles"]]
-        assert collection["account"] == account and held.issuperset(numbers)
-        assert sum(values[number] for number in numbers) == account["to_collect_cents"]
-        held -= set(numbers)
-
-    held = check_fixing(estate, executor, clerk, heirs, set(values) - set(sold) - set(collected))
-    if len(sys.argv) > 1:
+    held = check_fixing(estate, executor, clerk, heirs, held)
+    if is_long:
         check_refixing(estate, executor, clerk, heirs, held)
         check_taking_back(estate, executor, clerk)
-
-    # The quota of voids has room to undo all of it.
-    bos = read_list(estate, clerk, heirs[-1])[0]
-    for movement in reversed(list(read_pages(estate, clerk, "movements"))):
-        if "voided_at" not in movement:
-            call(clerk, "POST", f"{estate}/movements/{movement['id']}/void", {"reason": "Wrong estate"})
-    assert call(clerk, "GET", f"{estate}/bottles")["items"] == []
-    assert read_list(estate, clerk, heirs[-1])[1]["voided"] == bos
+    check_voiding_everything(estate, clerk, heirs[-1])
 
 
 def check_many_sizes():
@@ -210,9 +220,17 @@ def check_many_sizes():
     call(clerk, "POST", f"{estate}/handovers", {"bottles": last, "heir_id": ann}, status=409)
 
 
+parser = argparse.ArgumentParser(description=__doc__)
+parser.add_argument("--wines", type=int, default=20, help="how many, each with a gift; it has to divide 200,000")
+parser.add_argument(
+    "--long", action="store_true",
+    help="also fix every bottle twice more, and take back every valuation, which is too slow for the gate",
+)
+options = parser.parse_args()
+
 try:
     with client.serving():
-        check_quotas()
+        check_largest_estate(options.wines, options.long)
         check_many_sizes()
 finally:
     for route, seconds in slowest.items():

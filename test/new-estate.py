@@ -4,10 +4,8 @@
 Postgres only analyzes a table again once a tenth of it has changed, and a connection keeps its plans
 until then. So it plans for a new estate as if that had a handful of rows, however large it gets, and
 in a way that depends on the practice's other estates. This tries each route beside several kinds.
-
-Given an argument, it tries more kinds, and compares each request with the same one in an estate that
-has been analyzed. That's too slow for the gate, and needs a quiet machine.
 """
+import argparse
 import os
 import shutil
 import sys
@@ -181,17 +179,29 @@ def check_stock_as_it_grows():
         assert timings[-1][1] < 2, (at, timings[-1])
 
 
+def check_against_analyzed_estate():
+    in_old_estate = time_beside(PRACTICES[-1], is_analyzed=True)
+    for practice in PRACTICES + MORE_PRACTICES:
+        for (request, seconds), (_, usual) in zip(time_beside(practice), in_old_estate):
+            assert seconds < 2 * usual + 0.5, (request, seconds, usual)
+
+
+parser = argparse.ArgumentParser(description=__doc__)
+parser.add_argument(
+    "--compare", action="store_true",
+    help="try more kinds, and compare each request with the same one in an estate that has been analyzed; "
+    "that's too slow for the gate, and needs a quiet machine",
+)
+options = parser.parse_args()
+
 if not shutil.which("psql"):
     with open(os.environ["SKIP_FILE"], "w") as reason:
         reason.write("psql isn't installed")
     sys.exit()
 
-if len(sys.argv) == 1:
+if options.compare:
+    check_against_analyzed_estate()
+else:
     check_stock_as_it_grows()
     for practice in PRACTICES:
         time_beside(practice)
-else:
-    in_old_estate = time_beside(PRACTICES[-1], is_analyzed=True)
-    for practice in PRACTICES + MORE_PRACTICES:
-        for (request, seconds), (_, usual) in zip(time_beside(practice), in_old_estate):
-            assert seconds < 2 * usual + 0.5, (request, seconds, usual)
