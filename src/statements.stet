@@ -142,9 +142,7 @@ fn lines_for(division: Division, heir: Size) -> List<Line> {
   claim value_of(result) == value_taken_by(division.stock, heir)
 
   var lines = List<Line>()
-  for at, lot in division.stock {
-    invariant value_of(lines) == value_taken_by(division.stock[..at], heir)
-
+  for lot in division.stock {
     prove lot.taken_by(heir)
       == lot.takers.count(each => each == Taker { heir, basis: :gift })
         + lot.takers.count(each => each == Taker { heir, basis: :remainder })

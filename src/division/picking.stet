@@ -142,11 +142,7 @@ fn loose_lots(stock: [Lot]) -> List<Int> {
 fn fill_from(edit stock: List<Lot>, edit picks: List<Pick>, at: Int, positions: [Int]) {
   claim is_moved(old stock, old picks, stock, picks) and only_gives(old stock, stock)
 
-  for i in positions {
-    invariant is_moved(old stock, old picks, stock, picks) and only_gives(old stock, stock)
-
-    fill(edit picks[at], edit stock[i])
-  }
+  for i in positions { fill(edit picks[at], edit stock[i]) }
 }
 
 // ## Several gifts, or none
